@@ -1,0 +1,56 @@
+// The things that the secret can be misheard as, and the barbers who mishear them.
+import json { Json }
+
+pub type Family = oat | at | oast
+
+pub table Word | family: Family | phrase: Str {
+  goat         | :oat           | "a goat"
+  boat         | :oat           | "a boat"
+  coat         | :oat           | "a coat"
+  note         | :oat           | "a note"
+  cat          | :at            | "a cat"
+  hat          | :at            | "a hat"
+  bat          | :at            | "a bat"
+  ghost        | :oast          | "a ghost"
+  toast        | :oast          | "toast"
+  post         | :oast          | "post"
+}
+
+pub Word is Json
+
+pub const truth = Word.goat
+
+pub fn Word.rumor(self) -> Text { "the mayor has {@phrase}" }
+
+// These pairs don't rhyme, but are close enough to carry the secret from one family to another.
+const near_misses: List<(Word, Word)> = [
+  (:coat, :cat), (:boat, :bat), (:goat, :ghost), (:boat, :post),
+]
+
+pub fn Word.sounds_like(self, other: Word) -> Bool {
+  is_rhyme = self != other and @family == other.family
+  is_rhyme or near_misses.has((self, other)) or near_misses.has((other, self))
+}
+
+pub data Mishearing { told: Word, heard: Word }
+
+pub data Barber { name: Text, mishearings: List<Mishearing> }
+
+// A word that isn't on a barber's sign is one that he hears correctly.
+pub fn Barber.hear(self, told: Word) -> Word {
+  claim if @mishearings.any(it => it.told == told) {
+    @mishearings.has(Mishearing { told, heard: result })
+  } else {
+    result == told
+  }
+
+  for mishearing in @mishearings {
+    if mishearing.told == told { return mishearing.heard }
+  }
+
+  told
+}
+
+pub fn Barber.new(name: Str, pairs: [(Word, Word)]) -> Barber {
+  Barber { name, mishearings: pairs.map(((told, heard)) => Mishearing { told, heard }) }
+}
