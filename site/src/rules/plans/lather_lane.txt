@@ -1,0 +1,16 @@
+................................................................................................
+................................................................................................
+................................................................................................
+............................................................::..................................
+............................................................::..................................
+............................................................::......2...........................
+........................0.............................::....::...######.........................
+....................#######~~~~~~~~#..................::....::...######.............3...........
+....................################...........1......::....::...######...........=====.........
+....................################~~~~~~~~######....::....::...######.........................
+..........###.......##############################....::....::...######.........................
+..........###.......##############################....::....::...######..W....W.................
+......===.###....^^^##############################....::....::...######.........................
+..S.......###.......##############################....::....::...######.....................M...
+##################################################xxxxDDxxxxDDxxx######...........##############
+#######################################################################...........##############

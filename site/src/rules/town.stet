@@ -1,0 +1,15 @@
+// All of the levels, in the order that they're played.
+import ./level { Level }
+import ./oat_levels
+import ./words { Word }
+
+pub const levels: List<Level> = [
+  oat_levels.lather_lane,
+  oat_levels.two_basin_row,
+  oat_levels.whistlers_yard,
+]
+
+// The build plays each recorded route through the real rules to work this out.
+const is_every_truth_restored: Bool = levels.all(it => it.true_route.ending(it.street) == Word.goat)
+
+pub proof fn every_level_can_end_in_the_truth() { claim is_every_truth_restored }
