@@ -1,0 +1,65 @@
+// A journey as it's watched. This turns real time into ticks, and points the camera.
+import ./paint/brush { Point }
+import ./paint/sheet { cell_size, on_page }
+import ./rules/body { Body }
+import ./rules/journey { Happening, Journey }
+import ./rules/level { Level }
+import ./rules/motion { Keys, ticks_per_second }
+import ./rules/town { levels }
+
+const tick_seconds: F64 = 1.0 / F64(ticks_per_second)
+const camera_lead = 0.1
+
+pub type Play {
+  pub readonly level_index: Int,
+  pub readonly trip: Journey,
+  pub readonly camera_x: F64 = 0.0,
+  earlier_body: Body,
+  spare_seconds: F64 = 0.0,
+}
+
+pub fn Play.new(level_index: Int) -> Play {
+  trip = Journey(levels[level_index].street)
+  Play { level_index, earlier_body: trip.body, trip }
+}
+
+pub fn Play.level(self) -> read Level { levels[@level_index] }
+
+pub fn Play.pass_time(edit self, seconds: F64, keys: Keys) -> List<Happening> {
+  var happenings = List<Happening>()
+  @spare_seconds += seconds
+  while @spare_seconds >= tick_seconds {
+    @spare_seconds -= tick_seconds
+    if @tick(keys) is some(happening) { happenings.push(happening) }
+  }
+
+  happenings
+}
+
+fn Play.tick(edit self, keys: Keys) -> Happening? {
+  lane = levels[@level_index].street
+  @earlier_body = @trip.body
+  happening = try @trip.step(lane, keys)
+  if happening is :returned | :did(:posted) { @earlier_body = @trip.body }
+  happening
+}
+
+// The secret is painted between its last two ticks, which is smooth at any frame rate.
+pub fn Play.position(self) -> Point {
+  share = @spare_seconds / tick_seconds
+  (before, now) = (@earlier_body, @trip.body)
+  (
+    on_page(before.x) + on_page(now.x - before.x) * share,
+    on_page(before.y) + on_page(now.y - before.y) * share,
+  )
+}
+
+pub fn Play.follow(edit self, seconds: F64, view_width: F64) {
+  target = @position().0 + view_width * camera_lead
+  @pan((target - @camera_x) * (1.0 - (-6.0 * seconds).exp()), view_width)
+}
+
+pub fn Play.pan(edit self, distance: F64, view_width: F64) {
+  street_width = F64(@level().street.column_count) * cell_size
+  @camera_x = max(min(@camera_x + distance, street_width - view_width / 2.0), view_width / 2.0)
+}

@@ -1,0 +1,18 @@
+test "a second is sixty ticks at any frame rate" {
+  frames = each(20, 60, 144)
+  var game = Play(0), trip = Journey(levels[0].street)
+  for _ in 0..frames {
+    _ = game.pass_time(1.001 / F64(frames), Keys { lean: :right })
+  }
+
+  for _ in 0..60 { _ = trip.step(levels[0].street, Keys { lean: :right }) }
+  expect game.trip.body == trip.body
+}
+
+test "the camera stops at the ends of the street" {
+  var game = Play(0)
+  game.pan(-9000.0, 1000.0)
+  expect game.camera_x == 500.0
+  game.pan(9000.0, 1000.0)
+  expect game.camera_x == 96.0 * 50.0 - 500.0
+}

@@ -1,0 +1,63 @@
+// The canvas, and the loop that moves the game on and paints each frame.
+import browser
+import ./game
+import ./paint/backdrop { Backdrop }
+import ./paint/brush { Brush }
+import ./paint/scene { paint_scene }
+import ./paint/scenery { paint_scenery }
+import ./paint/sheet { Sheet, cell_size, page_height }
+import ./rules/town { levels }
+
+// Any taller, and the longest street's sheet would be more than a phone lets a canvas hold.
+const most_pixels_high = 1200.0
+
+// A hidden tab gets no frames, so a long gap counts as a short one.
+const longest_frame_ms = 100.0
+
+data Sheets { level_index: Int, pixels_per_unit: F64, sky: Backdrop, street: Sheet }
+
+fn Sheets.new(level_index: Int, pixels_per_unit: F64) -> Sheets {
+  lane = levels[level_index].street
+  street =
+    Sheet(F64(lane.column_count) * cell_size, pixels_per_unit, tip => paint_scenery(tip, lane))
+  Sheets { level_index, pixels_per_unit, sky: Backdrop(pixels_per_unit), street }
+}
+
+// Matches the canvas's pixels to its size on the screen, and returns the pixels in a unit.
+fn fit(canvas: HTMLCanvasElement) -> F64 {
+  shown_height = max(F64(canvas.client_height), 1.0)
+  ratio = min(window.device_pixel_ratio, most_pixels_high / shown_height)
+  width = (F64(canvas.client_width) * ratio).to_int_clamped(low: 1)
+  height = (shown_height * ratio).to_int_clamped(low: 1)
+  if canvas.width != width { canvas.width = width }
+  if canvas.height != height { canvas.height = height }
+  F64(height) / page_height
+}
+
+fn animate(canvas: HTMLCanvasElement) {
+  tip = Brush { pen: canvas.get_context("2d") else return }
+  var last_frame = await Window.next_frame()
+  var sheets = Sheets(game.current.level_index, fit(canvas))
+  loop {
+    now = await Window.next_frame()
+    pixels_per_unit = fit(canvas)
+    view_width = F64(canvas.width) / pixels_per_unit
+    game.pass_time(min(now - last_frame, longest_frame_ms) / 1000.0, view_width)
+    last_frame = now
+
+    if (sheets.level_index, sheets.pixels_per_unit) != (game.current.level_index, pixels_per_unit) {
+      sheets = Sheets(game.current.level_index, pixels_per_unit)
+    }
+
+    tip.pen.set_transform(pixels_per_unit, 0, 0, pixels_per_unit, 0, 0)
+    paint_frame(tip, sheets, view_width, now / 1000.0)
+  }
+}
+
+fn paint_frame(tip: Brush, sheets: Sheets, view_width: F64, seconds: F64) {
+  paint_scene(tip, game.current, sheets.sky, sheets.street, view_width, seconds)
+}
+
+pub view Stage(label: Str) {
+  <canvas class="stage" role="img" aria-label={label} on.mount={await animate(element)}></canvas>
+}
