@@ -18,3 +18,14 @@ test "the goat is painted at the start, and runs to the wall while a key is held
   wait(2s)
   expect has_ink_at(tab, 480.0, 673.0) and not has_ink_at(tab, 120.0, 673.0)
 }
+
+test "the sign over the first barber is lit for a goat" {
+  tab = open_tab("/")
+  tab.set_frame_rate(10)
+  wait(500ms)
+
+  // The sign's paper is nearly white, and its highlight is yellow.
+  scale = tab.bounding_box(css(".stage")).height / 800.0
+  color = tab.color_at(css(".stage"), 1192.0 * scale, 201.0 * scale)
+  expect color.r > 230 and color.b < 190
+}

@@ -1,6 +1,7 @@
 // A journey as it's watched. This turns real time into ticks, and points the camera.
 import ./paint/brush { Point }
 import ./paint/sheet { cell_size, on_page }
+import ./paint/splashes { Splash, splash_seconds }
 import ./rules/body { Body }
 import ./rules/journey { Happening, Journey }
 import ./rules/level { Level }
@@ -14,6 +15,7 @@ pub type Play {
   pub readonly level_index: Int,
   pub readonly trip: Journey,
   pub readonly camera_x: F64 = 0.0,
+  pub readonly splashes: List<Splash> = [],
   earlier_body: Body,
   spare_seconds: F64 = 0.0,
 }
@@ -33,6 +35,8 @@ pub fn Play.pass_time(edit self, seconds: F64, keys: Keys) -> List<Happening> {
     if @tick(keys) is some(happening) { happenings.push(happening) }
   }
 
+  for edit splash in @splashes { splash.age += seconds }
+  @splashes.retain(splash => splash.age < splash_seconds)
   happenings
 }
 
@@ -41,7 +45,18 @@ fn Play.tick(edit self, keys: Keys) -> Happening? {
   @earlier_body = @trip.body
   happening = try @trip.step(lane, keys)
   if happening is :returned | :did(:posted) { @earlier_body = @trip.body }
+  (x, y) = @position()
+  @splashes.push(Splash { at: (x, y - 10.0), drop_count: drops_for(happening) })
   happening
+}
+
+fn drops_for(happening: Happening) -> Int {
+  match happening {
+    :did(:leapt) | :sat => 0
+    :did(:landed) => 4
+    :did(_) | :returned => 12
+    :emerged | :fell | :arrived => 28
+  }
 }
 
 // The secret is painted between its last two ticks, which is smooth at any frame rate.

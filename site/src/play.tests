@@ -16,3 +16,11 @@ test "the camera stops at the ends of the street" {
   game.pan(9000.0, 1000.0)
   expect game.camera_x == 96.0 * 50.0 - 500.0
 }
+
+test "landing throws off some ink, which soon dries" {
+  var game = Play(0)
+  expect game.pass_time(0.1, Keys {}) == [:did(:landed)]
+  expect game.splashes.size == 1
+  _ = game.pass_time(1.0, Keys {})
+  expect game.splashes.is_empty()
+}

@@ -60,6 +60,11 @@ fn hill(tip: Brush, x: F64, peak: F64) {
   tip.pen.bezier_curve_to(x - 70.0, 480, x - 95.0, peak, x, peak)
   tip.pen.bezier_curve_to(x + 75.0, peak, x + 70.0, 500, x + 250.0, 620)
   tip.pen.fill()
+  tip.at(x, peak, () => {
+    tip.stroke("#56608a26", 17, [(2, 8), (-34, 30), (-58, 92), (-96, 210)])
+    tip.stroke("#56608a1c", 24, [(22, 30), (14, 84), (38, 180)])
+    tip.stroke("#56608a1c", 15, [(-12, 60), (-30, 110), (-26, 190)])
+  })
 }
 
 fn paint_fibers(tip: Brush) {
@@ -96,6 +101,8 @@ fn shop(tip: Brush, seed: F64) {
   tip.stroke("#b9aba9", 13, [(120, 5), (24, 3), (-18, -20)])
   tip.stroke("#b9aba9", 13, [(120, 5), (216, 3), (258, -20)])
   tip.stroke("#b9aba9", 8, [(42, -50), (70, -43), (170, -43), (204, -54)])
+  tip.block("#f6ecdc", 221, 34, 13, 74)
+  for y in [42.0, 60.0, 78.0, 96.0] { tip.stroke("#e3a08c", 7, [(224, y + 5.0), (236, y - 3.0)]) }
   for index in 0..9 {
     is_lit = scatter(seed * 9.0 + F64(index)) < 0.55
     (x, y) = (46.0 + F64(index % 3) * 56.0, 36.0 + F64(index / 3) * 88.0)

@@ -2,7 +2,7 @@
 import ../rules/street { Street, Tile, row_count }
 import ./brush { Brush, scatter }
 import ./colors { gold, indigo, jade, paper, slate, soot, timber, vermilion }
-import ./sheet { cell_size, page_height }
+import ./sheet { cell_size }
 
 const masonry = "#8b8794"
 
@@ -19,6 +19,7 @@ data Cell {
 }
 
 pub fn paint_scenery(tip: Brush, lane: Street) {
+  each_cell(tip, lane, cell => if cell.tile == :whistler { stilts(tip, lane, cell) })
   each_cell(tip, lane, cell => paint_ground(tip, cell))
   each_cell(tip, lane, cell => paint_detail(tip, cell))
 }
@@ -42,17 +43,18 @@ fn each_cell(tip: Brush, lane: Street, paint: fn(Cell)) {
   }
 }
 
+fn stilts(tip: Brush, lane: Street, cell: Cell) {
+  var footing = cell.row + 1
+  while footing < row_count and lane.tile(cell.column, footing) != :wall { footing += 1 }
+  drop = F64(footing - cell.row) * cell_size + 40.0
+  for x in [18.0, 32.0] { tip.stroke(timber, 5, [(x, 66), (x * 1.6 - 15.0, drop)]) }
+}
+
 fn paint_ground(tip: Brush, cell: Cell) {
   match cell.tile {
     :wall => tip.block(masonry, -0.7, -0.7, 51.4, 51.4)
     :water => tip.block("#7fb2c6", -0.7, 3, 51.4, 47)
     :hot_air => tip.stroke("#f59a4a1c", 52, [(25, 60), (23, 20), (26, -30)])
-    :whistler => {
-      drop = page_height - F64(cell.row) * cell_size
-      for x in [18.0, 32.0] {
-        tip.stroke(timber, 5, [(x, 66), (x * 1.6 - 15.0, drop + 80.0)])
-      }
-    }
     else => {}
   }
 }

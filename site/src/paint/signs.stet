@@ -1,0 +1,65 @@
+// The sign over each barber, which says what he mishears.
+import ../rules/words { Barber, Mishearing, Word }
+import ./brush { Brush, Placing, scatter, wave }
+import ./colors { gold, ink, paper, timber, vermilion }
+import ./figures { Pose, paint_figure }
+import ./lettering { write }
+
+const half_width = 112.0
+const line_height = 44.0
+
+// The origin is the middle of the sign's lower edge. The line for `word` is the wettest.
+pub fn paint_sign(tip: Brush, barber: Barber, word: Word?, seconds: F64) {
+  top = -line_height * F64(barber.mishearings.size) - 8.0
+  scroll(tip, "#fdf8ea", half_width, top)
+  for index, mishearing in barber.mishearings {
+    y = top + line_height * F64(index + 1) - 8.0
+    applies = mishearing.told == word
+    tip.place(Placing { y, opacity: if applies { 1.0 } else { 0.72 } }, () => {
+      if applies {
+        tip.stroke("#f3c35a88", 36, [(-90, -11), (0, -13), (125, -10)])
+      }
+
+      paint_line(tip, mishearing, if applies { seconds } else { 0.0 })
+      if applies {
+        drips(tip, if index == barber.mishearings.size - 1 { 40.0 } else { 16.0 }, seconds)
+      }
+    })
+  }
+}
+
+pub fn scroll(tip: Brush, color: Str, reach: F64, top: F64) {
+  tip.block("#2a263322", 4.0 - reach, top + 5.0, reach * 2.0, -top)
+  tip.block(color, -reach, top, reach * 2.0, -top)
+  for x in [-reach, reach] {
+    tip.block(timber, x - 3.0, top - 4.0, 6, 8.0 - top)
+    for y in [top - 5.0, 5.0] { tip.dab(gold, x, y, 4) }
+  }
+}
+
+fn paint_line(tip: Brush, mishearing: Mishearing, seconds: F64) {
+  write(tip, ink, mishearing.told.name, Placing { x: -74, y: -3, size: 0.3 })
+  tip.stroke(vermilion, 3.5, [(-42, -9), (-27, -9)])
+  tip.stroke(vermilion, 3.5, [(-33, -15), (-27, -9), (-34, -3)])
+  write(tip, ink, mishearing.heard.name, Placing { x: 21, size: 0.44 })
+  tip.place(Placing { x: 84, y: 7, size: 0.35 }, () => paint_figure(tip, mishearing.heard, Pose {
+    seconds,
+  }))
+}
+
+fn drips(tip: Brush, longest: F64, seconds: F64) {
+  for x in [3.0, 22.0, 42.0] {
+    age = (seconds * 0.22 + scatter(x)).floor_mod(1.0)
+    length = longest * age * (0.5 + scatter(x + 1.0) * 0.5)
+    tip.place(Placing { x, y: -1, opacity: (1.0 - age) * 6.0 }, () => {
+      tip.block(ink, -0.9, 0, 1.8, length)
+      tip.oval(ink, 0, length, 2.4, 3.3)
+      tip.dab(paper, -0.7, length - 0.6, 0.7)
+    })
+  }
+}
+
+pub fn paint_mayors_sign(tip: Brush) {
+  scroll(tip, vermilion, 86, -48)
+  write(tip, "#ffe9b0", "the mayor", Placing { y: -15, size: 0.42 })
+}
