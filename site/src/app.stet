@@ -1,17 +1,47 @@
 // A platform game in which the player is a secret, passed along a street of barbers.
+import browser
+import ./bars { Caption, TopBar }
+import ./cards { Verdict, Welcome }
 import ./controls { control_for }
 import ./game
 import ./stage { Stage }
 
 fn on_key_down(event: KeyEvent) {
   if event.ctrl or event.alt or event.meta { return }
-  control = control_for(event.code) else return
-  event.prevent_default()
-  game.press(event.code, control)
+  if game.screen != :street {
+    // A leap that's still held on arriving mustn't press the parade's button.
+    if event.repeat { event.prevent_default() }
+    return
+  }
+
+  if event.code == "Space" and document.active_element?.tag_name == "BUTTON" { return }
+  if control_for(event.code) is some(control) {
+    event.prevent_default()
+    game.press(event.code, control)
+  } else if not event.repeat {
+    run_shortcut(event.key.lower_ascii())
+  }
+}
+
+fn run_shortcut(letter: Str) {
+  match letter {
+    "r" => game.return_to_chair()
+    else => {}
+  }
 }
 
 view Page() {
-  <main on.keydown={on_key_down(event)} on.keyup={game.release(event.code)}>
-    <Stage label="{game.current.level().name}, where you are {game.word.phrase}"/>
+  <main
+    class="light on-{game.screen.name}"
+    on.keydown={on_key_down(event)}
+    on.keyup={game.release(event.code)}
+  >
+    if game.screen == :street { <TopBar/> }
+    <Stage/>
+    match game.screen {
+      :title => <Welcome/>
+      :street => <Caption/>
+      :parade => <Verdict/>
+    }
   </main>
 }

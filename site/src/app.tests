@@ -1,18 +1,12 @@
-import test_tabs { BrowserTab, css, open_tab, wait }
+import test_tabs { css, wait }
+import ./player {
+  has_ink_at, is_goat_at_start, run_to_first_chair, run_to_parade, start_game, wait_for,
+}
 
 with test_tabs
 
-// Whether the stage has black ink at a place, which is given in the painting's units.
-fn has_ink_at(tab: BrowserTab, x: F64, y: F64) -> Bool {
-  scale = tab.bounding_box(css(".stage")).height / 800.0
-  color = tab.color_at(css(".stage"), x * scale, y * scale)
-  color.a == 255 and color.r + color.g + color.b < 90
-}
-
 test "the goat is painted at the start, and runs to the wall while a key is held" {
-  tab = open_tab("/")
-  tab.set_frame_rate(10)
-  wait(500ms)
+  tab = start_game()
   expect has_ink_at(tab, 120.0, 673.0) and not has_ink_at(tab, 480.0, 673.0)
   tab.key_down("right")
   wait(2s)
@@ -20,12 +14,43 @@ test "the goat is painted at the start, and runs to the wall while a key is held
 }
 
 test "the sign over the first barber is lit for a goat" {
-  tab = open_tab("/")
-  tab.set_frame_rate(10)
-  wait(500ms)
+  tab = start_game()
 
   // The sign's paper is nearly white, and its highlight is yellow.
   scale = tab.bounding_box(css(".stage")).height / 800.0
   color = tab.color_at(css(".stage"), 1192.0 * scale, 201.0 * scale)
   expect color.r > 230 and color.b < 190
+}
+
+test "the mayor leads whatever reaches him, and the next street starts with a goat" {
+  tab = start_game()
+  run_to_parade(tab)
+  expect tab.name_of(css(".stage")) == "The mayor leads a note through the parade"
+  expect tab.texts(css("h1")) == ["Not quite the truth"]
+  expect tab.texts(css(".chain")) == ["goat → boat → coat → note"]
+  tab.click("Next street")
+  expect tab.is_visible("2. Two Basin Row") and tab.is_visible("You are a goat.")
+}
+
+test "R returns to the last chair as the same word, and Start over brings back the goat" {
+  tab = start_game()
+  run_to_first_chair(tab)
+  expect tab.texts(css(".gossip")) == ["Old Wen whispers: “the mayor has a boat.”"]
+  wait(2s)
+  tab.key_up("right")
+  tab.press("r")
+  expect tab.texts(css(".gossip")) == ["Dropped! Back to Old Wen's chair."]
+  wait_for(tab, "Old Wen whispers: “the mayor has a boat.”")
+  tab.click("Start over")
+  wait(500ms)
+  expect tab.is_visible("You are a goat.") and is_goat_at_start(tab)
+}
+
+test "after a tool is clicked, Space leaps and doesn't use the tool again" {
+  tab = start_game()
+  tab.click("Start over")
+  wait(200ms)
+  tab.key_down("space")
+  wait(300ms)
+  expect not is_goat_at_start(tab)
 }

@@ -2,6 +2,9 @@
 import ./controls { Control, Holds }
 import ./play { Play }
 
+pub type Screen = title | street | parade
+
+pub var screen = Screen.title
 pub var current = Play(0)
 pub var holds = Holds()
 
@@ -19,7 +22,17 @@ task release_keys {
   }
 }
 
+pub fn begin(level_index: Int) {
+  @current = Play(level_index)
+  @screen = :street
+  Window.focus("stage")
+}
+
+pub fn return_to_chair() { @current.drop() }
+
 pub fn pass_time(seconds: F64, view_width: F64) {
-  _ = @current.pass_time(seconds, @holds.keys())
+  if @screen != :street { return }
+  happenings = @current.pass_time(seconds, @holds.keys())
   @current.follow(seconds, view_width)
+  if happenings.has(:arrived) { @screen = :parade }
 }

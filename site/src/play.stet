@@ -27,6 +27,8 @@ pub fn Play.new(level_index: Int) -> Play {
 
 pub fn Play.level(self) -> read Level { levels[@level_index] }
 
+pub fn Play.drop(edit self) { @trip.drop() }
+
 pub fn Play.pass_time(edit self, seconds: F64, keys: Keys) -> List<Happening> {
   var happenings = List<Happening>()
   @spare_seconds += seconds

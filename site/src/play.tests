@@ -14,7 +14,7 @@ test "the camera stops at the ends of the street" {
   game.pan(-9000.0, 1000.0)
   expect game.camera_x == 500.0
   game.pan(9000.0, 1000.0)
-  expect game.camera_x == 96.0 * 50.0 - 500.0
+  expect game.camera_x == 100.0 * 50.0 - 500.0
 }
 
 test "landing throws off some ink, which soon dries" {

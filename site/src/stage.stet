@@ -3,6 +3,7 @@ import browser
 import ./game
 import ./paint/backdrop { Backdrop }
 import ./paint/brush { Brush }
+import ./paint/parade { paint_parade }
 import ./paint/scene { paint_scene }
 import ./paint/scenery { paint_scenery }
 import ./paint/sheet { Sheet, cell_size, page_height }
@@ -55,9 +56,26 @@ fn animate(canvas: HTMLCanvasElement) {
 }
 
 fn paint_frame(tip: Brush, sheets: Sheets, view_width: F64, seconds: F64) {
-  paint_scene(tip, game.current, sheets.sky, sheets.street, view_width, seconds)
+  if game.screen == :street {
+    paint_scene(tip, game.current, sheets.sky, sheets.street, view_width, seconds)
+  } else {
+    paint_parade(tip, game.word, sheets.sky, view_width, seconds)
+  }
 }
 
-pub view Stage(label: Str) {
-  <canvas class="stage" role="img" aria-label={label} on.mount={await animate(element)}></canvas>
+pub view Stage() {
+  live label = if game.screen == :street {
+    "{game.current.level().name}, where you are {game.word.phrase}"
+  } else {
+    "The mayor leads {game.word.phrase} through the parade"
+  }
+
+  <canvas
+    id="stage"
+    class="stage"
+    tabindex="-1"
+    role="img"
+    aria-label={@label}
+    on.mount={await animate(element)}
+  ></canvas>
 }

@@ -24,10 +24,11 @@ pub fn Backdrop.paint(
   view_width: F64,
   seconds: F64,
   fireworks: Int = 3,
+  shops_y: F64 = 0.0,
 ) {
   @sky.repeat(tip, scrolled * 0.1, view_width)
   for index in 0..fireworks { firework(tip, seconds / 2.6 + F64(index) * 7.37, view_width) }
-  @shops.repeat(tip, scrolled * 0.4, view_width)
+  tip.at(0, shops_y, () => @shops.repeat(tip, scrolled * 0.4, view_width))
 }
 
 fn paint_sky(tip: Brush) {

@@ -17,8 +17,8 @@ pub const lather_lane = Level {
     Barber("Uncle Bo", [(:coat, :note)]),
     Barber("Honest Pim", [(:note, :goat)]),
   ]),
-  endings: [:goat, :coat, :note],
-  true_route: Route.parse("R32 r8 R8 r16 R104 r152 l3 r216 l15 R56 L16 N8 R48 L8 N16 R40 r71"),
+  endings: [:goat, :note],
+  true_route: Route.parse("R32 r8 R8 r16 R104 r152 l3 R208 l3 R152 l15 R80 r8"),
 }
 
 pub const two_basin_row = Level {

@@ -1,16 +1,16 @@
-................................................................................................
-................................................................................................
-................................................................................................
-............................................................::..................................
-............................................................::..................................
-............................................................::......2...........................
-........................0.............................::....::...######.........................
-....................#######~~~~~~~~#..................::....::...######.............3...........
-....................################...........1......::....::...######...........=====.........
-....................################~~~~~~~~######....::....::...######.........................
-..........###.......##############################....::....::...######.........................
-..........###.......##############################....::....::...######..W....W.................
-......===.###....^^^##############################....::....::...######.........................
-..S.......###.......##############################....::....::...######.....................M...
-##################################################xxxxDDxxxxDDxxx######...........##############
-#######################################################################...........##############
+....................................................................................................
+....................................................................................................
+....................................................................................................
+....................................................................................................
+...........................................................:::......................................
+...........................................................:::......2...............................
+........................0............................:::...:::...######.............................
+....................#######~~~~~~~~#.................:::...:::...######..............3..............
+....................################...........1.....:::...:::...######..............===............
+....................################~~~~~~~~######...:::...:::...######.............................
+..........###.......##############################...:::...:::...######.............................
+..........###.......##############################...:::...:::...######....W.W....W.W...............
+......===.###....^^^##############################...:::...:::...######.............................
+..S.......###.......##############################...:::...:::...######.........................M...
+##################################################xxxDDDxxxDDDxxx######...............##############
+#######################################################################...............##############

@@ -1,0 +1,43 @@
+// The bars above and below the street.
+import icons { Icon }
+import ./captions { advice, gossip }
+import ./game
+
+pub view TopBar() {
+  <header class="bar">
+    <h1>"{game.current.level_index + 1}. {game.current.level().name}"</h1>
+    <Tool label="Last chair" shortcut="R" on.use={game.return_to_chair()}>
+      <Icon name={icons.armchair}/>
+    </Tool>
+    <Tool label="Start over" on.use={game.begin(game.current.level_index)}>
+      <Icon name={icons.rotate_ccw}/>
+    </Tool>
+  </header>
+}
+
+// A tool hands the focus back to the street, so that Space leaps and doesn't press it again.
+view Tool(label: Str, shortcut: Str? = none, on.use, children: view(), ...button) {
+  <button
+    class="ghost"
+    aria-label={label}
+    aria-keyshortcuts={shortcut}
+    ...
+    on.click={
+      Window.focus("stage")
+      on.use()
+    }
+  >
+    children()
+    <span>{label}</span>
+    if shortcut is some(letter) { <kbd>{letter}</kbd> }
+  </button>
+}
+
+pub view Caption() {
+  live news = gossip(game.current.trip, game.current.level().street) else game.current.level().motto
+
+  <footer class="caption" role="status">
+    <p class="advice"><strong>"You are {game.word.phrase}."</strong> " {advice(game.word)}"</p>
+    <p class="gossip">{@news}</p>
+  </footer>
+}

@@ -1,0 +1,43 @@
+// What the page says about each word.
+import ./rules/journey { Journey }
+import ./rules/street { Street }
+import ./rules/words { Word }
+
+pub table advice(word: Word) -> Str {
+  :goat  => "Run with ← → and leap with ↑. Awnings spring you higher."
+  :boat  => "You can't leap. Slide with ← → and sail the basins."
+  :coat  => "Step off an edge to glide, and linger over a dryer to rise."
+  :note  => "You can't stop bouncing. Steer from one whistler to the next."
+  :cat   => "Hold ↑ to climb a striped pole, and lean away to leap off it."
+  :hat   => "Hold ↑ to skim dead level across a gap. Let go to drop."
+  :bat   => "You fall upward. Keep a roof over you, and hold ↑ to swoop."
+  :ghost => "Paper can't stop you, and it can't hold you up either."
+  :toast => "Press ↑ to pop up, very high. You can barely steer."
+  :post  => "Press ↑ at a letterbox to come out of the one that matches."
+}
+
+pub table couplet(word: Word) -> (Str, Str) {
+  :goat  => ("It ate his speech, his sash, his float.", "It's true, it's true: he has a goat.")
+  :boat  => ("Nine miles from river, pond or moat,", "he hauls, with dignity, a boat.")
+  :coat  => ("It waves. It bows. It wins the vote.", "There's no one in it. It's a coat.")
+  :note  => ("The band went home. He clears his throat,", "and holds, for three whole streets, one note.")
+  :cat   => ("He said “This way!” and down it sat.", "No mayor has ever led a cat.")
+  :hat   => ("A leash, a bowl, a little pat:", "he's very gentle with his hat.")
+  :bat   => ("He's now a sort of acrobat.", "Look up, and wave. He has a bat.")
+  :ghost => ("The crowd sees little, or at most", "a pale man with a paler ghost.")
+  :toast => ("The pigeons came from coast to coast", "to watch the mayor propose his toast.")
+  :post  => ("Ten years' complaints, a mighty host,", "at last catch up with him by post.")
+}
+
+// The latest news of a journey, once there is any.
+pub fn gossip(trip: Journey, lane: Street) -> Text? {
+  if trip.phase is :fallen(_) {
+    index = trip.last_chair() else return "Dropped! Back to the start."
+    return "Dropped! Back to {lane.chairs[index].barber.name}'s chair."
+  }
+
+  sitting = try trip.sittings.last()
+  name = lane.chairs[sitting.chair].barber.name
+  verb = if sitting.heard == sitting.told { "hears it right" } else { "whispers" }
+  "{name} {verb}: “{sitting.heard.rumor()}.”"
+}

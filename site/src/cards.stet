@@ -1,0 +1,40 @@
+// The cards that lie over a parade: one to welcome the player, and one after each street.
+import ./captions { couplet }
+import ./game
+import ./rules/town { levels }
+import ./rules/words { truth }
+
+pub view Welcome() {
+  <section class="notice">
+    <h1 class="sr-only">"The Mayor Has a Goat"</h1>
+    <p class="verse">"You are a secret, loose in a street of barbers on festival eve."</p>
+    <p>
+      "Every barber will mishear you, and you can move only as the thing that he heard. "
+      "Whatever reaches the last chair, the mayor must lead through the parade."
+    </p>
+    <footer>
+      <button class="primary" autofocus on.click={game.begin(0)}>"Slip out"</button>
+    </footer>
+  </section>
+}
+
+pub view Verdict() {
+  live index = game.current.level_index
+  live is_true = game.word == truth
+
+  <section class="notice">
+    <h1 class.seal={@is_true}>
+      if @is_true { "Truth restored" } else { "Not quite the truth" }
+    </h1>
+    <p class="verse">{couplet(game.word).0} <br/> " {couplet(game.word).1}"</p>
+    <p class="chain">{game.current.trip.chain().map(word => word.name).join(" → ")}</p>
+    <footer>
+      <button on.click={game.begin(@index)}>
+        if @is_true { "Play again" } else { "Try for the goat" }
+      </button>
+      if @index + 1 < levels.size {
+        <button class="primary" autofocus on.click={game.begin(@index + 1)}>"Next street"</button>
+      }
+    </footer>
+  </section>
+}
