@@ -97,3 +97,49 @@ h1, h2, p { margin: 0 }
 .notice footer { display: flex; flex-wrap: wrap; gap: 0.5rem; justify-content: center }
 .seal { background: var(--vermilion); color: var(--paper) }
 .verse { font-size: 1.35rem; font-style: italic }
+
+/* The directory of streets. */
+
+.directory {
+  width: min(58rem, 94vw);
+  max-width: none;
+  border-inline: 7px solid var(--timber);
+  background: var(--paper);
+  color: var(--ink);
+}
+
+.directory header { display: flex; gap: 1rem; align-items: start; justify-content: space-between }
+
+.streets {
+  display: grid;
+  grid-template-columns: repeat(auto-fill, minmax(14.5rem, 1fr));
+  gap: 0.7rem;
+}
+
+.street {
+  display: grid;
+  gap: 0.5rem;
+  align-content: start;
+  justify-content: start;
+  padding: 0.7rem 0.8rem;
+  border: 1px solid #d8c7a4;
+  background: #fdf8ea;
+  text-align: left;
+}
+
+.street:hover { border-color: var(--vermilion) }
+.stamps { display: flex; flex-wrap: wrap; gap: 0.3rem }
+
+.stamp {
+  display: grid;
+  place-items: center;
+  width: 2.7rem;
+  height: 2.7rem;
+  border: 1.5px dashed;
+  border-radius: 4px;
+  color: var(--faded);
+}
+
+canvas.stamp { border-style: solid }
+.stamp.truth { color: var(--vermilion) }
+canvas.stamp.truth { background: #f8dc9a }

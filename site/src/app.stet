@@ -3,6 +3,7 @@ import browser
 import ./bars { Caption, TopBar }
 import ./cards { Verdict, Welcome }
 import ./controls { control_for }
+import ./directory { Directory }
 import ./game
 import ./stage { Stage }
 
@@ -19,15 +20,18 @@ fn on_key_down(event: KeyEvent) {
     event.prevent_default()
     game.press(event.code, control)
   } else if not event.repeat {
-    run_shortcut(event.key.lower_ascii())
+    run_shortcut(event)
   }
 }
 
-fn run_shortcut(letter: Str) {
-  match letter {
+fn run_shortcut(event: KeyEvent) {
+  match event.key.lower_ascii() {
     "r" => game.return_to_chair()
-    else => {}
+    "escape" => game.open_directory()
+    else => return
   }
+
+  event.prevent_default()
 }
 
 view Page() {
@@ -43,5 +47,6 @@ view Page() {
       :street => <Caption/>
       :parade => <Verdict/>
     }
+    if game.is_directory_open { <Directory/> }
   </main>
 }

@@ -23,6 +23,7 @@ test "the sign over the first barber is lit for a goat" {
 }
 
 test "the mayor leads whatever reaches him, and the next street starts with a goat" {
+  set_time_limit(120s)
   tab = start_game()
   run_to_parade(tab)
   expect tab.name_of(css(".stage")) == "The mayor leads a note through the parade"

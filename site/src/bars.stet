@@ -12,6 +12,7 @@ pub view TopBar() {
     <Tool label="Start over" on.use={game.begin(game.current.level_index)}>
       <Icon name={icons.rotate_ccw}/>
     </Tool>
+    <Tool label="Streets" on.use={game.open_directory()}><Icon name={icons.signpost}/></Tool>
   </header>
 }
 

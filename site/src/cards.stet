@@ -5,6 +5,8 @@ import ./rules/town { levels }
 import ./rules/words { truth }
 
 pub view Welcome() {
+  live next = game.parades.next_level(levels)
+
   <section class="notice">
     <h1 class="sr-only">"The Mayor Has a Goat"</h1>
     <p class="verse">"You are a secret, loose in a street of barbers on festival eve."</p>
@@ -13,7 +15,10 @@ pub view Welcome() {
       "Whatever reaches the last chair, the mayor must lead through the parade."
     </p>
     <footer>
-      <button class="primary" autofocus on.click={game.begin(0)}>"Slip out"</button>
+      <button class="primary" autofocus on.click={game.begin(@next)}>
+        if @next == 0 { "Slip out" } else { "On to {levels[@next].name}" }
+      </button>
+      <button on.click={game.open_directory()}>"Streets"</button>
     </footer>
   </section>
 }
@@ -32,6 +37,7 @@ pub view Verdict() {
       <button on.click={game.begin(@index)}>
         if @is_true { "Play again" } else { "Try for the goat" }
       </button>
+      <button on.click={game.open_directory()}>"Streets"</button>
       if @index + 1 < levels.size {
         <button class="primary" autofocus on.click={game.begin(@index + 1)}>"Next street"</button>
       }

@@ -1,13 +1,19 @@
 // The page's state, and everything that changes it.
+import storage
 import ./controls { Control, Holds }
 import ./play { Play }
+import ./rules/album { Album, Parade }
 
 pub type Screen = title | street | parade
 
 pub var screen = Screen.title
 pub var current = Play(0)
 pub var holds = Holds()
+pub var is_directory_open = false
 
+live saved_album = storage.slot("album", Album {})
+
+pub live parades = @saved_album.value
 pub live word = @current.trip.word
 
 pub fn press(source: Str, control: Control) { @holds.press(source, control) }
@@ -25,14 +31,28 @@ task release_keys {
 pub fn begin(level_index: Int) {
   @current = Play(level_index)
   @screen = :street
+  @is_directory_open = false
   Window.focus("stage")
 }
 
 pub fn return_to_chair() { @current.drop() }
 
 pub fn pass_time(seconds: F64, view_width: F64) {
-  if @screen != :street { return }
+  if @screen != :street or @is_directory_open { return }
   happenings = @current.pass_time(seconds, @holds.keys())
   @current.follow(seconds, view_width)
-  if happenings.has(:arrived) { @screen = :parade }
+  if happenings.has(:arrived) { start_parade() }
 }
+
+fn start_parade() {
+  parade = Parade { street: @current.level().name, word: @word }
+  @screen = :parade
+  @saved_album.change(it => it.record(parade))
+}
+
+pub fn open_directory() {
+  @is_directory_open = true
+  @holds = Holds()
+}
+
+pub fn close_directory() { @is_directory_open = false }

@@ -1,0 +1,58 @@
+// The list of streets, with the parades that each has had.
+import browser
+import widgets/dialog
+import ./game
+import ./paint/brush { Brush, Placing }
+import ./paint/figures { Pose, paint_figure }
+import ./rules/town { levels }
+import ./rules/words { Word, truth }
+
+pub view Directory() {
+  <dialog.Dialog class="directory" aria-label="Directory" on.close={game.close_directory()}>
+    <header>
+      <hgroup>
+        <h2>"The barbers' quarter"</h2>
+        <Tally/>
+      </hgroup>
+      <button type="button" on.click={game.close_directory()}>"Close"</button>
+    </header>
+    <div class="streets">
+      for index in 0..levels.size { <StreetButton index={index}/> }
+    </div>
+  </dialog.Dialog>
+}
+
+pub view Tally() {
+  <p class="tally">
+    "Truth restored in {game.parades.truth_count(levels)} of {levels.size} streets. "
+    "The mayor has led {game.parades.word_count()} of {Word.all.size} things."
+  </p>
+}
+
+view StreetButton(index: Int) {
+  <button type="button" class="plain street" on.click={game.begin(index)}>
+    <strong>"{index + 1}. {levels[index].name}"</strong>
+    <span class="stamps">
+      for word in Word.all {
+        if game.parades.has(levels[index], word) {
+          <canvas
+            class="stamp"
+            class.truth={word == truth}
+            width="120"
+            height="120"
+            role="img"
+            aria-label={word.name}
+            on.mount={paint_stamp(element, word)}
+          ></canvas>
+        } else if levels[index].endings.has(word) {
+          <span class="stamp" class.truth={word == truth} title="A parade still to find">"?"</span>
+        }
+      }
+    </span>
+  </button>
+}
+
+fn paint_stamp(canvas: HTMLCanvasElement, word: Word) {
+  tip = Brush { pen: canvas.get_context("2d") else return }
+  tip.place(Placing { x: 58, y: 102, size: 0.8 }, () => paint_figure(tip, word, Pose {}))
+}
