@@ -65,6 +65,7 @@ fn paint_detail(tip: Brush, cell: Cell) {
     :shelf => shelf(tip, cell)
     :awning => awning(tip, cell)
     :dryer => dryer(tip)
+    :pole => pole(tip, cell)
     else => {}
   }
 }
@@ -149,4 +150,15 @@ fn dryer(tip: Brush) {
   tip.oval(soot, 25, 3, 25, 7)
   tip.oval(gold, 25, 2, 19, 4)
   for x in [16.0, 25.0, 34.0] { tip.stroke(paper, 3, [(x, 16), (x, 26)]) }
+}
+
+fn pole(tip: Brush, cell: Cell) {
+  tip.block("#fffaf0", 15, -0.7, 20, 51.4)
+  for (y, color) in [(12.0, vermilion), (37.0, indigo)] {
+    tip.stroke(color, 10, [(19, y + 5.0), (38, y - 7.0)])
+  }
+
+  for x in [15.0, 35.0] { tip.stroke(soot, 3.5, [(x, 0), (x, 52)]) }
+  if cell.above != :pole { tip.dab(gold, 25, 0, 13) }
+  if cell.below != :pole { tip.dab(gold, 25, 50, 13) }
 }

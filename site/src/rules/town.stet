@@ -1,4 +1,5 @@
 // All of the levels, in the order that they're played.
+import ./at_levels
 import ./level { Level }
 import ./oat_levels
 import ./words { Word }
@@ -7,6 +8,9 @@ pub const levels: List<Level> = [
   oat_levels.lather_lane,
   oat_levels.two_basin_row,
   oat_levels.whistlers_yard,
+  at_levels.striped_pole_alley,
+  at_levels.belfry_arcade,
+  at_levels.hatters_cross,
 ]
 
 // The build plays each recorded route through the real rules to work this out.
