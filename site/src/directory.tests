@@ -11,7 +11,7 @@ test "a parade is stamped in the directory, and is still there after a reload" {
   expect tab.is_visible("On to Two Basin Row")
   tab.click("Streets")
   expect tab.texts(css(".tally"))
-    == ["Truth restored in 0 of 6 streets. The mayor has led 1 of 10 things."]
+    == ["Truth restored in 0 of 9 streets. The mayor has led 1 of 10 things."]
   expect tab.name_of(css(".street:first-child canvas")) == "note"
   expect tab.texts(css(".street:first-child span.stamp")) == ["?"]
   tab.click(css(".street:nth-child(3)"))

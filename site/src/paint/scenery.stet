@@ -1,8 +1,8 @@
 // The parts of a street that never move. Each tile is painted from its own top left corner.
 import ../rules/street { Street, Tile, row_count }
 import ./brush { Brush, scatter }
-import ./colors { gold, indigo, jade, paper, slate, soot, timber, vermilion }
-import ./sheet { cell_size }
+import ./colors { gold, indigo, jade, paper, plum, slate, soot, timber, vermilion }
+import ./sheet { cell_size, point_of }
 
 const masonry = "#8b8794"
 
@@ -22,6 +22,10 @@ pub fn paint_scenery(tip: Brush, lane: Street) {
   each_cell(tip, lane, cell => if cell.tile == :whistler { stilts(tip, lane, cell) })
   each_cell(tip, lane, cell => paint_ground(tip, cell))
   each_cell(tip, lane, cell => paint_detail(tip, cell))
+  for box in lane.letterboxes {
+    (x, y) = point_of(box.spot)
+    tip.at(x, y, () => letterbox(tip, box.pair))
+  }
 }
 
 fn each_cell(tip: Brush, lane: Street, paint: fn(Cell)) {
@@ -65,6 +69,7 @@ fn paint_detail(tip: Brush, cell: Cell) {
     :shelf => shelf(tip, cell)
     :awning => awning(tip, cell)
     :dryer => dryer(tip)
+    :screen => screen(tip, cell)
     :pole => pole(tip, cell)
     else => {}
   }
@@ -161,4 +166,24 @@ fn pole(tip: Brush, cell: Cell) {
   for x in [15.0, 35.0] { tip.stroke(soot, 3.5, [(x, 0), (x, 52)]) }
   if cell.above != :pole { tip.dab(gold, 25, 0, 13) }
   if cell.below != :pole { tip.dab(gold, 25, 50, 13) }
+}
+
+fn screen(tip: Brush, cell: Cell) {
+  tip.block("#fffaf0cc", 0, 0, 50, 50)
+  for at in [0.0, 25.0, 50.0] {
+    width = if at == 25.0 { 2.0 } else { 4.0 }
+    tip.stroke(timber, width, [(at, 0), (at, 51)])
+    tip.stroke(timber, width, [(0, at), (51, at)])
+  }
+
+  tip.dab("#e58f9a99", 10.0 + scatter(cell.seed) * 30.0, 10.0 + scatter(cell.seed + 0.5) * 30.0, 5)
+}
+
+// Twins have the same color, and the same number of studs for those who can't tell colors apart.
+fn letterbox(tip: Brush, pair: Int) {
+  tip.wash([vermilion, indigo, jade, plum][pair], [(-20, -72), (20, -72), (20, 6), (-20, 6)])
+  tip.stroke(soot, 8, [(-22, -56), (0, -60), (28, -56)])
+  tip.stroke(soot, 8, [(-20, -3), (26, -3)])
+  tip.block(soot, -12, -48, 24, 6)
+  for stud in 0..=pair { tip.dab(paper, F64(stud) * 8.0 - F64(pair) * 4.0, -26, 3.2) }
 }

@@ -1,5 +1,6 @@
 // All of the levels, in the order that they're played.
 import ./at_levels
+import ./oast_levels
 import ./level { Level }
 import ./oat_levels
 import ./words { Word }
@@ -11,6 +12,9 @@ pub const levels: List<Level> = [
   at_levels.striped_pole_alley,
   at_levels.belfry_arcade,
   at_levels.hatters_cross,
+  oast_levels.paper_screen_court,
+  oast_levels.dead_letter_close,
+  oast_levels.mayors_mile,
 ]
 
 // The build plays each recorded route through the real rules to work this out.

@@ -29,3 +29,7 @@ test "every mishearing sounds like the word, and no sign lists a word twice" {
     expect Set.of(mishearings.map(it => it.told)).size == mishearings.size
   }
 }
+
+test "every word has a parade in some street" (word: Word) {
+  expect levels.any(it => it.endings.has(word))
+}

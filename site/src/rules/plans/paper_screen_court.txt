@@ -1,0 +1,16 @@
+..........####..........................................................
+..........####..........................................................
+..........####..........................................................
+..........####..........................................................
+..........####.............................2............................
+..........####..........................######%%%%%%%%%%%%%%%%%.........
+..........####..........................######................%.........
+..........####..........................######................%.........
+..........####.......................===######................%.........
+...........%%...........................######..===...........%.........
+...........%%...........................######..........3...............
+...........%%...........................######........=====.............
+...........%%...........................######..........................
+..S...0....%%............##......1......######xxxxxxxxxxxxxx........M...
+#################%%%##%%%##%%%##########################################
+#################...##...##...##########################################
