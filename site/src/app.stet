@@ -26,6 +26,7 @@ fn on_key_down(event: KeyEvent) {
 
 fn run_shortcut(event: KeyEvent) {
   match event.key.lower_ascii() {
+    "l" => game.toggle_looking()
     "r" => game.return_to_chair()
     "escape" => game.open_directory()
     else => return

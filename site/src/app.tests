@@ -55,3 +55,33 @@ test "after a tool is clicked, Space leaps and doesn't use the tool again" {
   wait(300ms)
   expect not is_goat_at_start(tab)
 }
+
+test "looking ahead moves the view and not the goat" {
+  tab = start_game()
+  tab.press("l")
+  tab.key_down("right")
+  wait(1s)
+  tab.key_up("right")
+  expect tab.is_visible("Looking ahead.") and not is_goat_at_start(tab)
+  tab.click("Look ahead")
+  wait(2s)
+  expect tab.is_visible("You are a goat.") and is_goat_at_start(tab)
+}
+
+test "a demonstration earns no parade, and gives the player's own journey back" {
+  set_time_limit(120s)
+  tab = start_game()
+  run_to_first_chair(tab)
+  tab.key_up("right")
+  tab.click("Show me")
+  wait_for(tab, "Tall Osric whispers: “the mayor has a coat.”")
+  if each(true, false) {
+    tab.press("left")
+  } else {
+    wait_for(tab, "Honest Pim whispers: “the mayor has a goat.”")
+    wait(4s)
+  }
+
+  expect tab.is_visible("You are a boat.")
+  expect tab.stored(:local, "album") is none
+}

@@ -6,11 +6,26 @@ import ./game
 pub view TopBar() {
   <header class="bar">
     <h1>"{game.current.level_index + 1}. {game.current.level().name}"</h1>
+    <Tool
+      label="Look ahead"
+      shortcut="L"
+      aria-pressed={game.mode is :looking}
+      on.use={game.toggle_looking()}
+    >
+      <Icon name={icons.eye}/>
+    </Tool>
     <Tool label="Last chair" shortcut="R" on.use={game.return_to_chair()}>
       <Icon name={icons.armchair}/>
     </Tool>
     <Tool label="Start over" on.use={game.begin(game.current.level_index)}>
       <Icon name={icons.rotate_ccw}/>
+    </Tool>
+    <Tool
+      label="Show me"
+      aria-pressed={game.mode is :watching(_)}
+      on.use={game.toggle_demonstration()}
+    >
+      <Icon name={icons.footprints}/>
     </Tool>
     <Tool label="Streets" on.use={game.open_directory()}><Icon name={icons.signpost}/></Tool>
   </header>
@@ -38,7 +53,19 @@ pub view Caption() {
   live news = gossip(game.current.trip, game.current.level().street) else game.current.level().motto
 
   <footer class="caption" role="status">
-    <p class="advice"><strong>"You are {game.word.phrase}."</strong> " {advice(game.word)}"</p>
+    <p class="advice">
+      match game.mode {
+        :playing => {
+          <strong>"You are {game.word.phrase}."</strong> " {advice(game.word)}"
+        }
+        :looking => {
+          <strong>"Looking ahead."</strong> " Unroll the street with ← →, and press ↑ to go on."
+        }
+        :watching(_) => {
+          <strong>"Here's one true way."</strong> " Move to go back to where you were."
+        }
+      }
+    </p>
     <p class="gossip">{@news}</p>
   </footer>
 }

@@ -4,9 +4,15 @@ import ./controls { Control, Holds }
 import ./play { Play }
 import ./rules/album { Album, Parade }
 
+const looking_speed = 1100.0
+
 pub type Screen = title | street | parade
 
+// While a demonstration runs, the player's own journey is kept for them.
+pub type Mode = playing | looking | watching(own: Play)
+
 pub var screen = Screen.title
+pub var mode = Mode.playing
 pub var current = Play(0)
 pub var holds = Holds()
 pub var is_directory_open = false
@@ -16,7 +22,10 @@ live saved_album = storage.slot("album", Album {})
 pub live parades = @saved_album.value
 pub live word = @current.trip.word
 
-pub fn press(source: Str, control: Control) { @holds.press(source, control) }
+pub fn press(source: Str, control: Control) {
+  if @mode is :watching(_) or control == :leap { resume() }
+  @holds.press(source, control)
+}
 
 pub fn release(source: Str) { @holds.release(source) }
 
@@ -31,17 +40,45 @@ task release_keys {
 pub fn begin(level_index: Int) {
   @current = Play(level_index)
   @screen = :street
+  @mode = :playing
   @is_directory_open = false
   Window.focus("stage")
 }
 
-pub fn return_to_chair() { @current.drop() }
+pub fn return_to_chair() {
+  resume()
+  @current.drop()
+}
+
+pub fn toggle_looking() {
+  was_looking = @mode is :looking
+  resume()
+  if not was_looking { @mode = :looking }
+}
+
+pub fn toggle_demonstration() {
+  if @mode is :watching(_) { return resume() }
+  demonstration = Play.demonstration(@current.level_index)
+  @mode = :watching(replace(edit @current, demonstration))
+}
+
+fn resume() {
+  if @mode is :watching(own) { @current = own }
+  @mode = :playing
+}
 
 pub fn pass_time(seconds: F64, view_width: F64) {
   if @screen != :street or @is_directory_open { return }
-  happenings = @current.pass_time(seconds, @holds.keys())
+  keys = @holds.keys()
+  if @mode is :looking {
+    return @current.pan(F64(keys.lean.sign) * looking_speed * seconds, view_width)
+  }
+
+  happenings = @current.pass_time(seconds, keys)
   @current.follow(seconds, view_width)
-  if happenings.has(:arrived) { start_parade() }
+  if happenings.has(:arrived) {
+    if @mode is :watching(_) { resume() } else { start_parade() }
+  }
 }
 
 fn start_parade() {

@@ -6,6 +6,7 @@ import ./rules/body { Body }
 import ./rules/journey { Happening, Journey }
 import ./rules/level { Level }
 import ./rules/motion { Keys, ticks_per_second }
+import ./rules/route { Route }
 import ./rules/town { levels }
 
 const tick_seconds: F64 = 1.0 / F64(ticks_per_second)
@@ -16,6 +17,7 @@ pub type Play {
   pub readonly trip: Journey,
   pub readonly camera_x: F64 = 0.0,
   pub readonly splashes: List<Splash> = [],
+  script: Route? = none,
   earlier_body: Body,
   spare_seconds: F64 = 0.0,
 }
@@ -23,6 +25,11 @@ pub type Play {
 pub fn Play.new(level_index: Int) -> Play {
   trip = Journey(levels[level_index].street)
   Play { level_index, earlier_body: trip.body, trip }
+}
+
+// A journey that follows the level's true route, whatever keys are held.
+pub fn Play.demonstration(level_index: Int) -> Play {
+  Play { ..Play(level_index), script: levels[level_index].true_route }
 }
 
 pub fn Play.level(self) -> read Level { levels[@level_index] }
@@ -45,7 +52,12 @@ pub fn Play.pass_time(edit self, seconds: F64, keys: Keys) -> List<Happening> {
 fn Play.tick(edit self, keys: Keys) -> Happening? {
   lane = levels[@level_index].street
   @earlier_body = @trip.body
-  happening = try @trip.step(lane, keys)
+  happening = try (if edit @script is some(script) {
+    script.play(edit @trip, lane)
+  } else {
+    @trip.step(lane, keys)
+  })
+
   if happening is :returned | :did(:posted) { @earlier_body = @trip.body }
   (x, y) = @position()
   @splashes.push(Splash { at: (x, y - 10.0), drop_count: drops_for(happening) })
