@@ -95,6 +95,7 @@ h1, h2, p { margin: 0 }
 }
 
 .notice footer { display: flex; flex-wrap: wrap; gap: 0.5rem; justify-content: center }
+:is(.notice footer, .directory header) button:not(.primary, :hover) { background: #ecdcb8 }
 .seal { background: var(--vermilion); color: var(--paper) }
 .verse { font-size: 1.35rem; font-style: italic }
 
@@ -108,7 +109,7 @@ h1, h2, p { margin: 0 }
   color: var(--ink);
 }
 
-.directory header { display: flex; gap: 1rem; align-items: start; justify-content: space-between }
+.directory header { display: flex; flex-wrap: nowrap; align-items: start; justify-content: space-between }
 
 .streets {
   display: grid;
@@ -143,3 +144,65 @@ h1, h2, p { margin: 0 }
 canvas.stamp { border-style: solid }
 .stamp.truth { color: var(--vermilion) }
 canvas.stamp.truth { background: #f8dc9a }
+
+/* Phones and touch screens. */
+
+.pad {
+  position: absolute;
+  inset: auto 0 0;
+  display: none;
+  gap: 0.6rem;
+  align-items: center;
+  padding: 0.6rem;
+  pointer-events: none;
+}
+
+.pad button {
+  width: 4.2rem;
+  height: 4.2rem;
+  border: 2px solid var(--soot);
+  border-radius: 50%;
+  background: #fdf8eabb;
+  font-size: 1.7rem;
+  pointer-events: auto;
+  touch-action: none;
+  -webkit-user-select: none;
+  user-select: none;
+}
+
+.pad button:last-child { margin-left: auto }
+.pad button.held { background: var(--vermilion); color: var(--paper) }
+
+@media (pointer: coarse) {
+  .pad { display: flex }
+}
+
+@media (pointer: coarse) and (orientation: landscape) {
+  .caption { padding-inline: 10rem 5.5rem }
+}
+
+@media (max-width: 1050px) {
+  .bar button > span, .bar kbd { display: none }
+  .advice { font-size: 1rem }
+  .gossip { font-size: 0.9rem }
+}
+
+/* A street is always shown at its full height, so a tall stage would show too little of its length. */
+@media (orientation: portrait) {
+  .on-street .stage { max-height: 125vw }
+  .bar h1 { font-size: 1rem }
+  .bar button { min-width: 0; padding-inline: 0.5rem }
+  .caption { height: 5.8rem }
+  .pad { position: static; margin-block: auto }
+  .notice { padding-inline: 0.5rem; font-size: 0.88rem }
+  .verse { font-size: 1.05rem }
+}
+
+@media (max-height: 560px) {
+  .bar { padding-block: 0 }
+  .caption { height: 2.7rem }
+  .gossip { display: none }
+  .notice { bottom: 0; gap: 0.2rem; width: 94vw; padding: 0.3rem; font-size: 0.8rem }
+  .notice h1, .verse { font-size: 0.9rem }
+  .verse br { display: none }
+}

@@ -6,6 +6,7 @@ import ./controls { control_for }
 import ./directory { Directory }
 import ./game
 import ./stage { Stage }
+import ./touch_pad { TouchPad }
 
 fn on_key_down(event: KeyEvent) {
   if event.ctrl or event.alt or event.meta { return }
@@ -45,7 +46,10 @@ view Page() {
     <Stage/>
     match game.screen {
       :title => <Welcome/>
-      :street => <Caption/>
+      :street => {
+        <Caption/>
+        <TouchPad/>
+      }
       :parade => <Verdict/>
     }
     if game.is_directory_open { <Directory/> }

@@ -36,6 +36,7 @@ view Tool(label: Str, shortcut: Str? = none, on.use, children: view(), ...button
   <button
     class="ghost"
     aria-label={label}
+    title={label}
     aria-keyshortcuts={shortcut}
     ...
     on.click={

@@ -85,6 +85,9 @@ fn start_parade() {
   parade = Parade { street: @current.level().name, word: @word }
   @screen = :parade
   @saved_album.change(it => it.record(parade))
+
+  // The touch pad goes with the street, so it would never report that a finger was lifted.
+  @holds = Holds()
 }
 
 pub fn open_directory() {

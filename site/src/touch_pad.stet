@@ -1,0 +1,26 @@
+// Buttons to hold on a touch screen. The style sheet hides them where there's no touch.
+import ./controls { Control }
+import ./game
+
+pub view TouchPad() {
+  <div class="pad" on.contextmenu={event.prevent_default()}>
+    <PadButton control={:left} label="Left" arrow="←"/>
+    <PadButton control={:right} label="Right" arrow="→"/>
+    <PadButton control={:leap} label="Leap" arrow="↑"/>
+  </div>
+}
+
+// The empty pointermove makes the button follow a pointer that slides off it, until it's lifted.
+view PadButton(control: Control, label: Str, arrow: Str) {
+  <button
+    aria-label={label}
+    tabindex="-1"
+    class.held={game.holds.has(control)}
+    on.pointerdown={game.press(label, control)}
+    on.pointermove={}
+    on.pointerup={game.release(label)}
+    on.pointercancel={game.release(label)}
+  >
+    {arrow}
+  </button>
+}

@@ -1,0 +1,46 @@
+import test_tabs { BrowserTab, css, open_blank_tab, wait }
+import ./player { is_goat_at_start, run_to_first_chair, wait_for }
+
+with test_tabs
+
+fn start_on_phone(width: Int, height: Int) -> BrowserTab {
+  tab = open_blank_tab()
+  tab.add_touch_screen()
+  tab.resize(width, height)
+  tab.visit("/")
+  tab.set_frame_rate(10)
+  tab.tap("Slip out")
+  wait(500ms)
+  tab
+}
+
+test "two fingers hold two buttons, and an interrupted touch lets go of both" {
+  tab = start_on_phone(390, 800)
+  expect is_goat_at_start(tab)
+  tab.finger_down("Right", 20.0, 20.0)
+  tab.finger_down("Leap", 20.0, 20.0, finger: 2)
+  wait(500ms)
+  expect tab.count(css(".held")) == 2 and not is_goat_at_start(tab)
+  tab.cancel_touch()
+  expect tab.count(css(".held")) == 0
+}
+
+test "the controls fit a phone, whichever way it's held" {
+  (width, height) = each((360, 640), (844, 390))
+  tab = start_on_phone(width, height)
+  for box in tab.bounding_boxes(css("button")) {
+    expect box.x >= 0.0 and box.x + box.width <= F64(width) and box.y + box.height <= F64(height)
+  }
+}
+
+test "a finger that's down when the parade begins isn't still held in the next street" {
+  set_time_limit(120s)
+  tab = start_on_phone(390, 800)
+  run_to_first_chair(tab)
+  tab.finger_down("Right", 20.0, 20.0)
+  tab.key_up("right")
+  wait_for(tab, "Next street")
+  tab.cancel_touch()
+  tab.tap("Next street")
+  expect tab.is_visible("Right") and tab.count(css(".held")) == 0
+}
