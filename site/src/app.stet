@@ -5,6 +5,7 @@ import ./cards { Verdict, Welcome }
 import ./controls { control_for }
 import ./directory { Directory }
 import ./game
+import ./speaker
 import ./stage { Stage }
 import ./touch_pad { TouchPad }
 
@@ -28,6 +29,7 @@ fn on_key_down(event: KeyEvent) {
 fn run_shortcut(event: KeyEvent) {
   match event.key.lower_ascii() {
     "l" => game.toggle_looking()
+    "m" => speaker.toggle()
     "r" => game.return_to_chair()
     "escape" => game.open_directory()
     else => return

@@ -85,3 +85,12 @@ test "a demonstration earns no parade, and gives the player's own journey back" 
   expect tab.is_visible("You are a boat.")
   expect tab.stored(:local, "album") is none
 }
+
+test "muting lasts until the next visit" {
+  tab = start_game()
+  expect tab.is_visible("Mute")
+  tab.press("m")
+  tab.reload()
+  tab.click("Slip out")
+  expect tab.is_visible("Unmute")
+}

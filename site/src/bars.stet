@@ -2,6 +2,7 @@
 import icons { Icon }
 import ./captions { advice, gossip }
 import ./game
+import ./speaker
 
 pub view TopBar() {
   <header class="bar">
@@ -28,6 +29,13 @@ pub view TopBar() {
       <Icon name={icons.footprints}/>
     </Tool>
     <Tool label="Streets" on.use={game.open_directory()}><Icon name={icons.signpost}/></Tool>
+    <Tool
+      label={if speaker.is_on { "Mute" } else { "Unmute" }}
+      shortcut="M"
+      on.use={speaker.toggle()}
+    >
+      <Icon name={if speaker.is_on { icons.volume_2 } else { icons.volume_x }}/>
+    </Tool>
   </header>
 }
 

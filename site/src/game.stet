@@ -3,6 +3,8 @@ import storage
 import ./controls { Control, Holds }
 import ./play { Play }
 import ./rules/album { Album, Parade }
+import ./speaker
+import ./tunes { sounds_for }
 
 const looking_speed = 1100.0
 
@@ -42,6 +44,7 @@ pub fn begin(level_index: Int) {
   @screen = :street
   @mode = :playing
   @is_directory_open = false
+  speaker.wake()
   Window.focus("stage")
 }
 
@@ -76,6 +79,7 @@ pub fn pass_time(seconds: F64, view_width: F64) {
 
   happenings = @current.pass_time(seconds, keys)
   @current.follow(seconds, view_width)
+  for happening in happenings { speaker.play(sounds_for(happening, @word)) }
   if happenings.has(:arrived) {
     if @mode is :watching(_) { resume() } else { start_parade() }
   }
