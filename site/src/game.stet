@@ -80,15 +80,18 @@ pub fn pass_time(seconds: F64, view_width: F64) {
   happenings = @current.pass_time(seconds, keys)
   @current.follow(seconds, view_width)
   for happening in happenings { speaker.play(sounds_for(happening, @word)) }
-  if happenings.has(:arrived) {
-    if @mode is :watching(_) { resume() } else { start_parade() }
+  if @mode is :watching(_) {
+    if @current.is_over() { resume() }
+  } else if happenings.has(:arrived) {
+    parade = Parade { street: @current.level().name, word: @word }
+    @saved_album.change(it => it.record(parade))
+  } else if @current.is_over() {
+    start_parade()
   }
 }
 
 fn start_parade() {
-  parade = Parade { street: @current.level().name, word: @word }
   @screen = :parade
-  @saved_album.change(it => it.record(parade))
 
   // The touch pad goes with the street, so it would never report that a finger was lifted.
   @holds = Holds()

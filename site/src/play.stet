@@ -12,6 +12,9 @@ import ./rules/town { levels }
 const tick_seconds: F64 = 1.0 / F64(ticks_per_second)
 const camera_lead = 0.1
 
+// A pause in the mayor's chair lets the player stop pressing keys before there's a button to hit.
+const pause_on_arrival = 0.9
+
 pub type Play {
   pub readonly level_index: Int,
   pub readonly trip: Journey,
@@ -20,6 +23,7 @@ pub type Play {
   script: Route? = none,
   earlier_body: Body,
   spare_seconds: F64 = 0.0,
+  seconds_since_arrival: F64 = 0.0,
 }
 
 pub fn Play.new(level_index: Int) -> Play {
@@ -34,10 +38,13 @@ pub fn Play.demonstration(level_index: Int) -> Play {
 
 pub fn Play.level(self) -> read Level { levels[@level_index] }
 
+pub fn Play.is_over(self) -> Bool { @seconds_since_arrival >= pause_on_arrival }
+
 pub fn Play.drop(edit self) { @trip.drop() }
 
 pub fn Play.pass_time(edit self, seconds: F64, keys: Keys) -> List<Happening> {
   var happenings = List<Happening>()
+  if @trip.phase == :arrived { @seconds_since_arrival += seconds }
   @spare_seconds += seconds
   while @spare_seconds >= tick_seconds {
     @spare_seconds -= tick_seconds

@@ -24,3 +24,14 @@ test "landing throws off some ink, which soon dries" {
   _ = game.pass_time(1.0, Keys {})
   expect game.splashes.is_empty()
 }
+
+test "each demonstration ends as a goat, whatever is held, and pauses before it's over" {
+  var game = Play.demonstration(each(0..levels.size))
+  for _ in 0..600 {
+    if game.pass_time(0.1, Keys { lean: :left }).has(:arrived) { break }
+  }
+
+  expect game.trip.phase == :arrived and game.trip.word == :goat and not game.is_over()
+  _ = game.pass_time(1.0, Keys {})
+  expect game.is_over()
+}

@@ -8,6 +8,7 @@ import ./figures { Pose, paint_figure }
 import ./sheet { on_page }
 
 const secret_size = 0.62
+const seat_height = 22.0
 
 pub fn paint_secret(tip: Brush, game: Play, seconds: F64) {
   if game.trip.phase is :seated(ticks_left) and game.trip.sittings.last() is some(sitting) {
@@ -23,7 +24,7 @@ pub fn paint_secret(tip: Brush, game: Play, seconds: F64) {
 fn paint_seated(tip: Brush, sitting: Sitting, progress: F64, seconds: F64) {
   word = if progress < 0.5 { sitting.told } else { sitting.heard }
   wound = (1.25 - (progress - 0.5).abs() * 4.0).clamp(0.0, 1.0)
-  seat_y = -22.0 * min((1.0 - progress) * 10.0, 1.0)
+  seat_y = -seat_height * min((1.0 - progress) * 10.0, 1.0)
   figure = Placing {
     y: seat_y - wound * 28.0,
     size: secret_size * (1.0 - wound),
@@ -55,6 +56,7 @@ fn paint_loose(tip: Brush, game: Play, seconds: F64) {
     placing.heighten = -placing.heighten
   }
 
+  if game.trip.phase == :arrived { placing.y -= seat_height }
   if game.trip.phase is :fallen(ticks_left) {
     placing.opacity = F64(ticks_left * 2 - falling_ticks) / F64(falling_ticks)
   }
