@@ -15,11 +15,15 @@
   --font-heading: var(--font-sans);
 }
 
+body { background: var(--soot) }
+
 main {
   position: relative;
   display: flex;
   flex-direction: column;
+  max-width: 240dvh;
   height: 100dvh;
+  margin-inline: auto;
   overflow: hidden;
   background: var(--paper);
   color: var(--ink);
@@ -44,6 +48,8 @@ h1, h2, p { margin: 0 }
   white-space: nowrap;
 }
 
+.bar [aria-pressed=true] { background: #f3d48a }
+
 .bar h1 {
   flex: 1;
   overflow: hidden;
@@ -66,7 +72,7 @@ h1, h2, p { margin: 0 }
 
 .advice { font-size: 1.2rem }
 .advice strong { color: var(--vermilion) }
-.gossip, .chain { color: var(--faded); font-style: italic }
+.gossip, .chain, .street small { color: var(--faded); font-style: italic }
 
 /* The card over a parade. */
 

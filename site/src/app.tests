@@ -1,7 +1,10 @@
+import json
 import test_tabs { css, wait }
 import ./player {
   has_ink_at, is_goat_at_start, run_to_first_chair, run_to_parade, start_game, wait_for,
 }
+import ./rules/album { Album, Parade }
+import ./rules/town { levels }
 
 with test_tabs
 
@@ -93,4 +96,37 @@ test "muting lasts until the next visit" {
   tab.reload()
   tab.click("Slip out")
   expect tab.is_visible("Unmute")
+}
+
+test "the goat earns the seal, and the last one to be found says so" {
+  set_time_limit(120s)
+  (others_done, heading) = each((7, "Truth restored"), (8, "Truth restored in every street"))
+  tab = start_game()
+  parades = levels[1..1 + others_done].map(it => Parade { street: it.name, word: :goat })
+  tab.store(:local, "album", json.encode(Album { parades }))
+  run_to_first_chair(tab)
+  wait_for(tab, "You are a note.")
+
+  // Easing off over the last shelf drops the note into Honest Pim's chair.
+  wait(3800ms)
+  tab.key_up("right")
+  wait_for(tab, "You are a goat.")
+  tab.key_down("right")
+  wait_for(tab, heading)
+  expect tab.texts(css(".chain")) == ["goat → boat → coat → note → goat"]
+  expect tab.name_of(css(".stage")) == "The mayor leads a goat through the parade"
+}
+
+test "a key that's let go in another window doesn't stay held" {
+  tab = start_game()
+  tab.key_down("right")
+  tab.hide()
+  tab.show()
+  wait(1s)
+  expect is_goat_at_start(tab)
+}
+
+test "clicking about at random breaks nothing" {
+  set_time_limit(120s)
+  start_game().run_random_steps(30)
 }

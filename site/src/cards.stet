@@ -25,11 +25,19 @@ pub view Welcome() {
 
 pub view Verdict() {
   live index = game.current.level_index
+  live unfinished = game.parades.next_level(levels)
+  live is_town_true = game.parades.truth_count(levels) == levels.size
   live is_true = game.word == truth
 
   <section class="notice">
     <h1 class.seal={@is_true}>
-      if @is_true { "Truth restored" } else { "Not quite the truth" }
+      if not @is_true {
+        "Not quite the truth"
+      } else if @is_town_true {
+        "Truth restored in every street"
+      } else {
+        "Truth restored"
+      }
     </h1>
     <p class="verse">{couplet(game.word).0} <br/> " {couplet(game.word).1}"</p>
     <p class="chain">{game.current.trip.chain().map(word => word.name).join(" → ")}</p>
@@ -40,6 +48,10 @@ pub view Verdict() {
       <button on.click={game.open_directory()}>"Streets"</button>
       if @index + 1 < levels.size {
         <button class="primary" autofocus on.click={game.begin(@index + 1)}>"Next street"</button>
+      } else if @unfinished != @index and not @is_town_true {
+        <button class="primary" autofocus on.click={game.begin(@unfinished)}>
+          "Back to {levels[@unfinished].name}"
+        </button>
       }
     </footer>
   </section>

@@ -49,6 +49,7 @@ view StreetButton(index: Int) {
         }
       }
     </span>
+    <small>{levels[index].motto}</small>
   </button>
 }
 

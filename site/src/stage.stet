@@ -1,7 +1,7 @@
 // The canvas, and the loop that moves the game on and paints each frame.
 import browser
 import ./game
-import ./paint/backdrop { Backdrop }
+import ./paint/backdrop { Backdrop, Hour }
 import ./paint/brush { Brush }
 import ./paint/parade { paint_parade }
 import ./paint/scene { paint_scene }
@@ -21,7 +21,8 @@ fn Sheets.new(level_index: Int, pixels_per_unit: F64) -> Sheets {
   lane = levels[level_index].street
   street =
     Sheet(F64(lane.column_count) * cell_size, pixels_per_unit, tip => paint_scenery(tip, lane))
-  Sheets { level_index, pixels_per_unit, sky: Backdrop(pixels_per_unit), street }
+  hour = Hour.all[level_index * Hour.all.size / levels.size]
+  Sheets { level_index, pixels_per_unit, sky: Backdrop(hour, pixels_per_unit), street }
 }
 
 // Matches the canvas's pixels to its size on the screen, and returns the pixels in a unit.
@@ -51,8 +52,13 @@ fn animate(canvas: HTMLCanvasElement) {
     }
 
     tip.pen.set_transform(pixels_per_unit, 0, 0, pixels_per_unit, 0, 0)
-    paint_frame(tip, sheets, view_width, now / 1000.0)
+    paint_frame(tip, sheets, view_width, decoration_seconds(now))
   }
+}
+
+// The fireworks, sparks and confetti stand still for someone who has asked for less motion.
+fn decoration_seconds(frame_ms: F64) -> F64 {
+  if Window.matches_media("(prefers-reduced-motion: reduce)") { 1.0 } else { frame_ms / 1000.0 }
 }
 
 fn paint_frame(tip: Brush, sheets: Sheets, view_width: F64, seconds: F64) {

@@ -8,11 +8,18 @@ import ./sheet { Sheet, page_height }
 const sheet_width = 2400.0
 const shop_width = 240.0
 
+// The evening wears on as the player goes from street to street.
+pub table Hour | zenith: Str | middle: Str | horizon: Str {
+  sunset       | "#8e9dbd"   | "#d5bfc0"   | "#f6d6b0"
+  twilight     | "#7c72ab"   | "#bb98ba"   | "#f1bca8"
+  moonlight    | "#5b7fa3"   | "#8fb0b8"   | "#d3dcc0"
+}
+
 pub type Backdrop { sky: Sheet, shops: Sheet }
 
-pub fn Backdrop.new(pixels_per_unit: F64) -> Backdrop {
+pub fn Backdrop.new(hour: Hour, pixels_per_unit: F64) -> Backdrop {
   Backdrop {
-    sky: Sheet(sheet_width, pixels_per_unit, tip => paint_sky(tip)),
+    sky: Sheet(sheet_width, pixels_per_unit, tip => paint_sky(tip, hour)),
     shops: Sheet(sheet_width, pixels_per_unit, tip => paint_shops(tip)),
   }
 }
@@ -31,11 +38,10 @@ pub fn Backdrop.paint(
   tip.at(0, shops_y, () => @shops.repeat(tip, scrolled * 0.4, view_width))
 }
 
-fn paint_sky(tip: Brush) {
+fn paint_sky(tip: Brush, hour: Hour) {
   dusk = tip.pen.create_linear_gradient(0, 0, 0, page_height)
-  for (at, color) in [(0.0, "#8e9dbd"), (0.28, "#d5bfc0"), (0.52, "#f6d6b0"), (1.0, "#f5e8cd")] {
-    dusk.add_color_stop(at, color)
-  }
+  stops = [(0.0, hour.zenith), (0.28, hour.middle), (0.52, hour.horizon), (1.0, "#f5e8cd")]
+  for (at, color) in stops { dusk.add_color_stop(at, color) }
 
   tip.pen.fill_style = dusk
   tip.pen.fill_rect(0, 0, sheet_width, page_height)

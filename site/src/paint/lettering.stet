@@ -16,6 +16,7 @@ fn letter_for(symbol: u8) -> Letter {
     'b' => letter(42, [
       [(7, -70), (5, -35), (4, 2)],
       [(8, -27), (24, -39), (34, -22), (23, -3), (5, -4)],
+      [(5, -3), (18, -2), (31, -12)],
     ])
     'c' => letter(37, [[(28, -35), (15, -38), (3, -20), (12, -2), (33, -7)]])
     'e' => letter(39, [

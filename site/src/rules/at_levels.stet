@@ -41,7 +41,7 @@ pub const belfry_arcade = Level {
 
 pub const hatters_cross = Level {
   name: "Hatters' Cross",
-  motto: "A barber who hears you right has his uses.",
+  motto: "A barber will listen again, once you've sat with another.",
   street: Street.parse(hatters_cross_plan, [
     Barber("Doorman Dee", [(:goat, :coat)]),
     Barber("Tabby Tse", [(:coat, :cat)]),
