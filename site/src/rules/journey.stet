@@ -60,6 +60,11 @@ pub fn Journey.step(edit self, lane: Street, keys: Keys) -> Happening? {
     @sittings == old @sittings
   }
 
+  // A secret that has fallen doesn't carry on, unless a chair catches it.
+  claim if old @phase == :loose and (old @body).has_fallen(old @word, lane) {
+    result is some(:sat | :arrived) or @phase == :fallen(falling_ticks)
+  }
+
   // A fall counts down, and ends in the last chair, or at the start if there hasn't been one.
   claim if old @phase is :fallen(ticks_left) {
     if ticks_left > 1 {

@@ -31,6 +31,18 @@ pub data Keys { lean: Lean = :neither, is_leaping: Bool = false }
 pub type Feat = leapt | landed | sprang | whistled | posted
 
 pub fn advance(edit figure: Body, word: Word, keys: Keys, lane: Street) -> Feat? {
+  // No key, awning, dryer, whistler or pole ever lifts a boat.
+  claim if word == :boat and old figure.speed_y >= 0 {
+    figure.speed_y >= 0 and figure.y >= old figure.y
+  }
+
+  // No word can borrow another's trick.
+  claim if result == some(:sprang) { word == :goat }
+  claim if result == some(:whistled) { word == :note }
+  claim if result == some(:posted) { word == :post }
+  claim if figure.is_climbing and not old figure.is_climbing { word == :cat }
+  claim if figure.skim_ticks > max(old figure.skim_ticks, 0) { word == :hat }
+
   var feat: Feat? = none
   was_standing = figure.is_standing
   steer(edit figure, word, keys.lean)

@@ -34,7 +34,7 @@ pub type Street {
   pub readonly chairs: List<Chair>,
   pub readonly mayors_chair: Spot,
   pub readonly letterboxes: List<Letterbox>,
-}
+} where tiles.size == column_count * row_count
 
 pub type InvalidPlan = wrong_shape | unknown_symbol(Char) | wrong_count(Char)
 
