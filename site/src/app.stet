@@ -1,5 +1,6 @@
 // A platform game in which the player is a secret, passed along a street of barbers.
 import browser
+import widgets/tooltips
 import ./bars { Caption, TopBar }
 import ./cards { Verdict, Welcome }
 import ./controls { control_for }
@@ -17,6 +18,7 @@ fn on_key_down(event: KeyEvent) {
     return
   }
 
+  // Someone who has tabbed to a tool expects Space to press it.
   if event.code == "Space" and document.active_element?.tag_name == "BUTTON" { return }
   if control_for(event.code) is some(control) {
     event.prevent_default()
@@ -55,5 +57,6 @@ view Page() {
       :parade => <Verdict/>
     }
     if game.is_directory_open { <Directory/> }
+    <tooltips.Tooltips/>
   </main>
 }

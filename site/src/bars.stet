@@ -44,7 +44,8 @@ view Tool(label: Str, shortcut: Str? = none, on.use, children: view(), ...button
   <button
     class="ghost"
     aria-label={label}
-    title={label}
+    data-tip={label}
+    data-tip-keys={shortcut}
     aria-keyshortcuts={shortcut}
     ...
     on.click={

@@ -22,7 +22,7 @@ pub view Directory() {
   </dialog.Dialog>
 }
 
-pub view Tally() {
+view Tally() {
   <p class="tally">
     "Truth restored in {game.parades.truth_count(levels)} of {levels.size} streets. "
     "The mayor has led {game.parades.word_count()} of {Word.all.size} things."

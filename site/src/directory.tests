@@ -35,3 +35,14 @@ test "a save that can't be read is a fresh start" {
   tab.reload()
   expect tab.is_visible("Slip out")
 }
+
+test "Space leaps as soon as a street has been picked" {
+  tab = if each(true, false) { open_game() } else { start_game() }
+  tab.click("Streets")
+  tab.click(css(".street:first-child"))
+  wait(500ms)
+  expect is_goat_at_start(tab)
+  tab.key_down("space")
+  wait(300ms)
+  expect not is_goat_at_start(tab)
+}
