@@ -1,5 +1,5 @@
 import json
-import test_tabs { css, wait }
+import test_tabs { BrowserTab, becomes_true, css, wait }
 import ./player {
   has_ink_at, is_goat_at_start, run_to_first_chair, run_to_parade, start_game, wait_for,
 }
@@ -7,6 +7,11 @@ import ./rules/album { Album, Parade }
 import ./rules/town { levels }
 
 with test_tabs
+
+// Looks for the goat's tail, which confetti may hide for a moment.
+fn is_goat_on_parade(tab: BrowserTab) -> Bool {
+  becomes_true(500ms, () => has_ink_at(tab, 490.0, 402.0))
+}
 
 test "the goat is painted at the start, and runs to the wall while a key is held" {
   tab = start_game()
@@ -23,6 +28,9 @@ test "the sign over the first barber is lit for a goat" {
   scale = tab.bounding_box(css(".stage")).height / 800.0
   color = tab.color_at(css(".stage"), 1192.0 * scale, 201.0 * scale)
   expect color.r > 230 and color.b < 190
+
+  // This is the stem of the b in "boat".
+  expect has_ink_at(tab, 1213.2, 197.0)
 }
 
 test "the mayor leads whatever reaches him, and the next street starts with a goat" {
@@ -30,6 +38,7 @@ test "the mayor leads whatever reaches him, and the next street starts with a go
   tab = start_game()
   run_to_parade(tab)
   expect tab.name_of(css(".stage")) == "The mayor leads a note through the parade"
+  expect not is_goat_on_parade(tab)
   expect tab.texts(css("h1")) == ["Not quite the truth"]
   expect tab.texts(css(".chain")) == ["goat → boat → coat → note"]
   tab.click("Next street")
@@ -115,6 +124,7 @@ test "the goat earns the seal, and the last one to be found says so" {
   wait_for(tab, heading)
   expect tab.texts(css(".chain")) == ["goat → boat → coat → note → goat"]
   expect tab.name_of(css(".stage")) == "The mayor leads a goat through the parade"
+  expect is_goat_on_parade(tab)
 }
 
 test "a key that's let go in another window doesn't stay held" {
@@ -129,4 +139,17 @@ test "a key that's let go in another window doesn't stay held" {
 test "clicking about at random breaks nothing" {
   set_time_limit(120s)
   start_game().run_random_steps(30)
+}
+
+test "the secret is painted as what the barber heard" {
+  tab = start_game()
+  tab.click("Streets")
+  tab.click(css(".street:nth-child(7)"))
+  tab.key_down("right")
+  wait_for(tab, "You are a ghost.")
+  tab.key_up("right")
+  wait(3s)
+
+  // There's the ghost's eye, and no ink where a goat's body would be.
+  expect has_ink_at(tab, 326.9, 657.8) and not has_ink_at(tab, 320.0, 673.0)
 }

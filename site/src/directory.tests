@@ -46,3 +46,14 @@ test "Space leaps as soon as a street has been picked" {
   wait(300ms)
   expect not is_goat_at_start(tab)
 }
+
+test "a fall waits for the directory to close" {
+  tab = start_game()
+  tab.press("r")
+  tab.press("escape")
+  wait(2s)
+  tab.press("escape")
+  expect tab.count(css("dialog")) == 0 and tab.is_visible("Dropped! Back to the start.")
+  wait(1s)
+  expect not tab.is_visible("Dropped! Back to the start.")
+}
