@@ -102,6 +102,7 @@ h1, h2, p { margin: 0 }
 
 .notice footer { display: flex; flex-wrap: wrap; gap: 0.5rem; justify-content: center }
 :is(.notice footer, .directory header) button:not(.primary, :hover) { background: #ecdcb8 }
+.notice strong { white-space: nowrap }
 .seal { background: var(--vermilion); color: var(--paper) }
 .verse { font-size: 1.35rem; font-style: italic }
 

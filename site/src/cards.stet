@@ -12,7 +12,8 @@ pub view Welcome() {
     <p class="verse">"You are a secret, loose in a street of barbers on festival eve."</p>
     <p>
       "Every barber will mishear you, and you can move only as the thing that he heard. "
-      "Whatever reaches the last chair, the mayor must lead through the parade."
+      "Whatever reaches the last chair, the mayor must lead through the parade. "
+      <strong>"Can you arrive as a goat?"</strong>
     </p>
     <footer>
       <button class="primary" autofocus on.click={game.begin(@next)}>

@@ -57,3 +57,11 @@ test "a fall waits for the directory to close" {
   wait(1s)
   expect not tab.is_visible("Dropped! Back to the start.")
 }
+
+test "the parade goes ahead even if it can't be saved" {
+  set_time_limit(120s)
+  tab = start_game()
+  tab.set_storage_full(true)
+  run_to_parade(tab)
+  expect tab.is_visible("Not quite the truth")
+}
