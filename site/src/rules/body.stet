@@ -80,8 +80,16 @@ pub fn Body.stands_on(self, tile: Tile, lane: Street) -> Bool {
     and (lane.tile_at(@x - half_width, @y) == tile or lane.tile_at(@x + half_width - 1, @y) == tile)
 }
 
-// A secret is lost if it leaves the page, runs in the water, or is drowned out by firecrackers.
+// A secret is lost once it's more than a tile below the page, or its waist is in water or among
+// firecrackers. A bat is lost above the page too, from where any other word comes down again.
+pub spec fn Body.is_lost(self, word: Word, lane: Street) -> Bool {
+  at_waist = lane.tile(@x.floor_div(1000), (@y - 400).floor_div(1000))
+  @y > 17000 or (word == :bat and @y < 0) or at_waist is :water | :firecrackers
+}
+
 pub fn Body.has_fallen(self, word: Word, lane: Street) -> Bool {
+  claim result == @is_lost(word, lane)
+
   is_off_page = @y > (row_count + 1) * tile_size or (word == :bat and @y < 0)
   is_off_page or @touches(:water, lane, 0) or @touches(:firecrackers, lane, 0)
 }

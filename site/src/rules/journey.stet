@@ -25,6 +25,8 @@ pub type Journey {
 }
   // The secret is whatever it was last misheard to be.
   claim @word == (@sittings.last()?.heard else truth)
+  // No barber listens twice running.
+  claim every later in 1..@sittings.size { @sittings[later].chair != @sittings[later - 1].chair }
 
 pub fn Journey.new(lane: Street) -> Journey {
   claim result.word == :goat and result.sittings.is_empty() and result.body == Body.at(lane.start)
@@ -43,26 +45,51 @@ fn is_in_chair(figure: Body, chair: Spot) -> Bool {
   (figure.x - chair.x).abs() < chair_reach and chair.y - chair_height < figure.y <= chair.y
 }
 
+// The claims measure a chair for themselves, so that a slip in `is_in_chair` can't satisfy them.
+pub spec fn has_landed_in(figure: Body, chair: Spot) -> Bool {
+  -550 < figure.x - chair.x < 550 and 0 <= chair.y - figure.y < 1300
+}
+
 pub fn Journey.step(edit self, lane: Street, keys: Keys) -> Happening? {
-  // The secret changes only in a chair, and only to what that chair's barber makes of it.
-  claim @word == old @word or any chair in lane.chairs {
-    is_in_chair(old @body, chair.spot) and @word == chair.barber.hear(old @word)
+  spec was_loose = old @phase == :loose
+  spec is_with_mayor = was_loose and has_landed_in(old @body, lane.mayors_chair)
+  spec is_with_barber = was_loose and not is_with_mayor and any index, chair in lane.chairs {
+    has_landed_in(old @body, chair.spot) and old @sittings.last()?.chair != index
   }
 
-  // Sitting down records which chair it was, and nothing else touches that record.
+  // The secret changes only in a chair, and only to what that chair's barber makes of it.
+  claim @word == old @word or any chair in lane.chairs {
+    has_landed_in(old @body, chair.spot) and @word == chair.barber.hear(old @word)
+  }
+
+  // A barber's chair catches whatever lands in it, unless he was the last to listen.
+  claim (result == some(:sat)) == is_with_barber
+
+  // Sitting down starts a whisper and records the chair, and nothing else touches that record.
   claim if result == some(:sat) {
-    any index in 0..lane.chairs.size {
-      is_in_chair(old @body, lane.chairs[index].spot)
-        and @word == lane.chairs[index].barber.hear(old @word)
+    @phase == :seated(whisper_ticks) and any index, chair in lane.chairs {
+      has_landed_in(old @body, chair.spot)
+        and @body == Body.at(chair.spot)
+        and @word == chair.barber.hear(old @word)
         and @sittings == old @sittings + [Sitting { chair: index, told: old @word, heard: @word }]
     }
   } else {
     @sittings == old @sittings
   }
 
-  // A secret that has fallen doesn't carry on, unless a chair catches it.
-  claim if old @phase == :loose and (old @body).has_fallen(old @word, lane) {
-    result is some(:sat | :arrived) or @phase == :fallen(falling_ticks)
+  // A whisper counts down whatever keys are held, and leaves the secret loose in that chair.
+  claim if old @phase is :seated(ticks_left) {
+    @body == old @body
+      and if ticks_left > 1 { @phase == :seated(ticks_left - 1) } else { @phase == :loose }
+  }
+
+  // A secret falls just when it's lost and no chair catches it. Otherwise it stays loose.
+  claim if was_loose and not is_with_mayor and not is_with_barber {
+    if (old @body).is_lost(old @word, lane) {
+      @phase == :fallen(falling_ticks) and result == some(:fell)
+    } else {
+      @phase == :loose
+    }
   }
 
   // A fall counts down, and ends in the last chair, or at the start if there hasn't been one.
@@ -76,11 +103,13 @@ pub fn Journey.step(edit self, lane: Street, keys: Keys) -> Happening? {
     }
   }
 
-  // A journey ends only in the mayor's chair, as the word that reached it, and then stays ended.
+  // A journey ends just when it lands in the mayor's chair, as that word, and then stays ended.
+  claim (result == some(:arrived)) == is_with_mayor
+  claim if is_with_mayor { @word == old @word and @body == Body.at(lane.mayors_chair) }
   claim if old @phase == :arrived {
     identical(self, old self)
-  } else if @phase == :arrived {
-    is_in_chair(old @body, lane.mayors_chair) and @word == old @word
+  } else {
+    (@phase == :arrived) == is_with_mayor
   }
 
   match @phase {
@@ -111,10 +140,11 @@ fn Journey.roam(edit self, lane: Street, keys: Keys) -> Happening? {
   }
 
   // A barber won't listen to the secret that he has only just passed on.
-  if lane.chairs.find_where(chair => is_in_chair(@body, chair.spot)) is some(index)
-      and @last_chair() != index {
-    @sit(lane, index)
-    return :sat
+  for index, chair in lane.chairs {
+    if is_in_chair(@body, chair.spot) and @last_chair() != index {
+      @sit(lane, index)
+      return :sat
+    }
   }
 
   if @body.has_fallen(@word, lane) {
@@ -126,6 +156,8 @@ fn Journey.roam(edit self, lane: Street, keys: Keys) -> Happening? {
 }
 
 fn Journey.sit(edit self, lane: Street, index: Int) {
+  proved require @last_chair() != index
+
   chair = lane.chairs[index]
   heard = chair.barber.hear(@word)
   @sittings.push(Sitting { chair: index, told: @word, heard })

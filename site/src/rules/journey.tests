@@ -29,6 +29,30 @@ test "a chair changes the secret once, and again only after another chair" {
   expect trip.chain() == [:goat, :boat, :coat]
 }
 
+test "a chair catches the secret even within reach of the one that it has just left" {
+  lane = small_street(["S.01..M", "#######"], barbers: [Barber("Wen", []), Barber("Bo", [])])
+  var trip = Journey(lane)
+  hold_until(edit trip, lane, right, :emerged)
+  while trip.body.x <= 2950 { _ = trip.step(lane, right) }
+  expect trip.body.x < 3050 and trip.last_chair() == 0
+  expect trip.step(lane, right) == some(:sat)
+}
+
+test "a whisper lasts eighty ticks whatever is held, and leaves the secret in that chair" (
+  keys: Keys,
+) {
+  lane = two_chairs("###############")
+  var trip = Journey(lane), ticks = 0
+  hold_until(edit trip, lane, right, :sat)
+  while trip.phase != :loose {
+    trip.drop()
+    _ = trip.step(lane, keys)
+    ticks += 1
+  }
+
+  expect ticks == 80 and trip.body == Body { x: 2500, y: 15000 }
+}
+
 test "a fall returns the secret to its last chair, as what it was" {
   lane = two_chairs("#####.........#")
   var trip = Journey(lane)
