@@ -25,6 +25,7 @@ pub type Play {
   spare_seconds: F64 = 0.0,
   seconds_since_arrival: F64 = 0.0,
 }
+  claim 0 <= @level_index < levels.size and @trip.fits(levels[@level_index].street)
 
 pub fn Play.new(level_index: Int) -> Play {
   trip = Journey(levels[level_index].street)

@@ -38,9 +38,42 @@ table is_ledge(tile: Tile, word: Word) -> Bool {
   _                 | _     => false
 }
 
+// No corner of the body is in a wall or a dryer, or in a paper screen unless it's a ghost. A body
+// is smaller than a tile, so then no part of it is.
+pub spec fn Body.is_clear(self, word: Word, lane: Street) -> Bool {
+  (left, right) = ((@x - 320).floor_div(1000), (@x + 319).floor_div(1000))
+  (top, bottom) = ((@y - 800).floor_div(1000), (@y - 1).floor_div(1000))
+  has_room(lane.tile(left, top), word)
+    and has_room(lane.tile(right, top), word)
+    and has_room(lane.tile(left, bottom), word)
+    and has_room(lane.tile(right, bottom), word)
+}
+
+spec fn has_room(tile: Tile, word: Word) -> Bool {
+  tile is not (:wall | :dryer) and (tile != :screen or word == :ghost)
+}
+
+// A body that's put at the base of an empty cell is all inside it.
+pub proof fn has_room_at(spot: Spot, word: Word, lane: Street) {
+  require spot.x % 1000 == 500 and spot.y % 1000 == 0 and spot.y > 0
+  require lane.tile(spot.x / 1000, spot.y / 1000 - 1) == :air
+  claim Body.at(spot).is_clear(word, lane)
+}
+
+// The body goes less than half a tile in a tick, so it can't pass through a wall between two.
+pub spec fn Body.is_in_control(self) -> Bool {
+  -500 < @speed_x < 500
+    and -500 < @speed_y < 500
+    and (@facing == 1 or @facing == -1)
+    and @grace_ticks >= 0
+    and @skim_ticks >= 0
+}
+
 fn cell(distance: Int) -> Int { distance.floor_div(tile_size) }
 
 pub fn Body.move_sideways(edit self, word: Word, lane: Street) {
+  claim if (old self).is_in_control() and (old self).is_clear(word, lane) { @is_clear(word, lane) }
+
   @x += @speed_x
   column = cell(if @speed_x > 0 { @x + half_width - 1 } else { @x - half_width })
   at_head = lane.tile(column, cell(@y - body_height))
@@ -52,6 +85,8 @@ pub fn Body.move_sideways(edit self, word: Word, lane: Street) {
 }
 
 pub fn Body.move_vertically(edit self, word: Word, lane: Street) {
+  claim if (old self).is_in_control() and (old self).is_clear(word, lane) { @is_clear(word, lane) }
+
   leading_edge = if @speed_y > 0 { @y - 1 } else { @y - body_height }
   row = cell(leading_edge + @speed_y)
   is_falling = @speed_y * down_for(word) > 0

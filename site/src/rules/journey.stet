@@ -28,9 +28,19 @@ pub type Journey {
   // No barber listens twice running.
   claim every later in 1..@sittings.size { @sittings[later].chair != @sittings[later - 1].chair }
 
+// What's true of a journey that began in this street, after any number of steps. Each caller of
+// `step` has to prove it, so none can pass a street that the journey doesn't fit.
+pub spec fn Journey.fits(self, lane: Street) -> Bool {
+  @body.is_in_control()
+    and @body.is_clear(@word, lane)
+    and every sitting in @sittings { 0 <= sitting.chair < lane.chairs.size }
+}
+
 pub fn Journey.new(lane: Street) -> Journey {
+  claim result.fits(lane)
   claim result.word == :goat and result.sittings.is_empty() and result.body == Body.at(lane.start)
 
+  proof body.has_room_at(lane.start, truth, lane)
   Journey { word: truth, body: Body.at(lane.start), phase: :loose, sittings: [] }
 }
 
@@ -51,6 +61,9 @@ pub spec fn has_landed_in(figure: Body, chair: Spot) -> Bool {
 }
 
 pub fn Journey.step(edit self, lane: Street, keys: Keys) -> Happening? {
+  proved require @fits(lane)
+  claim @fits(lane)
+
   spec was_loose = old @phase == :loose
   spec is_with_mayor = was_loose and has_landed_in(old @body, lane.mayors_chair)
   spec is_with_barber = was_loose and not is_with_mayor and any index, chair in lane.chairs {

@@ -31,6 +31,12 @@ pub data Keys { lean: Lean = :neither, is_leaping: Bool = false }
 pub type Feat = leapt | landed | sprang | whistled | posted
 
 pub fn advance(edit figure: Body, word: Word, keys: Keys, lane: Street) -> Feat? {
+  // Nothing takes a body into a wall, or makes it fast enough to skip one.
+  claim if (old figure).is_in_control() { figure.is_in_control() }
+  claim if (old figure).is_in_control() and (old figure).is_clear(word, lane) {
+    figure.is_clear(word, lane)
+  }
+
   // No key, awning, dryer, whistler or pole ever lifts a boat.
   claim if word == :boat and old figure.speed_y >= 0 {
     figure.speed_y >= 0 and figure.y >= old figure.y

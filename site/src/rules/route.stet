@@ -32,6 +32,9 @@ pub fn Route.is_over(self) -> Bool { @played >= @ticks.size }
 
 // Plays one tick. The recording waits while the secret is in a chair.
 pub fn Route.play(edit self, edit trip: Journey, lane: Street) -> Happening? {
+  proved require trip.fits(lane)
+  claim trip.fits(lane)
+
   keys = @ticks.get(@played)?.keys else Keys {}
   if trip.phase == :loose { @played += 1 }
   trip.step(lane, keys)

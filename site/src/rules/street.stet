@@ -29,12 +29,28 @@ pub data Letterbox { spot: Spot, twin: Spot, pair: Int }
 
 pub type Street {
   tiles: List<Tile>,
-  pub readonly column_count: Int,
+  pub readonly column_count: Size,
   pub readonly start: Spot,
   pub readonly chairs: List<Chair>,
   pub readonly mayors_chair: Spot,
   pub readonly letterboxes: List<Letterbox>,
-} where tiles.size == column_count * row_count
+}
+  where tiles.size == column_count * row_count,
+    is_open(start, tiles, column_count),
+    is_open(mayors_chair, tiles, column_count),
+    chairs.all(chair => is_open(chair.spot, tiles, column_count)),
+    letterboxes.all(box => is_open(box.spot, tiles, column_count)),
+    letterboxes.all(box => is_open(box.twin, tiles, column_count))
+
+// Wherever the secret can be put down has to be the base of an empty cell.
+fn is_open(spot: Spot, tiles: [Tile], column_count: Size) -> Bool {
+  (column, row) = (spot.x / tile_size, spot.y / tile_size - 1)
+  spot.x % tile_size == tile_size / 2
+    and spot.y % tile_size == 0
+    and column < column_count
+    and 0 <= row < row_count
+    and tiles.get(row * column_count + column) == some(:air)
+}
 
 pub type InvalidPlan = wrong_shape | unknown_symbol(Char) | wrong_count(Char)
 
