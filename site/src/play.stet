@@ -44,6 +44,8 @@ pub fn Play.is_over(self) -> Bool { @seconds_since_arrival >= pause_on_arrival }
 pub fn Play.drop(edit self) { @trip.drop() }
 
 pub fn Play.pass_time(edit self, seconds: F64, keys: Keys) -> List<Happening> {
+  claim never panics
+
   var happenings = List<Happening>()
   if @trip.phase == :arrived { @seconds_since_arrival += seconds }
   @spare_seconds += seconds

@@ -6,6 +6,9 @@ import ./words { Word }
 pub const half_width = 320
 pub const body_height = 800
 
+// No leap goes a whole page above the page, but a pole or hot air at the top of a plan never ends.
+const top_of_sky = -row_count * tile_size
+
 // x and y are the middle of the box's base. `grace_ticks` lets a leap come a moment after running
 // off an edge. A held key gives just one leap, which `is_leap_spent` remembers.
 pub data Body {
@@ -22,7 +25,11 @@ pub data Body {
   skim_ticks: Int = 0,
 }
 
-pub fn Body.at(spot: Spot) -> Body { Body { x: spot.x, y: spot.y } }
+pub fn Body.at(spot: Spot) -> Body {
+  claim result.x == spot.x and result.y == spot.y and result.speed_x == 0 and result.speed_y == 0
+
+  Body { x: spot.x, y: spot.y }
+}
 
 pub table stops(tile: Tile, word: Word) -> Bool {
   :wall or :dryer | _      => true
@@ -116,15 +123,15 @@ pub fn Body.stands_on(self, tile: Tile, lane: Street) -> Bool {
 }
 
 // A secret is lost once it's more than a tile below the page, or its waist is in water or among
-// firecrackers. A bat is lost above the page too, from where any other word comes down again.
+// firecrackers. A bat is lost just above the page too, and any other word a whole page above it.
 pub spec fn Body.is_lost(self, word: Word, lane: Street) -> Bool {
   at_waist = lane.tile(@x.floor_div(1000), (@y - 400).floor_div(1000))
-  @y > 17000 or (word == :bat and @y < 0) or at_waist is :water | :firecrackers
+  @y > 17000 or @y < -16000 or (word == :bat and @y < 0) or at_waist is :water | :firecrackers
 }
 
 pub fn Body.has_fallen(self, word: Word, lane: Street) -> Bool {
   claim result == @is_lost(word, lane)
 
-  is_off_page = @y > (row_count + 1) * tile_size or (word == :bat and @y < 0)
+  is_off_page = @y > (row_count + 1) * tile_size or @y < (if word == :bat { 0 } else { top_of_sky })
   is_off_page or @touches(:water, lane, 0) or @touches(:firecrackers, lane, 0)
 }

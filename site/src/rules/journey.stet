@@ -33,6 +33,7 @@ pub type Journey {
 pub spec fn Journey.fits(self, lane: Street) -> Bool {
   @body.is_in_control()
     and @body.is_clear(@word, lane)
+    and -17000 < @body.y < 18000
     and every sitting in @sittings { 0 <= sitting.chair < lane.chairs.size }
 }
 
@@ -63,6 +64,8 @@ pub spec fn has_landed_in(figure: Body, chair: Spot) -> Bool {
 pub fn Journey.step(edit self, lane: Street, keys: Keys) -> Happening? {
   proved require @fits(lane)
   claim @fits(lane)
+  claim never panics
+  claim terminates
 
   spec was_loose = old @phase == :loose
   spec is_with_mayor = was_loose and has_landed_in(old @body, lane.mayors_chair)

@@ -74,6 +74,22 @@ test "firecrackers are a fall even on firm ground" {
   expect 2000 <= trip.body.x < 3000
 }
 
+test "a leap above the page comes down again, but a rise that never ends is a fall" {
+  rows = List.filled(14, "..:.."[..]) + ["S0:#M", "##D##"]
+  lane = small_street(rows, barbers: [Barber("Wen", [(:goat, :coat)])])
+  var trip = Journey(lane)
+  hold_until(edit trip, lane, right, :emerged)
+  while trip.body.y >= 15000 { _ = trip.step(lane, right) }
+  hold_until(edit trip, lane, Keys {}, :fell)
+  expect -16200 < trip.body.y < -16000
+
+  roof = small_street(["S.M"[..]] + List.filled(15, "###"[..]))
+  trip = Journey(roof)
+  hold_until(edit trip, roof, Keys { is_leaping: true }, :did(:leapt))
+  for _ in 0..20 { _ = trip.step(roof, Keys { is_leaping: true }) }
+  expect trip.body.y < -2000 and trip.phase == :loose
+}
+
 test "whatever reaches the mayor's chair stays there" {
   lane = two_chairs("###############")
   var trip = Journey(lane)

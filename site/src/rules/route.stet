@@ -36,7 +36,7 @@ pub fn Route.play(edit self, edit trip: Journey, lane: Street) -> Happening? {
   claim trip.fits(lane)
 
   keys = @ticks.get(@played)?.keys else Keys {}
-  if trip.phase == :loose { @played += 1 }
+  if trip.phase == :loose and not @is_over() { @played += 1 }
   trip.step(lane, keys)
 }
 
