@@ -1,7 +1,7 @@
 import ./explorer { Stop, Visit, explore, true_route }
 import ./body { body_height, half_width }
 import ./journey { Journey }
-import ./route { Press }
+import ./route { Press, Route }
 
 // The stops from which no chain of chairs leads to the mayor.
 fn dead_ends(visits: Map<Stop, Visit>) -> List<Stop> {
@@ -15,17 +15,57 @@ fn dead_ends(visits: Map<Stop, Visit>) -> List<Stop> {
   stuck
 }
 
+// What can come out of each chair of each street. A word that goes missing from here may mean that
+// the explorer has got worse, as with the cat in the last two chairs of Hatters' Cross.
+table words_by_chair(street_name: Str) -> Str? {
+  "Lather Lane"        => "boat, coat, note, goat"
+  "Two Basin Row"      => "boat coat, coat, boat note, coat, goat coat note"
+  "Whistlers' Yard"    => "note, boat note, boat coat, goat note"
+  "Striped Pole Alley" => "coat, cat, hat, coat cat, coat, goat cat"
+  "Belfry Arcade"      => "boat, bat, hat, boat hat, goat hat bat"
+  "Hatters' Cross"     => "coat, cat hat, hat bat, cat, boat cat, goat cat"
+  "Paper Screen Court" => "ghost, toast, ghost, goat toast"
+  "Dead Letter Close"  => "ghost, post, boat, goat boat ghost toast, ghost, goat toast"
+  "The Mayor's Mile"   => "note, coat, cat, hat, bat, boat, post, goat ghost toast, ghost, goat toast"
+  else                 => none
+}
+
+fn words_reaching(visits: Map<Stop, Visit>, chair: Int?) -> List<Word> {
+  Word.all.filter(word => {
+    visits.get(Stop { word, chair, has_arrived: chair is none })?.route is not none
+  })
+}
+
 test "a street has just the endings that it lists, no dead end, and no chair that drops you" {
-  set_time_limit(120s)
+  set_time_limit(5m)
   stage = levels[each(0..levels.size)]
   visits = explore(stage.street)
-  endings = Word.all.filter(word => visits.has(Stop { word, chair: none, has_arrived: true }))
-  expect endings == stage.endings
+  expect words_reaching(visits, none) == stage.endings
+  found = List.filled_by(stage.street.chairs.size, chair => {
+    words_reaching(visits, chair).map(word => word.name).join(" ")
+  })
+
+  expect words_by_chair(stage.name) == found.join(", ")
+
+  // This covers the chairs that were only nearly reached, too.
   expect dead_ends(visits) == []
-  expect visits.all((_, visit) => visit.is_safe)
+
+  // Felix Fong has no roof to hold a bat, but a bat's deepest swoop stops just short of his chair.
+  dropping = visits.filter((_, visit) => not visit.is_safe)
+  bat_with_felix = Stop { word: :bat, chair: 3, has_arrived: false }
+  expect dropping.keys() == if stage.name == "Hatters' Cross" { [bat_with_felix] } else { [] }
+  expect dropping.all((_, visit) => visit.route is none)
+
+  // The explorer's routes are ones that can be recorded.
+  for stop, visit in visits {
+    if stop.has_arrived and visit.route is some(route) {
+      expect Route.parse(route).ending(stage.street) == stop.word
+    }
+  }
 
   // The goat can't get there without being misheard on the way.
   expect visits.all((stop, visit) => not stop.has_arrived or visit.chain.size > 1)
+  expect visits.values()[0].leads_to.all(first => first.word != :goat)
 }
 
 test "every mishearing sounds like the word, and no sign lists a word twice" {

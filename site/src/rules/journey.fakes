@@ -1,0 +1,5 @@
+// The journey as it would be if this chair had caught it, wherever it really is.
+pub fn put_in_chair(take trip: Journey, lane: Street, index: Int) -> Journey {
+  trip.sit(lane, index)
+  trip
+}
