@@ -3,7 +3,7 @@ import ./at_levels
 import ./oast_levels
 import ./level { Level }
 import ./oat_levels
-import ./words { Word }
+import ./words { Barber, Word, are_signs_true, do_namesakes_agree }
 
 pub const levels: List<Level> = [
   oat_levels.lather_lane,
@@ -21,3 +21,12 @@ pub const levels: List<Level> = [
 const is_every_truth_restored: Bool = levels.all(it => it.true_route.ending(it.street) == Word.goat)
 
 pub proof fn every_level_can_end_in_the_truth() { claim is_every_truth_restored }
+
+const barbers: List<Barber> = levels.flat_map(it => it.street.chairs.map(chair => chair.barber))
+const is_every_barber_consistent: Bool = do_namesakes_agree(barbers)
+const is_every_sign_true: Bool = are_signs_true(barbers)
+
+pub proof fn a_barber_always_mishears_a_word_the_same_way() {
+  claim is_every_barber_consistent
+  claim is_every_sign_true
+}

@@ -51,6 +51,24 @@ pub fn Barber.hear(self, told: Word) -> Word {
   told
 }
 
+// A sign that gave one word two mishearings would be lying about the second.
+pub fn are_signs_true(barbers: [Barber]) -> Bool {
+  barbers.all(barber => barber.mishearings.all(line => barber.hear(line.told) == line.heard))
+}
+
+// A player knows a barber by his name, so he has to hear alike wherever that name appears.
+pub fn do_namesakes_agree(barbers: [Barber]) -> Bool {
+  claim result == every one in barbers {
+    every other in barbers {
+      one.name != other.name or every word: Word { one.hear(word) == other.hear(word) }
+    }
+  }
+
+  barbers.all(one => barbers.all(other => {
+    one.name != other.name or Word.all.all(word => one.hear(word) == other.hear(word))
+  }))
+}
+
 pub fn Barber.new(name: Str, pairs: [(Word, Word)]) -> Barber {
   Barber { name, mishearings: pairs.map(((told, heard)) => Mishearing { told, heard }) }
 }

@@ -5,6 +5,20 @@ test "a barber mishears the words on his sign, and repeats any other" {
   expect barber.hear(:coat) == :coat
 }
 
+test "a barber may have two chairs, but only if he hears alike in both" {
+  wen = Barber("Old Wen", [(:goat, :boat), (:boat, :coat)])
+  bo = Barber("Uncle Bo", [(:goat, :note)])
+  expect do_namesakes_agree([wen, bo, Barber("Old Wen", [(:boat, :coat), (:goat, :boat)])])
+  expect not do_namesakes_agree([wen, bo, Barber("Old Wen", [(:goat, :boat), (:boat, :note)])])
+  expect not do_namesakes_agree([wen, bo, Barber("Old Wen", [(:goat, :boat)])])
+}
+
+test "a sign can't give one word two mishearings" {
+  wen = Barber("Old Wen", [(:goat, :boat), (:boat, :coat)])
+  expect are_signs_true([wen])
+  expect not are_signs_true([wen, Barber("Uncle Bo", [(:goat, :boat), (:goat, :coat)])])
+}
+
 test "a word sounds like its rhymes and its near misses, and nothing else" {
   expect Word.all.filter(it => it.sounds_like(:goat)) == [:boat, :coat, :note, :ghost]
   expect Word.all.filter(it => it.sounds_like(:bat)) == [:boat, :cat, :hat]
