@@ -6,9 +6,17 @@ import ./cards { Verdict, Welcome }
 import ./controls { control_for }
 import ./directory { Directory }
 import ./game
+import ./outing { Outing }
 import ./speaker
 import ./stage { Stage }
 import ./touch_pad { TouchPad }
+
+// The album gains only a parade that an outing has just earned, and nothing else writes to it.
+claim before game.add_to_album(parade) {
+  any Outing.pass_time returned news { news.parade == parade }
+}
+
+claim never uses Storage.set except [game.add_to_album, speaker.toggle]
 
 fn on_key_down(event: KeyEvent) {
   if event.ctrl or event.alt or event.meta { return }

@@ -98,6 +98,26 @@ test "a demonstration earns no parade, and gives the player's own journey back" 
   expect tab.stored(:local, "album") is none
 }
 
+test "the goat is where it was left, after any mix of looking ahead and being shown" {
+  tools = each(
+    "Look ahead,Look ahead",
+    "Show me,Show me",
+    "Look ahead,Show me,Show me",
+    "Show me,Look ahead,Look ahead",
+  )
+
+  tab = start_game()
+  tab.key_down("right")
+  wait(2s)
+  tab.key_up("right")
+  for tool in tools.split(',') {
+    tab.click(tool)
+    wait(1s)
+  }
+
+  expect tab.is_visible("You are a goat.") and has_ink_at(tab, 480.0, 673.0)
+}
+
 test "muting lasts until the next visit" {
   tab = start_game()
   expect tab.is_visible("Mute")

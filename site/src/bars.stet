@@ -10,7 +10,7 @@ pub view TopBar() {
     <Tool
       label="Look ahead"
       shortcut="L"
-      aria-pressed={game.mode is :looking}
+      aria-pressed={game.visit.mode is :looking}
       on.use={game.toggle_looking()}
     >
       <Icon name={icons.eye}/>
@@ -23,7 +23,7 @@ pub view TopBar() {
     </Tool>
     <Tool
       label="Show me"
-      aria-pressed={game.mode is :watching(_)}
+      aria-pressed={game.visit.mode is :watching(_)}
       on.use={game.toggle_demonstration()}
     >
       <Icon name={icons.footprints}/>
@@ -64,7 +64,7 @@ pub view Caption() {
 
   <footer class="caption" role="status">
     <p class="advice">
-      match game.mode {
+      match game.visit.mode {
         :playing => {
           <strong>"You are {game.word.phrase}."</strong> " {advice(game.word)}"
         }

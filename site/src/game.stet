@@ -1,31 +1,26 @@
 // The page's state, and everything that changes it.
 import storage
 import ./controls { Control, Holds }
-import ./play { Play }
+import ./outing { Outing }
 import ./rules/album { Album, Parade }
 import ./speaker
 import ./tunes { sounds_for }
 
-const looking_speed = 1100.0
-
 pub type Screen = title | street | parade
 
-// While a demonstration runs, the player's own journey is kept for them.
-pub type Mode = playing | looking | watching(own: Play)
-
 pub var screen = Screen.title
-pub var mode = Mode.playing
-pub var current = Play(0)
+pub var visit = Outing(0)
 pub var holds = Holds()
 pub var is_directory_open = false
 
 live saved_album = storage.slot("album", Album {})
 
 pub live parades = @saved_album.value
+pub live current = @visit.shown()
 pub live word = @current.trip.word
 
 pub fn press(source: Str, control: Control) {
-  if @mode is :watching(_) or control == :leap { resume() }
+  if @visit.mode is :watching(_) or control == :leap { @visit.resume() }
   @holds.press(source, control)
 }
 
@@ -40,55 +35,28 @@ task release_keys {
 }
 
 pub fn begin(level_index: Int) {
-  @current = Play(level_index)
+  @visit = Outing(level_index)
   @screen = :street
-  @mode = :playing
   @is_directory_open = false
   speaker.wake()
   Window.focus("stage")
 }
 
-pub fn return_to_chair() {
-  resume()
-  @current.drop()
-}
+pub fn return_to_chair() { @visit.return_to_chair() }
 
-pub fn toggle_looking() {
-  was_looking = @mode is :looking
-  resume()
-  if not was_looking { @mode = :looking }
-}
+pub fn toggle_looking() { @visit.toggle_looking() }
 
-pub fn toggle_demonstration() {
-  if @mode is :watching(_) { return resume() }
-  demonstration = Play.demonstration(@current.level_index)
-  @mode = :watching(replace(edit @current, demonstration))
-}
-
-fn resume() {
-  if @mode is :watching(own) { @current = own }
-  @mode = :playing
-}
+pub fn toggle_demonstration() { @visit.toggle_demonstration() }
 
 pub fn pass_time(seconds: F64, view_width: F64) {
   if @screen != :street or @is_directory_open { return }
-  keys = @holds.keys()
-  if @mode is :looking {
-    return @current.pan(F64(keys.lean.sign) * looking_speed * seconds, view_width)
-  }
-
-  happenings = @current.pass_time(seconds, keys)
-  @current.follow(seconds, view_width)
-  for happening in happenings { speaker.play(sounds_for(happening, @word)) }
-  if @mode is :watching(_) {
-    if @current.is_over() { resume() }
-  } else if happenings.has(:arrived) {
-    parade = Parade { street: @current.level().name, word: @word }
-    @saved_album.change(it => it.record(parade))
-  } else if @current.is_over() {
-    start_parade()
-  }
+  news = @visit.pass_time(seconds, @holds.keys(), view_width)
+  if news.parade is some(parade) { add_to_album(parade) }
+  for happening in news.happenings { speaker.play(sounds_for(happening, @word)) }
+  if @visit.own.is_over() { start_parade() }
 }
+
+fn add_to_album(parade: Parade) { @saved_album.change(it => it.record(parade)) }
 
 fn start_parade() {
   @screen = :parade

@@ -26,6 +26,7 @@ pub type Play {
   seconds_since_arrival: F64 = 0.0,
 }
   claim 0 <= @level_index < levels.size and @trip.fits(levels[@level_index].street)
+  claim @earlier_body.x >= 0 and -17000 < @earlier_body.y < 18000
 
 pub fn Play.new(level_index: Int) -> Play {
   trip = Journey(levels[level_index].street)
@@ -39,17 +40,26 @@ pub fn Play.demonstration(level_index: Int) -> Play {
 
 pub fn Play.level(self) -> read Level { levels[@level_index] }
 
+pub spec fn Play.is_demonstration(self) -> Bool { @script is not none }
+
 pub fn Play.is_over(self) -> Bool { @seconds_since_arrival >= pause_on_arrival }
 
 pub fn Play.drop(edit self) { @trip.drop() }
 
 pub fn Play.pass_time(edit self, seconds: F64, keys: Keys) -> List<Happening> {
   claim never panics
+  claim @level_index == old @level_index and @is_demonstration() == (old self).is_demonstration()
+
+  // An arrival is reported in the frame that it happens, and in no other.
+  claim result.has(:arrived) == (@trip.phase == :arrived and old @trip.phase != :arrived)
 
   var happenings = List<Happening>()
   if @trip.phase == :arrived { @seconds_since_arrival += seconds }
   @spare_seconds += seconds
   while @spare_seconds >= tick_seconds {
+    invariant happenings.has(:arrived) == (@trip.phase == :arrived and old @trip.phase != :arrived)
+    invariant old @trip.phase != :arrived or @trip.phase == :arrived
+
     @spare_seconds -= tick_seconds
     if @tick(keys) is some(happening) { happenings.push(happening) }
   }

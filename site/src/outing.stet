@@ -1,0 +1,85 @@
+// The player's time in one street: their own journey, and the ways to look away from it.
+import ./play { Play }
+import ./rules/album { Parade }
+import ./rules/journey { Happening }
+import ./rules/motion { Keys }
+import ./rules/town { levels }
+
+const looking_speed = 1100.0
+
+pub type Mode = playing | looking | watching(demonstration: Play)
+
+// What happened on the stage in a frame, and the parade that the player earned in it.
+pub data News { happenings: List<Happening> = [], parade: Parade? = none }
+
+pub type Outing { pub readonly own: Play, pub readonly mode: Mode = :playing }
+  // A recording never becomes the player's own journey, and is always of their street.
+  claim not @own.is_demonstration()
+  claim if @mode is :watching(other) {
+    other.is_demonstration() and other.level_index == @own.level_index
+  }
+  // Looking ahead, "Show me" and coming back from either leave the player's journey as it was.
+  claim every method except [pass_time, return_to_chair] { identical(@own, old @own) }
+  claim every method { @own.level_index == old @own.level_index }
+
+pub fn Outing.new(level_index: Int) -> Outing {
+  claim result.own.level_index == level_index and result.mode is :playing
+  claim result.own.trip.phase == :loose and result.own.trip.sittings.is_empty()
+
+  Outing { own: Play(level_index) }
+}
+
+// The journey that's on the stage.
+pub fn Outing.shown(self) -> read Play {
+  if @mode is :watching(demonstration) { demonstration } else { @own }
+}
+
+pub fn Outing.resume(edit self) { @mode = :playing }
+
+pub fn Outing.toggle_looking(edit self) {
+  @mode = if @mode is :looking { :playing } else { :looking }
+}
+
+pub fn Outing.toggle_demonstration(edit self) {
+  if @mode is :watching(_) { return @resume() }
+  @mode = :watching(Play.demonstration(@own.level_index))
+}
+
+pub fn Outing.return_to_chair(edit self) {
+  claim @own.trip.sittings == old @own.trip.sittings
+  claim (@own.trip.phase == :arrived) == (old @own.trip.phase == :arrived)
+
+  @resume()
+  @own.drop()
+}
+
+pub fn Outing.pass_time(edit self, seconds: F64, keys: Keys, view_width: F64) -> News {
+  claim never panics
+
+  // The player's journey waits while they look ahead or watch, whatever keys are held.
+  claim old @mode is :playing or identical(@own.trip, old @own.trip)
+
+  // A parade is earned just when that journey arrives, as its word and in its street.
+  claim (result.parade is not none)
+    == (@own.trip.phase == :arrived and old @own.trip.phase != :arrived)
+  claim if result.parade is some(parade) {
+    parade.word == @own.trip.word and parade.street == levels[@own.level_index].name
+  }
+
+  if edit @mode is :watching(demonstration) {
+    happenings = demonstration.pass_time(seconds, keys)
+    demonstration.follow(seconds, view_width)
+    if demonstration.is_over() { @resume() }
+    return News { happenings }
+  }
+
+  if @mode is :looking {
+    @own.pan(F64(keys.lean.sign) * looking_speed * seconds, view_width)
+    return News {}
+  }
+
+  happenings = @own.pass_time(seconds, keys)
+  @own.follow(seconds, view_width)
+  if not happenings.has(:arrived) { return News { happenings } }
+  News { happenings, parade: Parade { street: @own.level().name, word: @own.trip.word } }
+}
