@@ -74,7 +74,7 @@ to load. game.stet has the page's state, and stage.stet its frame loop.
 The streets are text files in rules/plans, whose symbols are in rules/street.stet. If a change to a
 plan or a gait breaks a recorded route, this finds a new one:
 
-    stet eval site/src/rules/town.stet -v 'true_route(levels[0].street)'
+    stet eval site/src/rules/town.stet -v --for 2m 'route_for(:goat, levels[0].street)'
 
 The page uses Stet's look, dialog, tooltips and icons. It leaves out widgets/shortcuts, which runs a
 command on a press: most keys here are held, and the four others share their handler.

@@ -1,5 +1,9 @@
 // Helpers that play the page as a person would.
 import test_tabs { BrowserTab, becomes_true, css, open_tab, wait }
+import ./rules/journey { Journey }
+import ./rules/motion { Keys }
+import ./rules/route { Route }
+import ./rules/street { Street }
 
 pub fn open_game() -> BrowserTab {
   tab = open_tab("/")
@@ -45,4 +49,58 @@ pub fn run_to_parade(tab: BrowserTab) {
   wait_for(tab, "You are a note.")
   wait_for(tab, "Next street")
   tab.key_up("right")
+}
+
+// Opens a street with its decorations standing still, and stops before its first tick.
+pub fn start_street(index: Int, width: Int, height: Int) -> BrowserTab {
+  tab = open_game()
+  tab.set_reduced_motion(true)
+  tab.resize(width, height)
+  tab.click("Streets")
+  wait(1s)
+  tab.click(css(".street:nth-child({index + 1})"))
+  tab
+}
+
+// Plays a route on the keyboard, changing keys between just the right two ticks.
+pub fn play_route(tab: BrowserTab, take recording: Route, lane: Street) {
+  var trip = Journey(lane), held = Keys {}, ticks = 0, elapsed_ms = 0
+  while trip.phase != :arrived and not recording.is_over() {
+    if recording.keys() != held {
+      elapsed_ms += pass_frames(tab, ms_after_tick(ticks) - elapsed_ms)
+      change_keys(tab, held, recording.keys())
+      held = recording.keys()
+    }
+
+    _ = recording.play(edit trip, lane)
+    ticks += 1
+  }
+}
+
+// A multiple of ten milliseconds that's well clear of this tick and the next.
+fn ms_after_tick(tick: Int) -> Int { (tick * 1000 / 60 + 13) / 10 * 10 }
+
+// Passes exactly this time in as few frames as it can, since each is slow to paint.
+fn pass_frames(tab: BrowserTab, ms: Int) -> Int {
+  var left = ms
+  for frame_ms in [10, 20, 50, 100].reversed() {
+    if left < frame_ms { continue }
+    tab.set_frame_rate(1000 / frame_ms)
+    wait(Duration.from_ms(left - left % frame_ms))
+    left %= frame_ms
+  }
+
+  tab.set_frame_rate(10)
+  ms
+}
+
+fn change_keys(tab: BrowserTab, from: Keys, to: Keys) {
+  for (key, was_down, is_down) in [
+    ("left", from.lean == :left, to.lean == :left),
+    ("right", from.lean == :right, to.lean == :right),
+    ("up", from.is_leaping, to.is_leaping),
+  ] {
+    if is_down and not was_down { tab.key_down(key) }
+    if was_down and not is_down { tab.key_up(key) }
+  }
 }

@@ -142,8 +142,8 @@ fn route_to(last: Move, moves: [Move]) -> Text {
   runs.reversed().map(it => "{Char(it.press.symbol)}{it.ticks}").join(" ")
 }
 
-// The route to record for a level, after its plan or the gaits have changed.
-pub fn true_route(lane: Street) -> Text? {
+// The route to record for an ending, after a plan or the gaits have changed.
+pub fn route_for(word: Word, lane: Street) -> Text? {
   visits = explore(lane)
-  (try (try visits.get(Stop { word: :goat, chair: none, has_arrived: true })).route).trim()
+  (try (try visits.get(Stop { word, chair: none, has_arrived: true })).route).trim()
 }

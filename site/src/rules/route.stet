@@ -30,12 +30,14 @@ pub fn Route.parse(text: Str) -> Route {
 
 pub fn Route.is_over(self) -> Bool { @played >= @ticks.size }
 
+pub fn Route.keys(self) -> Keys { @ticks.get(@played)?.keys else Keys {} }
+
 // Plays one tick. The recording waits while the secret is in a chair.
 pub fn Route.play(edit self, edit trip: Journey, lane: Street) -> Happening? {
   proved require trip.fits(lane)
   claim trip.fits(lane)
 
-  keys = @ticks.get(@played)?.keys else Keys {}
+  keys = @keys()
   if trip.phase == :loose and not @is_over() { @played += 1 }
   trip.step(lane, keys)
 }

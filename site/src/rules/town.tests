@@ -1,4 +1,4 @@
-import ./explorer { Stop, Visit, explore, true_route }
+import ./explorer { Stop, Visit, explore, route_for }
 import ./body { body_height, half_width }
 import ./journey { Journey }
 import ./route { Press, Route }

@@ -1,0 +1,11 @@
+goat           boat           coat           note           cat            hat            bat            ghost          toast          post
+.........#++.  ......+......  ....+...+....  ........##+..  .............  .............  .............  .....++#+....  .....+++.....  .............
+.......+++##+  ......++#....  +++++..++++++  ........###+.  +.......+...+  .............  ....+...+....  ....##++##...  ..+########..  .............
+.......+.####  ....++#++#+..  ++++++#+#++++  ........#+##+  ++......+#.+#  ...#######...  ....+#+#+....  ...+#.+++++..  .++.......+#.  ..++++++++++.
+++.......##+#  ...+#++...#..  ++++##+##++++  ........+..##  #+......+####  ...+######...  +++++##++++++  ......++++#..  .##...+.+.++.  .+#++++...+#.
++#########..#  ...##+###+#+.  ++++##+##++++  ........#..#+  #.......###+#  ...+######...  +++#######+++  ...#+.....#..  ..#+......#..  .#.#+++++#.#.
+.+########.++  ..+#++#....+.  ++++#####++++  .......+#.++.  ##++##+..####  ...+##+###...  +++#+..###+++  ...#...++.#..  ..#+...+..#..  .#..+#.#+..#.
+.+#######+...  ..++..#+++++.  ++++#####++++  ...+#####....  ..########...  ...+######...  +++#######+++  ..++......#..  ..#+......#..  .#.........#.
+..##+..##+...  ###++.#.++###  ...#######...  ...##+#+#....  ..#######+...  .........#...  +++++###+++++  .+#.......+..  ..#.......#..  .#.........#.
+..##+..##....  ##########.##  ...++####+...  ..+######....  ..##+..##+...  ###+#####++++  +++..+++.++++  .+..++..+.+..  ..+######+#..  .###########.
+..+++..++....  .###########.  ...+++.+++...  ..+####+.....  ..+++..+#....  .+########++.  .....+.+.....  ++++#+##.#...  ....+..++....  ....+..++....
