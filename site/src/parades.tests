@@ -1,8 +1,9 @@
 // Plays the page to each of the ten parades, with the keyboard.
 import json
 import test_tabs { css, wait }
+import ./paint/lettering { width_of }
 import ./player { play_route, start_street, wait_for }
-import ./reader { Canvas, Place, read_figure }
+import ./reader { Canvas, Place, name_width, read_figure, read_name, within }
 import ./rules/album { Album, Parade }
 import ./rules/route { Route }
 import ./rules/town { levels }
@@ -34,6 +35,13 @@ table height_of(word: Word) -> F64 {
   else            => 0.0
 }
 
+fn last_word_of_banner(stage: Canvas, word: Word) -> Place {
+  length = width_of(word.rumor())
+  size = min(1.15, stage.width / (length + 130.0))
+  banner = Place { x: stage.width / 2.0, y: 205, size, turn: 0.0067 }
+  within(banner, (length - name_width(word)) / 2.0, -35)
+}
+
 test "the mayor leads each word's own figure, and the album gains just that parade" {
   set_time_limit(5m)
   word = each(Word.all)
@@ -49,6 +57,7 @@ test "the mayor leads each word's own figure, and the album gains just that para
   stage = Canvas(tab, css(".stage"), 800.0)
   guest = Place { x: stage.width / 2.0 - 60.0, y: 530.0 - height_of(word), size: 2.1 }
   expect read_figure(stage, guest) == word
+  expect read_name(stage, last_word_of_banner(stage, word)) == [word]
   expect tab.name_of(css(".stage")) == "The mayor leads {word.phrase} through the parade"
 
   parades: List<Parade> = [Parade { street: levels[index].name, word }]

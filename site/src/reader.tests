@@ -11,12 +11,22 @@ pub fn Canvas.new(tab: BrowserTab, target: Str, height: F64, border: F64 = 0.0) 
   Canvas { tab, target, border, pixels_per_unit, width: (box.width - 2.0 * border) / pixels_per_unit }
 }
 
-// Where a painted thing has its origin, and how it's scaled.
-pub data Place { x: F64, y: F64, size: F64 }
+// Where a painted thing has its origin, and how it's scaled. `turn` is a slight sway, in radians.
+pub data Place { x: F64, y: F64, size: F64, turn: F64 = 0.0 }
+
+// A place that's given in the units of another.
+pub fn within(outer: Place, x: F64, y: F64, size: F64 = 1.0) -> Place {
+  Place {
+    x: outer.x + (x - y * outer.turn) * outer.size,
+    y: outer.y + (y + x * outer.turn) * outer.size,
+    size: outer.size * size,
+    turn: outer.turn,
+  }
+}
 
 pub fn color_at(sheet: Canvas, place: Place, x: F64, y: F64) -> TestColor {
-  left = (place.x + x * place.size) * sheet.pixels_per_unit
-  top = (place.y + y * place.size) * sheet.pixels_per_unit
+  point = within(place, x, y)
+  (left, top) = (point.x * sheet.pixels_per_unit, point.y * sheet.pixels_per_unit)
   sheet.tab.color_at(sheet.target, sheet.border + left, sheet.border + top)
 }
 
@@ -55,4 +65,47 @@ fn stray_marks(marks: [Bool], word: Word) -> Int {
   }
 
   count
+}
+
+// A letter is known by a few points that it covers, and a few that it leaves clear.
+data Letter { width: F64, inked: List<(F64, F64)>, clear: List<(F64, F64)> }
+
+fn Letter.new(width: F64, inked: List<(F64, F64)>, clear: List<(F64, F64)>) -> Letter {
+  Letter { width, inked, clear }
+}
+
+fn letter_for(symbol: u8) -> Letter {
+  match symbol {
+    'a' => Letter(42, [(12, -35), (3, -14), (31, -28)], [(16, -21), (6, -58)])
+    'b' => Letter(42, [(6, -58), (24, -39), (14, -3)], [(19, -19)])
+    'c' => Letter(37, [(15, -38), (3, -20)], [(28, -21), (6, -58)])
+    'e' => Letter(39, [(17, -22), (3, -17)], [(6, -58)])
+    'g' => Letter(42, [(12, -36), (3, -17), (31, 2)], [(16, -21), (6, -58)])
+    'h' => Letter(43, [(6, -58), (22, -38)], [(19, -3)])
+    'n' => Letter(43, [(5, -30), (22, -38)], [(19, -5), (6, -58)])
+    'o' => Letter(42, [(17, -39), (4, -25), (33, -28)], [(18, -20), (6, -58)])
+    'p' => Letter(42, [(5, 4), (24, -39), (34, -22)], [(19, -19), (6, -58)])
+    's' => Letter(36, [(13, -39), (16, -22)], [(6, -58)])
+    't' => Letter(35, [(13, -52), (11, -18), (4, -38)], [(26, -22)])
+    else => panic("no word has that letter")
+  }
+}
+
+// The words that fit what's written there, which should be just one. The place is its middle.
+pub fn read_name(sheet: Canvas, place: Place) -> List<Word> {
+  Word.all.filter(word => is_written(sheet, place, word))
+}
+
+pub fn name_width(word: Word) -> F64 { word.name.bytes.sum(symbol => letter_for(symbol).width) }
+
+fn is_written(sheet: Canvas, place: Place, word: Word) -> Bool {
+  var left = -name_width(word) / 2.0
+  for symbol in word.name.bytes {
+    shape = letter_for(symbol)
+    if not shape.inked.all(((x, y)) => is_dark(sheet, place, left + x, y)) { return false }
+    if shape.clear.any(((x, y)) => is_dark(sheet, place, left + x, y)) { return false }
+    left += shape.width
+  }
+
+  true
 }

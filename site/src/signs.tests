@@ -1,0 +1,80 @@
+// Reads the barbers' signs off the canvas, as a player would.
+import test_tabs { css, wait }
+import ./player { start_street, wait_for }
+import ./reader { Canvas, Place, color_at, read_figure, read_name, within }
+import ./rules/street { Street }
+import ./rules/town { levels }
+import ./rules/words { Word }
+
+with test_tabs
+
+data Line { told: List<Word>, heard: List<Word>, figure: Word?, is_lit: Bool }
+
+// Reads upward until there's no more writing. `scrolled` is how far the view is along the street.
+fn read_sign(stage: Canvas, lane: Street, index: Int, scrolled: F64) -> List<Line> {
+  spot = lane.chairs[index].spot
+  sway = F64(index + 1).sin_full_range() * 0.012
+  sign = Place {
+    x: F64(spot.x) / 20.0 - scrolled,
+    y: F64(spot.y) / 20.0 - 112.0,
+    size: 1,
+    turn: sway,
+  }
+
+  var lines = List<Line>()
+  loop {
+    line = within(sign, 0, -16.0 - 44.0 * F64(lines.size))
+    heard = read_name(stage, within(line, 21, 0, size: 0.44))
+    if heard.is_empty() { return lines.reversed() }
+    lines.push(Line {
+      told: read_name(stage, within(line, -74, -3, size: 0.3)),
+      heard,
+      figure: read_figure(stage, within(line, 84, 7, size: 0.35)),
+      is_lit: color_at(stage, line, -36, -22).b < 190,
+    })
+  }
+}
+
+test "each barber's sign shows what he does with each word that he mishears" {
+  set_time_limit(5m)
+  street = each(0..levels.size)
+  lane = levels[street].street
+  tab = start_street(street, 1500, 1300)
+  wait(500ms)
+  tab.press("l")
+  stage = Canvas(tab, css(".stage"), 800.0)
+  last_view = F64(lane.column_count) * 50.0 - stage.width
+  var scrolled = 0.0
+  for index in List.filled_by(lane.chairs.size, it => it).sorted_by(it => lane.chairs[it].spot.x) {
+    chair = lane.chairs[index]
+    while scrolled + stage.width < F64(chair.spot.x) / 20.0 + 120.0 {
+      expect scrolled < last_view
+      tab.key_down("right")
+      wait(500ms)
+      tab.key_up("right")
+      scrolled = min(scrolled + 550.0, last_view)
+    }
+
+    expected = chair.barber.mishearings.map(it => {
+      heard = chair.barber.hear(it.told)
+      Line { told: [it.told], heard: [heard], figure: heard, is_lit: it.told == :goat }
+    })
+
+    expect read_sign(stage, lane, index, scrolled) == expected
+  }
+}
+
+test "a line is lit for the word that you are now, over any barber who would listen" {
+  set_time_limit(120s)
+  lane = levels[7].street
+  tab = start_street(7, 1800, 1300)
+  tab.key_down("right")
+  wait_for(tab, "You are a ghost.")
+  tab.key_up("right")
+  stage = Canvas(tab, css(".stage"), 800.0)
+
+  // Candle Kwan's line stays lit while he whispers, and Postmaster Ip's is for a ghost.
+  expect [0, 1].map(index => read_sign(stage, lane, index, 0.0)[0].is_lit) == [true, true]
+  wait(2s)
+  expect [0, 1].map(index => read_sign(stage, lane, index, 0.0)[0].is_lit) == [false, true]
+}
