@@ -8,7 +8,13 @@ pub data Canvas { tab: BrowserTab, target: Text, border: F64, pixels_per_unit: F
 pub fn Canvas.new(tab: BrowserTab, target: Str, height: F64, border: F64 = 0.0) -> Canvas {
   box = tab.bounding_box(target)
   pixels_per_unit = (box.height - 2.0 * border) / height
-  Canvas { tab, target, border, pixels_per_unit, width: (box.width - 2.0 * border) / pixels_per_unit }
+  Canvas {
+    tab,
+    target,
+    border,
+    pixels_per_unit,
+    width: (box.width - 2.0 * border) / pixels_per_unit,
+  }
 }
 
 // Where a painted thing has its origin, and how it's scaled. `turn` is a slight sway, in radians.

@@ -19,6 +19,8 @@ pub fn Album.record(edit self, parade: Parade) {
 }
 
 pub fn Album.has(self, place: Level, word: Word) -> Bool {
+  claim result == @parades.has(Parade { street: place.name, word })
+
   @parades.any(it => it.street == place.name and it.word == word)
 }
 

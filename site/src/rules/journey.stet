@@ -27,6 +27,8 @@ pub type Journey {
   claim @word == (@sittings.last()?.heard else truth)
   // No barber listens twice running.
   claim every later in 1..@sittings.size { @sittings[later].chair != @sittings[later - 1].chair }
+  // Only a step moves or changes the secret, so no other method can go around its claims.
+  claim every pub method except [step] { @body == old @body and @sittings == old @sittings }
 
 // What's true of a journey that began in this street, after any number of steps. Each caller of
 // `step` has to prove it, so none can pass a street that the journey doesn't fit.

@@ -11,6 +11,16 @@ test "a plan gives the tiles, the chairs and the letterboxes" {
   expect lane.tile(2, 14) == :air
 }
 
+// The claims about walls and falls look tiles up as the code does, so they rely on this.
+test "every cell has the tile that its plan gives it" (tiles: List<Tile>) {
+  cells = List.filled_by(45, at => tiles.get(at) else :air)
+  rows =
+    List.filled_by(15, row => cells[row * 3..row * 3 + 3].map(it => "{Char(it.symbol)}").join(""))
+  lane = Street.parse(rows.join("\n") + "\nS.M", [])
+  for at, tile in cells { expect lane.tile(at % 3, at / 3) == tile }
+  for column in 0..3 { expect lane.tile(column, -7) == cells[column] }
+}
+
 test "a street is walled at its ends, and open above and below" {
   lane = small_street(["SM", "##"])
   expect lane.tile_at(-1, 0) == :wall and lane.tile(2, -5) == :wall

@@ -30,3 +30,8 @@ pub proof fn a_barber_always_mishears_a_word_the_same_way() {
   claim is_every_barber_consistent
   claim is_every_sign_true
 }
+
+// The album knows a street by its name, so two with one name would share their parades.
+const are_street_names_distinct: Bool = Set.of(levels.map(it => it.name)).size == levels.size
+
+pub proof fn no_two_streets_share_a_name() { claim are_street_names_distinct }
