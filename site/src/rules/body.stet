@@ -60,13 +60,6 @@ spec fn has_room(tile: Tile, word: Word) -> Bool {
   tile is not (:wall | :dryer) and (tile != :screen or word == :ghost)
 }
 
-// A body that's put at the base of an empty cell is all inside it.
-pub proof fn has_room_at(spot: Spot, word: Word, lane: Street) {
-  require spot.x % 1000 == 500 and spot.y % 1000 == 0 and spot.y > 0
-  require lane.tile(spot.x / 1000, spot.y / 1000 - 1) == :air
-  claim Body.at(spot).is_clear(word, lane)
-}
-
 // The body goes less than half a tile in a tick, so it can't pass through a wall between two.
 pub spec fn Body.is_in_control(self) -> Bool {
   -500 < @speed_x < 500

@@ -43,7 +43,6 @@ pub fn Journey.new(lane: Street) -> Journey {
   claim result.fits(lane)
   claim result.word == :goat and result.sittings.is_empty() and result.body == Body.at(lane.start)
 
-  proof body.has_room_at(lane.start, truth, lane)
   Journey { word: truth, body: Body.at(lane.start), phase: :loose, sittings: [] }
 }
 
