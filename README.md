@@ -35,46 +35,78 @@ The brief left these open:
 - A barber's sign lists all that he mishears. He passes any other word on correctly.
 - A barber won't listen twice running, but will again once you've sat with another.
 - Nobody mishears you in the last chair, which is the mayor's.
-- Firecrackers, sinking in water and leaving the page are falls. A fall before your first chair
-  returns you to the start.
+- It's a fall to be up to your waist in water or firecrackers, or more than a tile below the page.
+  A bat is also lost as soon as it's above the page, and any other word a whole page above it. A
+  fall before your first chair returns you to the start.
 - A wrong chair can put the truth out of reach until you start the street over.
 - Every street is open from the first. Your parades are kept in the browser.
 
 ## The rules, and how they're kept
 
-**Proved,** for any keys, of each step that doesn't panic:
+**Proved of a journey,** for any keys and any street:
 
-- You change only in a chair, and only to what its barber makes of your word.
-- A barber's answer depends on nothing but his sign and the word. It's on his sign, or else the word
-  isn't listed and is unchanged.
-- A fall counts down, and puts you in your last chair as the word that you were. What counts as a
-  fall, and that a chair catches you when you land in it, are only tested.
-- A street ends only in the mayor's chair, as the word that reached it.
-- Every street can be finished as a goat. The build plays a recorded route for each one through the
-  real rules, and the claim is that all of them arrive as goats.
+- You change only in a chair, and only to what its barber makes of your word. His answer depends on
+  nothing but his sign and the word. It's on his sign, or the word isn't listed and is unchanged.
+- A barber's chair catches you whenever you're loose in it, unless he was the last to listen. No
+  barber listens twice running.
+- A whisper counts down, and leaves you loose in that chair.
+- Unless a chair catches you, you fall just when the list above says so, or when you ask to. A fall
+  counts down, and puts you in your last chair, or at the start, as the word that you were.
+- A street ends just when you land in the mayor's chair, as the word that you were.
+- You're never inside a wall or a dryer, nor inside paper unless you're a ghost.
 - Moving never lifts a boat. Only a goat springs off an awning, a note off a whistler, and only a
   cat climbs, a hat skims, and post is delivered. The rest of how each word moves is only tested.
-- Recording a parade in the album adds that one, and loses none. Saving the album is only tested.
+- Every step ends, and none panics. Nor does moving the game on by a frame. That doesn't cover
+  opening a street, the painting, the sound or the views.
+
+These take a street's tiles as given. Reading them from a plan and looking them up are only tested.
+That the start, the chairs and the letterboxes are in empty cells is checked as each plan is read.
+
+**Proved of the nine streets,** by having the build work it out:
+
+- Every street can be finished as a goat. The build plays a recorded route through the real rules.
+- Barbers with the same name hear every word alike, and each line of a sign is what its barber does.
+- No two streets share a name, which is how the album tells them apart.
+
+**Proved of the album, "Show me" and looking ahead:**
+
+- Looking ahead, "Show me", and coming back from either leave your own journey exactly as it was.
+  That the keys and buttons call the right things is only tested.
+- A parade is earned just when your own journey arrives, as that word and in that street.
+- The page adds only an earned parade to the album, and saves nothing else but muting. This rests on
+  Stet's experimental model of a page.
+- Recording a parade adds that one, and loses none. That the page does record each earned parade,
+  and that the browser keeps it, are only tested.
 
 **Only tested:**
 
-- An explorer plays each street, changing keys every eighth tick. From every chair that it reaches,
-  some parade can still be reached, and standing still is safe. It finds just the endings that the
-  list of streets offers, and no way to arrive without being misheard. It doesn't try every move.
-- Random keys never put you inside a wall, and every mishearing is a rhyme or a near miss.
-- The page: keys, touch, pausing, saving, the captions and the tally. The canvas is checked at a few
-  pixels, and otherwise by eye. Nobody has listened to the sound.
+- An explorer plays each street, changing keys every fifth tick. It finds just the endings that the
+  list of streets offers, and no way to arrive without being misheard. It doesn't try every move, so
+  it also goes on from any chair that it comes within two tiles of. From all of those chairs, some
+  parade can still be reached. Standing still is safe in all but one: a bat would be lost from Felix
+  Fong's, and its deepest swoop misses that by an eighth of a tile.
+- Every mishearing is a rhyme or a near miss.
+- Every barber's sign is read back from the canvas: both words and the figure of each line, and
+  whether it's lit.
+- The page is played to all ten parades, using all nine streets. Each one's figure, the word on its
+  banner, its stamp and the saved album are read back. The rest of the canvas is checked at a few
+  pixels, and otherwise by eye.
+- The page's keys, touch, pausing, captions and tally. Nobody has listened to the sound.
 
 ## The code
 
 It's in site/src. rules/ has the game in whole numbers, with no vars or views, and journey.stet is
 the place to start. paint/ has the brush and all that it paints, so there are no pictures or fonts
-to load. game.stet has the page's state, and stage.stet its frame loop.
+to load. outing.stet keeps your journey apart from a demonstration, game.stet has the page's state,
+and stage.stet its frame loop.
 
 The streets are text files in rules/plans, whose symbols are in rules/street.stet. If a change to a
 plan or a gait breaks a recorded route, this finds a new one:
 
     stet eval site/src/rules/town.stet -v --for 2m 'route_for(:goat, levels[0].street)'
+
+parades.tests has recorded routes too. If you redraw a figure or a letter, change its shape in
+silhouettes.txt or reader.tests to match.
 
 The page uses Stet's look, dialog, tooltips and icons. It leaves out widgets/shortcuts, which runs a
 command on a press: most keys here are held, and the four others share their handler.
