@@ -7,8 +7,13 @@ import ./paint/figures { Pose, paint_figure }
 import ./rules/town { levels }
 import ./rules/words { Word, truth }
 
+// A key that's still down when the list opens mustn't close it again.
+fn on_key_down(event: KeyEvent) {
+  if event.repeat and event.key is "Escape" | "Enter" | " " { event.prevent_default() }
+}
+
 pub view Directory() {
-  <dialog.Dialog class="directory" aria-label="Directory" on.close={game.close_directory()}>
+  <dialog.Dialog class="directory" aria-label="Directory" on.keydown={on_key_down(event)} on.close={game.close_directory()}>
     <header>
       <hgroup>
         <h2>"The barbers' quarter"</h2>

@@ -24,6 +24,9 @@ pub fn press(source: Str, control: Control) {
   @holds.press(source, control)
 }
 
+// A key that repeats is still down, even after a pause has let go of it, but isn't a new press.
+pub fn keep_holding(source: Str, control: Control) { @holds.press(source, control) }
+
 pub fn release(source: Str) { @holds.release(source) }
 
 // A key that's let go in another window is never reported.
