@@ -1,6 +1,6 @@
 // Checks that each press does what the player meant, and nothing more.
-import test_tabs { BrowserTab, css }
-import ./player { start_game }
+import test_tabs { BrowserTab, css, wait }
+import ./player { is_goat_at_start, start_game }
 
 with test_tabs
 
@@ -37,4 +37,13 @@ test "a key that was already down doesn't undo a tool" {
   tab.key_down(key)
   tab.click(each_tool(tab))
   expect_repeats_to_do_nothing(tab, key)
+}
+
+test "Space leaps after the list of streets has been opened with the mouse, and closed" {
+  tab = start_game()
+  tab.click("Streets")
+  tab.click("Close")
+  tab.key_down("space")
+  wait(300ms)
+  expect not is_goat_at_start(tab)
 }
