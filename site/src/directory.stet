@@ -13,7 +13,12 @@ fn on_key_down(event: KeyEvent) {
 }
 
 pub view Directory() {
-  <dialog.Dialog class="directory" aria-label="Directory" on.keydown={on_key_down(event)} on.close={game.close_directory()}>
+  <dialog.Dialog
+    class="directory"
+    aria-label="Directory"
+    on.keydown={on_key_down(event)}
+    on.close={game.close_directory()}
+  >
     <header>
       <hgroup>
         <h2>"The barbers' quarter"</h2>

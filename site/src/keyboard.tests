@@ -47,3 +47,25 @@ test "Space leaps after the list of streets has been opened with the mouse, and 
   wait(300ms)
   expect not is_goat_at_start(tab)
 }
+
+type Handling = click | slide_off | right_click | enter
+
+// Space presses whichever button has the focus, so one that kept it would take the next leap.
+test "the street has the focus again, however a tool was handled" {
+  tab = start_game()
+  tool = each_tool(tab)
+  match each(Handling.all) {
+    :click => tab.click(tool)
+    :slide_off => {
+      tab.hover(tool)
+      tab.pointer_down()
+      tab.point_at(css(".stage"), 100.0, 100.0)
+      tab.pointer_up()
+    }
+    :right_click => tab.right_click(tool)
+    :enter => tab.press_in(tool, "enter")
+  }
+
+  if tab.count(css("dialog")) == 1 { tab.press("escape") }
+  expect tab.is_focused(css(".stage"))
+}

@@ -44,3 +44,9 @@ test "a finger that's down when the parade begins isn't still held in the next s
   tab.tap("Next street")
   expect tab.is_visible("Right") and tab.count(css(".held")) == 0
 }
+
+test "a touch on the pad leaves the focus in the street, for a tablet that has a keyboard too" {
+  tab = start_on_phone(390, 800)
+  tab.tap(each("Left", "Right", "Leap"))
+  expect tab.is_focused(css(".stage"))
+}
