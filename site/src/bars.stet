@@ -39,7 +39,8 @@ pub view TopBar() {
   </header>
 }
 
-// A tool hands the focus back to the street, so that Space leaps and doesn't press it again.
+// A tool never takes the focus from a pointer, and hands it back to the street after a key, so that
+// Space leaps and doesn't press it again.
 view Tool(label: Str, shortcut: Str? = none, on.use, children: view(), ...button) {
   <button
     class="ghost"
@@ -48,6 +49,7 @@ view Tool(label: Str, shortcut: Str? = none, on.use, children: view(), ...button
     data-tip-keys={shortcut}
     aria-keyshortcuts={shortcut}
     ...
+    on.mousedown={event.prevent_default()}
     on.click={
       Window.focus("stage")
       on.use()

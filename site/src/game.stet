@@ -73,4 +73,9 @@ pub fn open_directory() {
   @holds = Holds()
 }
 
-pub fn close_directory() { @is_directory_open = false }
+pub fn close_directory() {
+  @is_directory_open = false
+
+  // The dialog would give the focus back to the tool that opened it.
+  if @screen == :street { Window.focus("stage") }
+}

@@ -2,8 +2,9 @@
 import ./controls { Control }
 import ./game
 
+// A touch mustn't move the focus, or Space would press a button here in place of leaping.
 pub view TouchPad() {
-  <div class="pad" on.contextmenu={event.prevent_default()}>
+  <div class="pad" on.mousedown={event.prevent_default()} on.contextmenu={event.prevent_default()}>
     <PadButton control={:left} label="Left" arrow="←"/>
     <PadButton control={:right} label="Right" arrow="→"/>
     <PadButton control={:leap} label="Leap" arrow="↑"/>
