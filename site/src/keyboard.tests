@@ -69,3 +69,10 @@ test "the street has the focus again, however a tool was handled" {
   if tab.count(css("dialog")) == 1 { tab.press("escape") }
   expect tab.is_focused(css(".stage"))
 }
+
+test "a tap that's over before the next frame is still a leap" {
+  tab = start_game()
+  tab.press("up")
+  wait(200ms)
+  expect not is_goat_at_start(tab)
+}
