@@ -9,3 +9,14 @@ test "opposite keys cancel, and a control is held until all of its keys are let 
   holds.release("Space")
   expect holds.keys() == Keys { lean: :right, is_leaping: true }
 }
+
+test "a press reaches the next tick, however soon it's let go" (control: Control, is_let_go: Bool) {
+  var holds = Holds()
+  holds.press("key", control)
+  if is_let_go { holds.release("key") }
+  expect holds.keys() == match control {
+    :left => Keys { lean: :left }
+    :right => Keys { lean: :right }
+    :leap => Keys { is_leaping: true }
+  }
+}

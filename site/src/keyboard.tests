@@ -76,3 +76,24 @@ test "a tap that's over before the next frame is still a leap" {
   wait(200ms)
   expect not is_goat_at_start(tab)
 }
+
+test "every press of a leap key is a leap, wherever it falls among the frames and ticks" {
+  frames_per_second = each(10, 250)
+  was_just_let_go = each(true, false)
+  frames_held = each(1, 0)
+  tab = start_game()
+  if was_just_let_go {
+    tab.key_down("up")
+    wait(1s)
+    tab.key_up("up")
+  }
+
+  expect is_goat_at_start(tab)
+  tab.set_frame_rate(frames_per_second)
+  tab.key_down("up")
+  wait(1s * frames_held / frames_per_second)
+  tab.key_up("up")
+  tab.set_frame_rate(10)
+  wait(200ms)
+  expect not is_goat_at_start(tab)
+}
