@@ -1,8 +1,8 @@
 // The player's time in one street: their own journey, and the ways to look away from it.
+import ./controls { Holds }
 import ./play { Play }
 import ./rules/album { Parade }
 import ./rules/journey { Happening }
-import ./rules/motion { Keys }
 import ./rules/town { levels }
 
 const looking_speed = 1100.0
@@ -53,7 +53,7 @@ pub fn Outing.return_to_chair(edit self) {
   @own.drop()
 }
 
-pub fn Outing.pass_time(edit self, seconds: F64, keys: Keys, view_width: F64) -> News {
+pub fn Outing.pass_time(edit self, seconds: F64, edit holds: Holds, view_width: F64) -> News {
   claim never panics
 
   // The player's journey waits while they look ahead or watch, whatever keys are held.
@@ -67,18 +67,18 @@ pub fn Outing.pass_time(edit self, seconds: F64, keys: Keys, view_width: F64) ->
   }
 
   if edit @mode is :watching(demonstration) {
-    happenings = demonstration.pass_time(seconds, keys)
+    happenings = demonstration.pass_time(seconds, edit holds)
     demonstration.follow(seconds, view_width)
     if demonstration.is_over() { @resume() }
     return News { happenings }
   }
 
   if @mode is :looking {
-    @own.pan(F64(keys.lean.sign) * looking_speed * seconds, view_width)
+    @own.pan(F64(holds.next_keys().lean.sign) * looking_speed * seconds, view_width)
     return News {}
   }
 
-  happenings = @own.pass_time(seconds, keys)
+  happenings = @own.pass_time(seconds, edit holds)
   @own.follow(seconds, view_width)
   if not happenings.has(:arrived) { return News { happenings } }
   News { happenings, parade: Parade { street: @own.level().name, word: @own.trip.word } }

@@ -1,3 +1,4 @@
+import ./controls { holding }
 import ./rules/journey { Journey }
 import ./rules/route { Press }
 
@@ -7,9 +8,9 @@ type Action = hold(Press, frames: u8) | look | show_me | resume | last_chair
 const frame = 1.0 / 60.0
 
 fn run(edit visit: Outing, press: Press, frames: Int) -> List<Parade> {
-  var parades = List<Parade>()
+  var parades = List<Parade>(), holds = holding(press.keys)
   for _ in 0..frames {
-    if visit.pass_time(frame, press.keys, 1000.0).parade is some(parade) { parades.push(parade) }
+    if visit.pass_time(frame, edit holds, 1000.0).parade is some(parade) { parades.push(parade) }
   }
 
   parades

@@ -1,11 +1,12 @@
 // A journey as it's watched. This turns real time into ticks, and points the camera.
+import ./controls { Holds }
 import ./paint/brush { Point }
 import ./paint/sheet { cell_size, on_page }
 import ./paint/splashes { Splash, splash_seconds }
 import ./rules/body { Body }
 import ./rules/journey { Happening, Journey }
 import ./rules/level { Level }
-import ./rules/motion { Keys, ticks_per_second }
+import ./rules/motion { ticks_per_second }
 import ./rules/route { Route }
 import ./rules/town { levels }
 
@@ -46,7 +47,7 @@ pub fn Play.is_over(self) -> Bool { @seconds_since_arrival >= pause_on_arrival }
 
 pub fn Play.drop(edit self) { @trip.drop() }
 
-pub fn Play.pass_time(edit self, seconds: F64, keys: Keys) -> List<Happening> {
+pub fn Play.pass_time(edit self, seconds: F64, edit holds: Holds) -> List<Happening> {
   claim never panics
   claim @level_index == old @level_index and @is_demonstration() == (old self).is_demonstration()
 
@@ -61,7 +62,7 @@ pub fn Play.pass_time(edit self, seconds: F64, keys: Keys) -> List<Happening> {
     invariant old @trip.phase != :arrived or @trip.phase == :arrived
 
     @spare_seconds -= tick_seconds
-    if @tick(keys) is some(happening) { happenings.push(happening) }
+    if @tick(edit holds) is some(happening) { happenings.push(happening) }
   }
 
   for edit splash in @splashes { splash.age += seconds }
@@ -69,13 +70,13 @@ pub fn Play.pass_time(edit self, seconds: F64, keys: Keys) -> List<Happening> {
   happenings
 }
 
-fn Play.tick(edit self, keys: Keys) -> Happening? {
+fn Play.tick(edit self, edit holds: Holds) -> Happening? {
   lane = levels[@level_index].street
   @earlier_body = @trip.body
   happening = try (if edit @script is some(script) {
     script.play(edit @trip, lane)
   } else {
-    @trip.step(lane, keys)
+    @trip.step(lane, holds.next_keys())
   })
 
   if happening is :returned | :did(:posted) { @earlier_body = @trip.body }
