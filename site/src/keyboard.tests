@@ -97,3 +97,11 @@ test "every press of a leap key is a leap, wherever it falls among the frames an
   wait(200ms)
   expect not is_goat_at_start(tab)
 }
+
+test "the ↑ that goes on from looking ahead isn't a leap" {
+  tab = start_game()
+  tab.press("l")
+  tab.key_down("up")
+  wait(300ms)
+  expect tab.is_visible("You are a goat.") and is_goat_at_start(tab)
+}
