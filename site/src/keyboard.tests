@@ -105,3 +105,36 @@ test "the ↑ that goes on from looking ahead isn't a leap" {
   wait(300ms)
   expect tab.is_visible("You are a goat.") and is_goat_at_start(tab)
 }
+
+test "no way of coming back makes the goat leap, and the next press does" {
+  tool = each("Look ahead", "Show me")
+  key = each("up", "space")
+  tab = start_game()
+  tab.click(tool)
+  wait(200ms)
+  tab.key_down(key)
+  if each(true, false) { tab.key_repeat(key) } else { tab.key_up(key) }
+  wait(200ms)
+  expect tab.is_visible("You are a goat.") and is_goat_at_start(tab)
+  tab.key_up(key)
+  tab.key_down(key)
+  wait(200ms)
+  expect not is_goat_at_start(tab)
+}
+
+// Otherwise a hat that stopped over a gap to look would drop into it.
+test "a leap that was held on looking away is still held on coming back with its key" {
+  tab = start_game()
+  tab.key_down("up")
+  wait(100ms)
+  tab.click(each("Look ahead", "Show me"))
+  tab.key_up("up")
+  wait(200ms)
+  tab.key_down("up")
+  wait(500ms)
+
+  // A leap that had been cut short would have landed by now.
+  expect tab.is_visible("You are a goat.") and not is_goat_at_start(tab)
+  wait(300ms)
+  expect is_goat_at_start(tab)
+}
