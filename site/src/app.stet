@@ -31,7 +31,7 @@ fn on_key_down(event: KeyEvent) {
   if control_for(event.code) is some(control) {
     event.prevent_default()
     if event.repeat {
-      game.keep_holding(event.code, control)
+      game.hold(event.code, control)
     } else {
       game.press(event.code, control)
     }

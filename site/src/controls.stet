@@ -23,26 +23,29 @@ pub fn Holds.new() -> Holds { Holds {} }
 
 pub fn Holds.press(edit self, source: Str, control: Control) {
   if not @has(control) { @waiting.add(control) }
-  @by_source[source] = control
+  @hold(source, control)
 }
+
+// For a key that wasn't meant for the journey. It can keep a leap going, but can't begin one.
+pub fn Holds.hold(edit self, source: Str, control: Control) { @by_source[source] = control }
 
 pub fn Holds.release(edit self, source: Str) { _ = @by_source.swap_remove(source) }
 
 pub fn Holds.has(self, control: Control) -> Bool { @by_source.any((_, held) => held == control) }
 
-pub fn Holds.lean(self) -> Lean {
-  match (@has(:left) or @waiting.has(:left), @has(:right) or @waiting.has(:right)) {
-    (true, false) => :left
-    (false, true) => :right
-    else => :neither
-  }
-}
+pub fn Holds.lean(self) -> Lean { lean_for(@has(:left), @has(:right)) }
 
-// The keys for one tick. Between two presses of leap, there's always a tick without it.
+// The keys for one tick. Only a press begins a leap, and there's a tick without one between two.
 pub fn Holds.next_keys(edit self) -> Keys {
-  is_leaping = if @waiting.has(:leap) { not @was_leaping } else { @has(:leap) }
-  keys = Keys { lean: @lean(), is_leaping }
+  lean = lean_for(@has(:left) or @waiting.has(:left), @has(:right) or @waiting.has(:right))
+  is_leaping = if @waiting.has(:leap) { not @was_leaping } else { @was_leaping and @has(:leap) }
   @waiting.retain(control => control == :leap and not is_leaping)
   @was_leaping = is_leaping
-  keys
+  Keys { lean, is_leaping }
+}
+
+table lean_for(is_left_down: Bool, is_right_down: Bool) -> Lean {
+  true  | false => :left
+  false | true  => :right
+  _     | _     => :neither
 }

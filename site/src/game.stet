@@ -20,12 +20,14 @@ pub live current = @visit.shown()
 pub live word = @current.trip.word
 
 pub fn press(source: Str, control: Control) {
+  hold(source, control)
   if @visit.mode is :watching(_) or control == :leap { @visit.resume() }
-  @holds.press(source, control)
 }
 
-// A key that repeats is still down, even after a pause has let go of it, but isn't a new press.
-pub fn keep_holding(source: Str, control: Control) { @holds.press(source, control) }
+// Unlike a press, this never ends looking ahead or "Show me", so it suits a key that repeats.
+pub fn hold(source: Str, control: Control) {
+  if @visit.mode is :playing { @holds.press(source, control) } else { @holds.hold(source, control) }
+}
 
 pub fn release(source: Str) { @holds.release(source) }
 

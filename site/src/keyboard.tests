@@ -109,14 +109,15 @@ test "the ↑ that goes on from looking ahead isn't a leap" {
 test "no way of coming back makes the goat leap, and the next press does" {
   tool = each("Look ahead", "Show me")
   key = each("up", "space")
+  is_held = each(true, false)
   tab = start_game()
   tab.click(tool)
   wait(200ms)
   tab.key_down(key)
-  if each(true, false) { tab.key_repeat(key) } else { tab.key_up(key) }
+  if is_held { tab.key_repeat(key) } else { tab.key_up(key) }
   wait(200ms)
   expect tab.is_visible("You are a goat.") and is_goat_at_start(tab)
-  tab.key_up(key)
+  if is_held { tab.key_up(key) }
   tab.key_down(key)
   wait(200ms)
   expect not is_goat_at_start(tab)

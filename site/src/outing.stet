@@ -74,7 +74,7 @@ pub fn Outing.pass_time(edit self, seconds: F64, edit holds: Holds, view_width: 
   }
 
   if @mode is :looking {
-    @own.pan(F64(holds.next_keys().lean.sign) * looking_speed * seconds, view_width)
+    @own.pan(F64(holds.lean().sign) * looking_speed * seconds, view_width)
     return News {}
   }
 
