@@ -50,3 +50,11 @@ test "a touch on the pad leaves the focus in the street, for a tablet that has a
   tab.tap(each("Left", "Right", "Leap"))
   expect tab.is_focused(css(".stage"))
 }
+
+test "a button stays held when one of two fingers leaves it" {
+  tab = start_on_phone(390, 800)
+  tab.finger_down("Right", 20.0, 20.0)
+  tab.finger_down("Right", 40.0, 40.0, finger: 2)
+  tab.finger_up()
+  expect tab.count(css(".held")) == 1
+}
