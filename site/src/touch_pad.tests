@@ -58,3 +58,16 @@ test "a button stays held when one of two fingers leaves it" {
   tab.finger_up()
   expect tab.count(css(".held")) == 1
 }
+
+test "the buttons that are held are just those with a finger on them" {
+  labels = ["Left", "Right", "Leap"]
+  touched = [each(labels), each(labels)]
+  tab = start_on_phone(390, 800)
+  tab.finger_down(touched[0], 20.0, 20.0)
+  tab.finger_down(touched[1], 40.0, 40.0, finger: 2)
+  expect tab.count(css(".held")) == labels.count(label => touched.has(label))
+  tab.finger_up()
+  expect tab.name_of(css(".held")) == touched[1]
+  tab.finger_up(finger: 2)
+  expect tab.count(css(".held")) == 0
+}
