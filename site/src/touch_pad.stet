@@ -11,16 +11,18 @@ pub view TouchPad() {
   </div>
 }
 
+fn source_of(event: PointerEvent) -> Text { "pointer {event.id}" }
+
 // The empty pointermove makes the button follow a pointer that slides off it, until it's lifted.
 view PadButton(control: Control, label: Str, arrow: Str) {
   <button
     aria-label={label}
     tabindex="-1"
     class.held={game.holds.has(control)}
-    on.pointerdown={game.press(label, control)}
+    on.pointerdown={game.press(source_of(event), control)}
     on.pointermove={}
-    on.pointerup={game.release(label)}
-    on.pointercancel={game.release(label)}
+    on.pointerup={game.release(source_of(event))}
+    on.pointercancel={game.release(source_of(event))}
   >
     {arrow}
   </button>
