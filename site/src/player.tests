@@ -1,5 +1,5 @@
 // Helpers that play the page as a person would.
-import test_tabs { BrowserTab, becomes_true, css, open_tab, wait }
+import test_tabs { BrowserTab, becomes_true, css, open_blank_tab, open_tab, wait }
 import ./rules/journey { Journey }
 import ./rules/motion { Keys }
 import ./rules/route { Route }
@@ -14,6 +14,17 @@ pub fn open_game() -> BrowserTab {
 pub fn start_game() -> BrowserTab {
   tab = open_game()
   tab.click("Slip out")
+  wait(500ms)
+  tab
+}
+
+pub fn start_on_phone(width: Int, height: Int) -> BrowserTab {
+  tab = open_blank_tab()
+  tab.add_touch_screen()
+  tab.resize(width, height)
+  tab.visit("/")
+  tab.set_frame_rate(10)
+  tab.tap("Slip out")
   wait(500ms)
   tab
 }

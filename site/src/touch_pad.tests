@@ -1,18 +1,7 @@
-import test_tabs { BrowserTab, css, open_blank_tab, wait }
-import ./player { is_goat_at_start, run_to_first_chair, wait_for }
+import test_tabs { css, wait }
+import ./player { is_goat_at_start, run_to_first_chair, start_on_phone, wait_for }
 
 with test_tabs
-
-fn start_on_phone(width: Int, height: Int) -> BrowserTab {
-  tab = open_blank_tab()
-  tab.add_touch_screen()
-  tab.resize(width, height)
-  tab.visit("/")
-  tab.set_frame_rate(10)
-  tab.tap("Slip out")
-  wait(500ms)
-  tab
-}
 
 test "two fingers hold two buttons, and an interrupted touch lets go of both" {
   tab = start_on_phone(390, 800)
