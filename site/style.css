@@ -74,16 +74,25 @@ h1, h2, p { margin: 0 }
 .advice strong { color: var(--vermilion) }
 .gossip, .chain, .street small { color: var(--faded); font-style: italic }
 
-/* The card over a parade. */
+/* The card over a parade. It may cover the road and the crowd, which are the lowest 270 of the
+   painting's 800 units. If it needs more room than that, the painting shrinks. */
+
+main:is(.on-title, .on-parade) {
+  display: grid;
+  grid-template: minmax(0, 530fr) minmax(min-content, 270fr) / 100%;
+  background: var(--soot);
+}
+
+:is(.on-title, .on-parade) .stage { height: calc(100% * 800 / 530) }
 
 .notice {
-  position: absolute;
-  inset: auto 0 2.5vh;
+  position: relative;
+  align-self: end;
   display: grid;
   gap: 0.55rem;
   justify-items: center;
-  width: min(42rem, 94vw);
-  margin: 0 auto;
+  width: min(42rem, 94%);
+  margin: 0 auto 2.5vh;
   padding: 0.9rem 1.4rem;
   border-inline: 7px solid var(--timber);
   background: var(--paper);
@@ -209,7 +218,7 @@ canvas.stamp.truth { background: #f8dc9a }
   .bar { padding-block: 0 }
   .caption { height: 2.7rem }
   .gossip { display: none }
-  .notice { bottom: 0; gap: 0.2rem; width: 94vw; padding: 0.3rem; font-size: 0.8rem }
+  .notice { gap: 0.2rem; width: 94%; margin-bottom: 0; padding: 0.3rem; font-size: 0.8rem }
   .notice h1, .verse { font-size: 0.9rem }
   .verse br { display: none }
 }

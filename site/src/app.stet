@@ -30,11 +30,7 @@ fn on_key_down(event: KeyEvent) {
   if event.code == "Space" and document.active_element?.tag_name == "BUTTON" { return }
   if control_for(event.code) is some(control) {
     event.prevent_default()
-    if event.repeat {
-      game.hold(event.code, control)
-    } else {
-      game.press(event.code, control)
-    }
+    if event.repeat { game.hold(event.code, control) } else { game.press(event.code, control) }
   } else if not event.repeat {
     run_shortcut(event)
   }
