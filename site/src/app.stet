@@ -6,10 +6,13 @@ import ./cards { Verdict, Welcome }
 import ./controls { control_for }
 import ./directory { Directory }
 import ./game
+import ./loudspeaker { Loudspeaker, WebAudio }
 import ./outing { Outing }
 import ./speaker
 import ./stage { Stage }
 import ./touch_pad { TouchPad }
+
+with Loudspeaker = WebAudio {}
 
 // The album gains only a parade that an outing has just earned, and nothing else writes to it.
 claim before game.add_to_album(parade) {

@@ -1,6 +1,7 @@
 // The page's state, and everything that changes it.
 import storage
 import ./controls { Control, Holds }
+import ./loudspeaker { Loudspeaker }
 import ./outing { Outing }
 import ./rules/album { Album, Parade }
 import ./speaker
@@ -43,7 +44,7 @@ pub fn begin(level_index: Int) {
   @visit = Outing(level_index)
   @screen = :street
   @is_directory_open = false
-  speaker.wake()
+  Loudspeaker.wake()
   Window.focus("stage")
 }
 

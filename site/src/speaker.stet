@@ -1,12 +1,7 @@
-// Plays sounds through Web Audio.
-import browser
-import random
+// Plays sounds, unless the player has muted them.
 import storage
+import ./loudspeaker { Loudspeaker }
 import ./tunes { Sound }
-
-data Output { context: AudioContext, noise: AudioBuffer }
-
-var output: Output? = none
 
 live saved_choice = storage.slot("sound", true)
 
@@ -14,57 +9,6 @@ pub live is_on = @saved_choice.value
 
 pub fn toggle() { @saved_choice.set(not @is_on) }
 
-// A browser allows sound only after a click or a key press, so one of those has to call this.
-pub fn wake() {
-  if @output is not none or not window.supports("AudioContext") { return }
-  context = AudioContext()
-  var rng = random.new(1)
-  noise = context.create_buffer(1, 22050, 44100)
-  noise.copy_to_channel(Float32Array(List.filled_by(22050, _ => F32(rng.float() * 2.0 - 1.0))), 0)
-  @output = Output { context, noise }
-}
-
 pub fn play(sounds: [Sound]) {
-  if @is_on and @output is some(output) {
-    for sound in sounds { play_one(output, sound) }
-  }
-}
-
-fn play_one(out: Output, sound: Sound) {
-  start = out.context.current_time + sound.start
-  attack = if sound.voice is :breath { 0.05 } else { 0.004 }
-  volume = GainNode(out.context, gain: 0)
-  volume.gain.set_value_at_time(0, start)
-  volume.gain.linear_ramp_to_value_at_time(sound.loudness, start + attack)
-  volume.gain.exponential_ramp_to_value_at_time(0.002, start + sound.length)
-  volume.connect(out.context.destination)
-
-  source = if sound.voice is :crack | :breath {
-    hiss(out, sound, volume)
-  } else {
-    tone(out, sound, volume)
-  }
-
-  source.start(start)
-  source.stop(start + sound.length)
-}
-
-fn hiss(out: Output, sound: Sound, volume: GainNode) -> AudioScheduledSourceNode {
-  source = AudioBufferSourceNode(out.context, buffer: out.noise)
-  filter = BiquadFilterNode(out.context, type: :bandpass, frequency: sound.pitch)
-  source.connect(filter)
-  filter.connect(volume)
-  source
-}
-
-fn tone(out: Output, sound: Sound, volume: GainNode) -> AudioScheduledSourceNode {
-  source = OscillatorNode(out.context, frequency: sound.pitch, type: :triangle)
-  if sound.voice is :slide(to) {
-    start = out.context.current_time + sound.start
-    source.frequency.set_value_at_time(sound.pitch, start)
-    source.frequency.exponential_ramp_to_value_at_time(to, start + sound.length * 0.7)
-  }
-
-  source.connect(volume)
-  source
+  if @is_on { Loudspeaker.play(sounds) }
 }
