@@ -23,3 +23,10 @@ test "a fall is heard unless the game is muted" {
   wait(1s)
   expect Loudspeaker.is_sounding != is_muted
 }
+
+test "muting stops a sound that has begun" {
+  tab = start_game()
+  expect Loudspeaker.is_sounding
+  tab.press("m")
+  expect not Loudspeaker.is_sounding
+}
