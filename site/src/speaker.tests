@@ -1,5 +1,5 @@
 import test_tabs { wait }
-import ./player { start_game }
+import ./player { run_to_parade, start_game }
 
 with test_tabs, Loudspeaker = Listener {}
 
@@ -28,5 +28,24 @@ test "muting stops a sound that has begun" {
   tab = start_game()
   expect Loudspeaker.is_sounding
   tab.press("m")
+  expect not Loudspeaker.is_sounding
+}
+
+type Muting = at_the_parade | in_the_directory | by_the_tool | in_another_tab
+
+test "the game goes quiet wherever it's muted" {
+  set_time_limit(120s)
+  way = each(Muting.all)
+  tab = start_game()
+  if way == :at_the_parade { run_to_parade(tab) }
+  if way == :in_the_directory { tab.press("escape") }
+  expect Loudspeaker.is_sounding
+  match way {
+    :at_the_parade | :in_the_directory => tab.press("m")
+    :by_the_tool => tab.click("Mute")
+    :in_another_tab => tab.store(:local, "sound", "false")
+  }
+
+  expect tab.stored(:local, "sound") == "false"
   expect not Loudspeaker.is_sounding
 }
