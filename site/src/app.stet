@@ -3,7 +3,7 @@ import browser
 import widgets/tooltips
 import ./bars { Caption, TopBar }
 import ./cards { Verdict, Welcome }
-import ./controls { control_for }
+import ./controls { control_for, is_mute_key }
 import ./directory { Directory }
 import ./game
 import ./loudspeaker { Loudspeaker, WebAudio }
@@ -23,6 +23,7 @@ claim never uses Storage.set except [game.add_to_album, speaker.toggle]
 
 fn on_key_down(event: KeyEvent) {
   if event.ctrl or event.alt or event.meta { return }
+  if is_mute_key(event) { return speaker.toggle() }
   if game.screen != :street {
     // A leap that's still held on arriving mustn't press the parade's button.
     if event.repeat { event.prevent_default() }
@@ -42,7 +43,6 @@ fn on_key_down(event: KeyEvent) {
 fn run_shortcut(event: KeyEvent) {
   match event.key.lower_ascii() {
     "l" => game.toggle_looking()
-    "m" => speaker.toggle()
     "r" => game.return_to_chair()
     "escape" => game.open_directory()
     else => return

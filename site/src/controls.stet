@@ -11,6 +11,10 @@ pub table control_for(code: Str) -> Control? {
   else                           => none
 }
 
+pub fn is_mute_key(event: KeyEvent) -> Bool {
+  event.key is "m" | "M" and not (event.repeat or event.ctrl or event.alt or event.meta)
+}
+
 // Each hold is kept by its source, so letting go of one leap key doesn't let go of another. A tap
 // can be over between two ticks, so a press stays in `waiting` until one has had it.
 pub type Holds {

@@ -1,14 +1,19 @@
 // The list of streets, with the parades that each has had.
 import browser
 import widgets/dialog
+import ./controls { is_mute_key }
 import ./game
 import ./paint/brush { Brush, Placing }
 import ./paint/figures { Pose, paint_figure }
 import ./rules/town { levels }
 import ./rules/words { Word, truth }
+import ./speaker
 
-// A key that's still down when the list opens mustn't close it again.
+// The page's own handler doesn't hear the keys in a dialog.
 fn on_key_down(event: KeyEvent) {
+  if is_mute_key(event) { speaker.toggle() }
+
+  // A key that's still down when the list opens mustn't close it again.
   if event.repeat and event.key is "Escape" | "Enter" | " " { event.prevent_default() }
 }
 

@@ -7,9 +7,12 @@ pub port Loudspeaker {
   // A browser allows sound only after a click or a key press, so one of those has to call this.
   wake()
   play(sounds: [Sound])
+  // Stops all that has been played so far, including the notes that haven't yet begun.
+  hush()
 }
 
-data Output { context: AudioContext, noise: AudioBuffer }
+// Every sound goes through `mixer`, so unplugging that stops them all.
+data Output { context: AudioContext, noise: AudioBuffer, mixer: GainNode }
 
 var output: Output? = none
 
@@ -22,7 +25,7 @@ pub WebAudio is Loudspeaker {
     var rng = random.new(1)
     noise = context.create_buffer(1, 22050, 44100)
     noise.copy_to_channel(Float32Array(List.filled_by(22050, _ => F32(rng.float() * 2.0 - 1.0))), 0)
-    loudspeaker.output = Output { context, noise }
+    loudspeaker.output = Output { context, noise, mixer: new_mixer(context) }
   }
 
   fn play(self, sounds: [Sound]) {
@@ -30,6 +33,19 @@ pub WebAudio is Loudspeaker {
       for sound in sounds { play_one(output, sound) }
     }
   }
+
+  fn hush(self) {
+    if edit loudspeaker.output is some(output) {
+      output.mixer.disconnect()
+      output.mixer = new_mixer(output.context)
+    }
+  }
+}
+
+fn new_mixer(context: AudioContext) -> GainNode {
+  mixer = GainNode(context)
+  mixer.connect(context.destination)
+  mixer
 }
 
 fn play_one(out: Output, sound: Sound) {
@@ -39,7 +55,7 @@ fn play_one(out: Output, sound: Sound) {
   volume.gain.set_value_at_time(0, start)
   volume.gain.linear_ramp_to_value_at_time(sound.loudness, start + attack)
   volume.gain.exponential_ramp_to_value_at_time(0.002, start + sound.length)
-  volume.connect(out.context.destination)
+  volume.connect(out.mixer)
 
   source = if sound.voice is :crack | :breath {
     hiss(out, sound, volume)

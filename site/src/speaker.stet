@@ -9,6 +9,13 @@ pub live is_on = @saved_choice.value
 
 pub fn toggle() { @saved_choice.set(not @is_on) }
 
+// This follows the saved choice, since another tab can mute the game too.
+task hush_when_muted {
+  run while not @is_on
+
+  Loudspeaker.hush()
+}
+
 pub fn play(sounds: [Sound]) {
   if @is_on { Loudspeaker.play(sounds) }
 }

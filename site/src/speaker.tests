@@ -12,6 +12,8 @@ Listener is Loudspeaker {
   fn play(edit self, sounds: [Sound]) {
     if @is_awake and not sounds.is_empty() { @is_sounding = true }
   }
+
+  fn hush(edit self) { @is_sounding = false }
 }
 
 test "a fall is heard unless the game is muted" {
