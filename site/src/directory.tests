@@ -65,3 +65,9 @@ test "the parade goes ahead even if it can't be saved" {
   run_to_parade(tab)
   expect tab.is_visible("Not quite the truth")
 }
+
+test "the directory says what its question marks mean" {
+  tab = open_game()
+  tab.click("Streets")
+  expect tab.has_text(css("dialog"), "parade still to find")
+}
