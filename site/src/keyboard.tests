@@ -1,5 +1,5 @@
 // Checks that each press does what the player meant, and nothing more.
-import test_tabs { BrowserTab, css, wait }
+import test_tabs { BrowserTab, css, role, wait }
 import ./player { is_goat_at_start, start_game }
 
 with test_tabs
@@ -138,4 +138,17 @@ test "a leap that was held on looking away is still held on coming back with its
   expect tab.is_visible("You are a goat.") and not is_goat_at_start(tab)
   wait(300ms)
   expect is_goat_at_start(tab)
+}
+
+test "nothing is told only to a mouse that hovers" {
+  tab = start_game()
+  tab.resize(800, 600)
+  for place in reverse 1..=tab.count(css(".bar button")) {
+    tab.press("shift+tab")
+    wait(1s)
+    expect tab.has_text(role(:tooltip), tab.name_of(css(".bar button:nth-of-type({place})")))
+  }
+
+  tab.click("Streets")
+  expect tab.count(css("[title]")) == 0
 }
