@@ -28,6 +28,7 @@ pub view Directory() {
       <hgroup>
         <h2>"The barbers' quarter"</h2>
         <Tally/>
+        <p>"Each ? is a parade still to find."</p>
       </hgroup>
       <button type="button" on.click={game.close_directory()}>"Close"</button>
     </header>
@@ -60,7 +61,7 @@ view StreetButton(index: Int) {
             on.mount={paint_stamp(element, word)}
           ></canvas>
         } else if levels[index].endings.has(word) {
-          <span class="stamp" class.truth={word == truth} title="A parade still to find">"?"</span>
+          <span class="stamp" class.truth={word == truth}>"?"</span>
         }
       }
     </span>
