@@ -7,6 +7,7 @@ pub port Loudspeaker {
   // A browser allows sound only after a click or a key press, so one of those has to call this.
   wake()
   play(sounds: [Sound])
+
   // Stops all that has been played so far, including the notes that haven't yet begun.
   hush()
 }

@@ -48,6 +48,7 @@ pub fn Outing.toggle_demonstration(edit self) {
 pub fn Outing.return_to_chair(edit self) {
   claim @own.trip.sittings == old @own.trip.sittings
   claim (@own.trip.phase == :arrived) == (old @own.trip.phase == :arrived)
+  claim @mode is :playing and if old @own.trip.phase == :loose { @own.trip.phase is :fallen(_) }
 
   @resume()
   @own.drop()

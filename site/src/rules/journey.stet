@@ -62,6 +62,12 @@ pub spec fn has_landed_in(figure: Body, chair: Spot) -> Bool {
   -550 < figure.x - chair.x < 550 and 0 <= chair.y - figure.y < 1300
 }
 
+spec fn moved_as(word: Word, figure: Body, keys: Keys, lane: Street) -> Body {
+  var moved = figure
+  _ = advance(edit moved, word, keys, lane)
+  moved
+}
+
 pub fn Journey.step(edit self, lane: Street, keys: Keys) -> Happening? {
   proved require @fits(lane)
   claim @fits(lane)
@@ -100,12 +106,13 @@ pub fn Journey.step(edit self, lane: Street, keys: Keys) -> Happening? {
       and if ticks_left > 1 { @phase == :seated(ticks_left - 1) } else { @phase == :loose }
   }
 
-  // A secret falls just when it's lost and no chair catches it. Otherwise it stays loose.
+  // A secret falls just when it's lost and no chair catches it. Otherwise it moves as its own
+  // word does, so all that `advance` claims is true of a journey too.
   claim if was_loose and not is_with_mayor and not is_with_barber {
     if (old @body).is_lost(old @word, lane) {
       @phase == :fallen(falling_ticks) and result == some(:fell)
     } else {
-      @phase == :loose
+      @phase == :loose and @body == moved_as(old @word, old @body, keys, lane)
     }
   }
 

@@ -30,6 +30,33 @@ pub data Keys { lean: Lean = :neither, is_leaping: Bool = false }
 // Something that a body did in a tick, which is worth a sound or a splash of ink.
 pub type Feat = leapt | landed | sprang | whistled | posted
 
+// How fast a body is going against its own gravity.
+spec fn rise_of(figure: Body, word: Word) -> Int {
+  if word == :bat { figure.speed_y } else { -figure.speed_y }
+}
+
+spec fn has_footing(figure: Body, word: Word) -> Bool {
+  figure.grace_ticks > 0
+    or (word == :cat and figure.is_climbing)
+    or (word == :hat and figure.skim_ticks > 0)
+}
+
+spec fn is_lifted(figure: Body, word: Word, lane: Street) -> Bool {
+  match word {
+    :goat => figure.stands_on(:awning, lane)
+    :coat => figure.touches(:hot_air, lane, 300)
+    :note => figure.touches(:whistler, lane, 480)
+    :cat => figure.touches(:pole, lane, 0)
+    else => false
+  }
+}
+
+spec fn is_afloat(figure: Body, lane: Street) -> Bool {
+  figure.is_standing
+    and lane.tile_at(figure.x - 320, figure.y) == :water
+    and lane.tile_at(figure.x + 319, figure.y) == :water
+}
+
 pub fn advance(edit figure: Body, word: Word, keys: Keys, lane: Street) -> Feat? {
   // Nothing takes a body into a wall, or makes it fast enough to skip one.
   claim if (old figure).is_in_control() { figure.is_in_control() }
@@ -48,6 +75,22 @@ pub fn advance(edit figure: Body, word: Word, keys: Keys, lane: Street) -> Feat?
   claim if result == some(:posted) { word == :post }
   claim if figure.is_climbing and not old figure.is_climbing { word == :cat }
   claim if figure.skim_ticks > max(old figure.skim_ticks, 0) { word == :hat }
+
+  // Nor can it borrow one without reporting it. Only its own leap or trick lifts a word, only a
+  // boat stands on water, and only post gets half a tile in a tick, from a letterbox to its twin.
+  claim rise_of(figure, word) <= max(rise_of(old figure, word), 0)
+    or (has_footing(old figure, word) and rise_of(figure, word) <= gait_of(word).leap)
+    or is_lifted(old figure, word, lane)
+  claim word is :boat | :bat or not is_afloat(figure, lane)  // A bat may hang just over it.
+  claim if (old figure).is_in_control() and (old figure).is_clear(word, lane) {
+    (-500 < figure.x - old figure.x < 500 and -500 < figure.y - old figure.y < 500)
+      or (word == :post and any box in lane.letterboxes {
+        -800 < box.spot.x - old figure.x < 800
+          and box.spot.y == old figure.y
+          and figure.x == box.twin.x
+          and figure.y == box.twin.y
+      })
+  }
 
   var feat: Feat? = none
   was_standing = figure.is_standing
