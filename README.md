@@ -83,8 +83,7 @@ That the start, the chairs and the letterboxes are in empty cells is checked as 
 - An explorer plays each street, changing keys every fifth tick. It finds just the endings that the
   list of streets offers, and no way to arrive without being misheard. It doesn't try every move, so
   it also goes on from any chair that it comes within two tiles of. From all of those chairs, some
-  parade can still be reached. Standing still is safe in all but one: a bat would be lost from Felix
-  Fong's, and its deepest swoop misses that by an eighth of a tile.
+  parade can still be reached, and standing still is safe.
 - Every mishearing is a rhyme or a near miss.
 - Every barber's sign is read back from the canvas: both words and the figure of each line, and
   whether it's lit.

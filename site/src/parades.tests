@@ -17,7 +17,7 @@ table way_to_arrive_as(word: Word) -> (Int, Str) {
   :boat  => (7, "r30 l2 r85 l4 R10 r20 R15 r5 R40 l5 r235 l3")
   :coat  => (1, "r70 l2 r195 l10 n10 r155 l50 n15 r165 l1")
   :note  => (0, "R35 r5 R10 r15 R110 l1 r145 l2 R210 l1 R250 r5")
-  :cat   => (5, "r150 l1 r20 R30 r50 N5 L10 l5 R5 L50 l3 r20 R235 l5")
+  :cat   => (5, "r40 r110 l1 r25 R20 r55 N5 L10 l10 R5 L55 l3 r20 R225 l1")
   :hat   => (3, "r30 l2 R120 l1 r25 R135 l3 N5 L10 l10 r5 N5 L55 r5 N5 L55 R10 l5 R5 L45 l10 r30 N5 L40")
   :bat   => (4, "R15 r65 l1 r145 l2 r25 R80 r5 R25 r35 R130 r5 R30 r5 R15 r20 R25 r20 R20 l5")
   :ghost => (6, "r30 l2 R90 r5 R55 r5 R65 r5 R70 r30 R60 r5 R70 r100 R180 l3")

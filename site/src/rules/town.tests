@@ -47,14 +47,9 @@ test "a street has just the endings that it lists, no dead end, and no chair tha
 
   expect words_by_chair(stage.name) == found.join(", ")
 
-  // This covers the chairs that were only nearly reached, too.
+  // These cover the chairs that were only nearly reached, too.
   expect dead_ends(visits) == []
-
-  // Felix Fong has no roof to hold a bat, but a bat's deepest swoop stops just short of his chair.
-  dropping = visits.filter((_, visit) => not visit.is_safe)
-  bat_with_felix = Stop { word: :bat, chair: 3, has_arrived: false }
-  expect dropping.keys() == if stage.name == "Hatters' Cross" { [bat_with_felix] } else { [] }
-  expect dropping.all((_, visit) => visit.route is none)
+  expect visits.filter((_, visit) => not visit.is_safe).keys() == []
 
   // The explorer's routes are ones that can be recorded.
   for stop, visit in visits {

@@ -7,7 +7,7 @@
 #########..............|..................................4.........................
 #########..............|................................#####~~~~~#.................
 #########........1.....|.......2........................###########.................
-#########......#####...|....#######..........3.....|................................
+#########......#####...|....#######...........3....|................................
 #########......#####...|....#######........#####...|....................5...........
 #########......#####...|....#######........#####...|...|..............====..........
 #########......#####...|....#######........#####...|...|............................
