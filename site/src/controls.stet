@@ -27,11 +27,11 @@ pub fn Holds.new() -> Holds { Holds {} }
 
 pub fn Holds.press(edit self, source: Str, control: Control) {
   if not @has(control) { @waiting.add(control) }
-  @hold(source, control)
+  @only_hold(source, control)
 }
 
 // For a key that wasn't meant for the journey. It can keep a leap going, but can't begin one.
-pub fn Holds.hold(edit self, source: Str, control: Control) { @by_source[source] = control }
+pub fn Holds.only_hold(edit self, source: Str, control: Control) { @by_source[source] = control }
 
 pub fn Holds.release(edit self, source: Str) { _ = @by_source.swap_remove(source) }
 

@@ -21,13 +21,18 @@ pub live current = @visit.shown()
 pub live word = @current.trip.word
 
 pub fn press(source: Str, control: Control) {
+  // This comes first, so that the key that brings you back isn't also a leap.
   hold(source, control)
   if @visit.mode is :watching(_) or control == :leap { @visit.resume() }
 }
 
 // Unlike a press, this never ends looking ahead or "Show me", so it suits a key that repeats.
 pub fn hold(source: Str, control: Control) {
-  if @visit.mode is :playing { @holds.press(source, control) } else { @holds.hold(source, control) }
+  if @visit.mode is :playing {
+    @holds.press(source, control)
+  } else {
+    @holds.only_hold(source, control)
+  }
 }
 
 pub fn release(source: Str) { @holds.release(source) }
