@@ -8,6 +8,7 @@ import ./directory { Directory }
 import ./game
 import ./loudspeaker { Loudspeaker, WebAudio }
 import ./outing { Outing }
+import ./rules/album { Album }
 import ./speaker
 import ./stage { Stage }
 import ./touch_pad { TouchPad }
@@ -16,6 +17,10 @@ with Loudspeaker = WebAudio {}
 
 // The album gains only a parade that an outing has just earned, and nothing else writes to it.
 claim before game.add_to_album(parade) {
+  any Outing.pass_time returned news { news.parade == parade }
+}
+
+claim before Album.record(_, parade) {
   any Outing.pass_time returned news { news.parade == parade }
 }
 
