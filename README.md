@@ -11,11 +11,27 @@ It's written in Stet, whose pages are experimental. It has been tried only in Ch
     stet test           # needs Node 22.15 or later, and Chromium
     stet release        # writes the site to site/dist
 
+## Questions for the owner
+
+1. **Should the truth stay in reach from every chair?** Each street can be finished as a goat from
+   its start. But in every street after the first, a wrong chair leaves only the other parades, and
+   nothing tells you to start over. A caption could, or R could go back through earlier chairs.
+2. **May a barber refuse to listen twice running?** The brief has every landing end in a whisper.
+   Here, landing again in the chair that you've just left does nothing, so that neither a stray hop
+   nor a fall changes you. If he listened, some streets would need new plans.
+3. **Should leaving a street ask first?** Start over, a reload and picking any street from the list,
+   even the one that you're in, all drop your journey at once. Only parades are saved.
+4. **Does the album need to be safer?** A browser that's killed may lose the last minute's parade.
+   And if a later version adds a word and is then rolled back, an album with that word shows as
+   empty, though its text is set aside as "album.unread". Saving each parade as a record of its own
+   would mend both, but the albums that people already have would need moving.
+
 ## Playing
 
 Move with ← → or A and D, and leap with ↑, W or Space. L looks ahead, R returns you to your last
 chair, M mutes, and Escape pauses on the list of streets. A touch screen gets buttons. "Show me"
-plays a true route, earns nothing, and then puts you back where you were.
+plays a true route, earns nothing, and then puts you back where you were. The ↑ that brings you back
+from that or from looking ahead keeps a leap, a climb or a skim going, but doesn't begin one.
 
 | As | You |
 |-|-|
@@ -54,17 +70,22 @@ The brief left these open:
   counts down, and puts you in your last chair, or at the start, as the word that you were.
 - A street ends just when you land in the mayor's chair, as the word that you were.
 - You're never inside a wall or a dryer, nor inside paper unless you're a ghost.
-- Moving never lifts a boat. Only a goat springs off an awning, a note off a whistler, and only a
-  cat climbs, a hat skims, and post is delivered. The rest of how each word moves is only tested.
+- You move as the word that you are. Nothing lifts you but your own leap, or an awning if you're a
+  goat, hot air if a coat, a whistler if a note, or a pole if a cat. Nothing lifts a boat.
+- Only a boat stands on water, only a cat climbs, and only a hat skims. Only post jumps from place
+  to place, and only from a letterbox to its twin. That each word can do its trick, and how far and
+  fast it goes, are only tested.
 - Every step ends, and none panics. Nor does moving the game on by a frame. That doesn't cover
   opening a street, the painting, the sound or the views.
 
-These take a street's tiles as given. Reading them from a plan and looking them up are only tested.
-That the start, the chairs and the letterboxes are in empty cells is checked as each plan is read.
+These take a street's tiles as given. Reading them from a plan, and looking up which one you touch
+or stand on, are only tested. That the start, the chairs and the letterboxes are in empty cells is
+checked as each plan is read.
 
 **Proved of the nine streets,** by having the build work it out:
 
-- Every street can be finished as a goat. The build plays a recorded route through the real rules.
+- Every street can be finished as a goat, from its start. The build plays a recorded route through
+  the real rules. The loop that plays it is only tested.
 - Barbers with the same name hear every word alike, and each line of a sign is what its barber does.
 - No two streets share a name, which is how the album tells them apart.
 
@@ -73,10 +94,10 @@ That the start, the chairs and the letterboxes are in empty cells is checked as 
 - Looking ahead, "Show me", and coming back from either leave your own journey exactly as it was.
   That the keys and buttons call the right things is only tested.
 - A parade is earned just when your own journey arrives, as that word and in that street.
-- The page adds only an earned parade to the album, and saves nothing else but muting. This rests on
+- The page records only an earned parade, and saves only when it does that or mutes. This rests on
   Stet's experimental model of a page.
 - Recording a parade adds that one, and loses none. That the page does record each earned parade,
-  and that the browser keeps it, are only tested.
+  and that what's saved is that album, are only tested.
 
 **Only tested:**
 
@@ -90,14 +111,15 @@ That the start, the chairs and the letterboxes are in empty cells is checked as 
 - The page is played to all ten parades, using all nine streets. Each one's figure, the word on its
   banner, its stamp and the saved album are read back. The rest of the canvas is checked at a few
   pixels, and otherwise by eye.
-- The page's keys, touch, pausing, captions and tally. Nobody has listened to the sound.
+- The page's keys, touch, focus, pausing, captions and tally, and that no card hides its parade.
+- Muting stops the sound, with a stand-in for Web Audio. Nobody has listened to the sound.
 
 ## The code
 
 It's in site/src. rules/ has the game in whole numbers, with no vars or views, and journey.stet is
 the place to start. paint/ has the brush and all that it paints, so there are no pictures or fonts
 to load. outing.stet keeps your journey apart from a demonstration, game.stet has the page's state,
-and stage.stet its frame loop.
+and stage.stet its frame loop. controls.stet keeps each press until a tick has had it.
 
 The streets are text files in rules/plans, whose symbols are in rules/street.stet. If a change to a
 plan or a gait breaks a recorded route, this finds a new one:
