@@ -11,21 +11,6 @@ It's written in Stet, whose pages are experimental. It has been tried only in Ch
     stet test           # needs Node 22.15 or later, and Chromium
     stet release        # writes the site to site/dist
 
-## Questions for the owner
-
-1. **Should the truth stay in reach from every chair?** Each street can be finished as a goat from
-   its start. But in every street after the first, a wrong chair leaves only the other parades, and
-   nothing tells you to start over. A caption could, or R could go back through earlier chairs.
-2. **May a barber refuse to listen twice running?** The brief has every landing end in a whisper.
-   Here, landing again in the chair that you've just left does nothing, so that neither a stray hop
-   nor a fall changes you. If he listened, some streets would need new plans.
-3. **Should leaving a street ask first?** Start over, a reload and picking any street from the list,
-   even the one that you're in, all drop your journey at once. Only parades are saved.
-4. **Does the album need to be safer?** A browser that's killed may lose the last minute's parade.
-   And if a later version adds a word and is then rolled back, an album with that word shows as
-   empty, though its text is set aside as "album.unread". Saving each parade as a record of its own
-   would mend both, but the albums that people already have would need moving.
-
 ## Playing
 
 Move with ← → or A and D, and leap with ↑, W or Space. L looks ahead, R returns you to your last
@@ -49,13 +34,27 @@ from that or from looking ahead keeps a leap, a climb or a skim going, but doesn
 The brief left these open:
 
 - A barber's sign lists all that he mishears. He passes any other word on correctly.
-- A barber won't listen twice running, but will again once you've sat with another.
+- A barber won't listen twice running, so neither a stray hop nor a fall changes you. He will again
+  once you've sat with another.
 - Nobody mishears you in the last chair, which is the mayor's.
 - It's a fall to be up to your waist in water or firecrackers, or more than a tile below the page.
   A bat is also lost as soon as it's above the page, and any other word a whole page above it. A
   fall before your first chair returns you to the start.
-- A wrong chair can put the truth out of reach until you start the street over.
-- Every street is open from the first. Your parades are kept in the browser.
+- Every street can be finished as a goat from its start, but a wrong chair can put the goat out of
+  reach. The page says so just when no play, however roundabout, could bring a goat to the mayor.
+- That notice appears when the whisper ends, and stays until you arrive, start over or pick another
+  street. It's hidden while "Show me" plays. It stops nothing, and covers no sign or touch button.
+- Nothing asks before you leave a street. Start over, a reload and picking another street all drop
+  your journey at once.
+- While you're in a street, the list marks it "You are here", and picking it does just what Close
+  does. From the title or a parade, no street is marked, and each begins afresh.
+- Every street is open from the first. Your parades are kept in the browser, in an album.
+
+The album has two limits:
+
+- A browser that's killed may lose the last minute's parade.
+- No version has other words. If a later one adds a word and is then rolled back, an album with that
+  word shows as empty, though its text is set aside as "album.unread".
 
 ## The rules, and how they're kept
 
