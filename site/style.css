@@ -145,6 +145,7 @@ main:is(.on-title, .on-parade) {
 }
 
 .street:hover { border-color: var(--vermilion) }
+.here { justify-self: start; padding: 0.1rem 0.5rem; font-size: 0.85rem; rotate: -2deg }
 .stamps { display: flex; flex-wrap: wrap; gap: 0.3rem }
 
 .stamp {

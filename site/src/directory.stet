@@ -46,8 +46,9 @@ view Tally() {
 }
 
 view StreetButton(index: Int) {
-  <button type="button" class="plain street" on.click={game.begin(index)}>
+  <button type="button" class="plain street" on.click={game.pick_street(index)}>
     <strong>"{index + 1}. {levels[index].name}"</strong>
+    if game.is_in_street(index) { <span class="here seal">"You are here"</span> }
     <span class="stamps">
       for word in Word.all {
         if game.parades.has(levels[index], word) {

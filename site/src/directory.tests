@@ -1,5 +1,5 @@
-import test_tabs { css, wait }
-import ./player { is_goat_at_start, open_game, run_to_parade, start_game }
+import test_tabs { BrowserTab, TestColor, css, wait }
+import ./player { is_goat_at_start, open_game, run_to_first_chair, run_to_parade, start_game }
 
 with test_tabs
 
@@ -70,4 +70,71 @@ test "the directory says what its question marks mean" {
   tab = open_game()
   tab.click("Streets")
   expect tab.has_text(css("dialog"), "parade still to find")
+}
+
+fn marked_streets(tab: BrowserTab) -> List<Int> {
+  [1, 2, 3, 4, 5, 6, 7, 8, 9].filter(number => tab.has_text(street(number), "You are here"))
+}
+
+fn street(number: Int) -> Text { css(".street:nth-child({number})") }
+
+// A line across the stage, at the height of a boat in Lather Lane's first basin.
+fn colors_over_basin(tab: BrowserTab) -> List<TestColor> {
+  stage = tab.bounding_box(css(".stage"))
+  List.filled_by(80, step => {
+    tab.color_at(css(".stage"), stage.width * F64(step) / 80.0, stage.height * 340.0 / 800.0)
+  })
+}
+
+test "picking your own street goes back to the same boat, and picking another leaves it" {
+  set_time_limit(120s)
+  tab = start_game()
+  tab.set_reduced_motion(true)
+  run_to_first_chair(tab)
+  wait(1800ms)
+  tab.key_up("right")
+  wait(4s)
+  before = colors_over_basin(tab)
+
+  tab.press("escape")
+  expect marked_streets(tab) == [1]
+  tab.click(street(1))
+  expect tab.count(css("dialog")) == 0 and tab.is_focused(css(".stage"))
+  wait(200ms)
+  expect tab.is_visible("You are a boat.") and colors_over_basin(tab) == before
+  tab.key_down("right")
+  wait(300ms)
+  tab.key_up("right")
+  expect colors_over_basin(tab) != before
+
+  tab.press("escape")
+  tab.click(street(2))
+  tab.press("escape")
+  expect marked_streets(tab) == [2]
+  tab.click(street(1))
+  wait(500ms)
+  expect tab.is_visible("You are a goat.") and is_goat_at_start(tab)
+}
+
+test "Close and your own street both go back to a fall, to looking ahead or to being shown" {
+  tab = start_game()
+  tab.click(each("Last chair", "Look ahead", "Show me"))
+  before = tab.texts(css(".caption"))
+  tab.click("Streets")
+  expect marked_streets(tab) == [1]
+  tab.press_in(if each(true, false) { street(1) } else { "Close" }, "enter")
+  expect tab.count(css("dialog")) == 0 and tab.is_focused(css(".stage"))
+  expect tab.texts(css(".caption")) == before
+}
+
+test "from the title or a parade no street is marked, and the same one begins afresh" {
+  set_time_limit(120s)
+  is_at_parade = each(true, false)
+  tab = if is_at_parade { start_game() } else { open_game() }
+  if is_at_parade { run_to_parade(tab) }
+  tab.click("Streets")
+  expect marked_streets(tab) == []
+  tab.click(street(1))
+  wait(500ms)
+  expect tab.is_visible("You are a goat.") and is_goat_at_start(tab)
 }

@@ -53,6 +53,15 @@ pub fn begin(level_index: Int) {
   Window.focus("stage")
 }
 
+pub fn is_in_street(level_index: Int) -> Bool {
+  @screen == :street and @visit.own.level_index == level_index
+}
+
+// Picking the street that you're in is going back to it, and not leaving it.
+pub fn pick_street(level_index: Int) {
+  if is_in_street(level_index) { close_directory() } else { begin(level_index) }
+}
+
 pub fn return_to_chair() { @visit.return_to_chair() }
 
 pub fn toggle_looking() { @visit.toggle_looking() }
