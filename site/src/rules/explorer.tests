@@ -14,8 +14,9 @@ const near_miss = 2 * tile_size
 // A word leaving a chair, leaving the start, or arriving at the mayor's chair.
 pub data Stop { word: Word, chair: Int?, has_arrived: Bool }
 
-// There's no route to a stop that was only reached by way of a near miss.
-pub data Visit { route: Text?, chain: List<Word>, is_safe: Bool, leads_to: List<Stop> }
+// There's no route to a stop that was only reached by way of a near miss. `roamed` is everywhere
+// that the explorer went from it.
+pub data Visit { route: Text?, chain: List<Word>, is_safe: Bool, leads_to: List<Stop>, roamed: List<Body> }
 
 // A press, and the place in a list of moves of the one that came before it.
 data Move { press: Press, ticks: Int, after: Int? }
@@ -24,9 +25,9 @@ data Attempt { trip: Journey, last_move: Int? = none, cost: Int = 0 }
 
 data Lead { trip: Journey, route: Text? }
 
-data Onward { reached: Map<Stop, Lead> = Map(), missed: Map<Int, Journey> = Map() }
+data Onward { reached: Map<Stop, Lead> = Map(), missed: Map<Int, Journey> = Map(), roamed: List<Body> = [] }
 
-fn stop_of(trip: Journey) -> Stop {
+pub fn stop_of(trip: Journey) -> Stop {
   has_arrived = trip.phase == :arrived
   Stop { word: trip.word, chair: if has_arrived { none } else { trip.last_chair() }, has_arrived }
 }
@@ -43,6 +44,7 @@ pub fn explore(lane: Street) -> Map<Stop, Visit> {
       chain: lead.trip.chain(),
       is_safe: is_safe_to_rest(lane, lead.trip),
       leads_to: onward.reached.keys(),
+      roamed: onward.roamed,
     }
 
     for _, next in onward.reached { waiting.push_back(next) }
@@ -65,6 +67,7 @@ fn search(lane: Street, from: Lead) -> Onward {
   var onward = Onward {}, moves = List<Move>(), seen = Set<[Int; 6]>(), open = Heap<Attempt>()
   open.push(Attempt { trip: from.trip }, is_cheaper)
   while open.pop(is_cheaper) is some(attempt) {
+    onward.roamed.push(attempt.trip.body)
     note_near_misses(edit onward.missed, attempt.trip, lane)
     for press in Press.all {
       var trip = copy attempt.trip

@@ -3,3 +3,5 @@ pub fn put_in_chair(take trip: Journey, lane: Street, index: Int) -> Journey {
   trip.sit(lane, index)
   trip
 }
+
+pub fn is_caught_by(figure: Body, chair: Spot) -> Bool { is_in_chair(figure, chair) }

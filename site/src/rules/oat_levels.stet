@@ -18,6 +18,7 @@ pub const lather_lane = Level {
     Barber("Honest Pim", [(:note, :goat)]),
   ]),
   endings: [:goat, :note],
+  lost_causes: [],
   true_route: Route.parse("R32 r8 R8 r16 R104 r152 l3 R208 l3 R152 l15 R80 r8"),
 }
 
@@ -32,6 +33,7 @@ pub const two_basin_row = Level {
     Barber("Dry Dock Dan", [(:boat, :goat)]),
   ]),
   endings: [:goat, :coat, :note],
+  lost_causes: [(4, :coat), (4, :note)],
   true_route: Route.parse("R104 r144 n16 r24 l7 r176 l5 r56"),
 }
 
@@ -45,6 +47,7 @@ pub const whistlers_yard = Level {
     Barber("Grandfather Ko", [(:note, :goat), (:boat, :note)]),
   ]),
   endings: [:goat, :note],
+  lost_causes: [(2, :boat), (3, :note)],
   true_route: Route.parse(
     "r136 l24 n8 r80 n8 r24 l36 n32 r40 l29 L32 N32 L8 N8 R32 L8 N16 r207 l8 n24 r32 l2 R40 r8"
   ),

@@ -1,7 +1,9 @@
-import ./explorer { Stop, Visit, explore, route_for }
+import random
+import ./explorer { Stop, Visit, explore, route_for, stop_of }
 import ./body { body_height, half_width }
 import ./journey { Journey }
 import ./route { Press, Route }
+import ./surveyor { Survey, survey_street }
 
 // The stops from which no chain of chairs leads to the mayor.
 fn dead_ends(visits: Map<Stop, Visit>) -> List<Stop> {
@@ -13,6 +15,26 @@ fn dead_ends(visits: Map<Stop, Visit>) -> List<Stop> {
   }
 
   stuck
+}
+
+// The stops from which these links lead to the goat's parade.
+fn leading_to_goat(links: [(Stop, List<Stop>)]) -> Set<Stop> {
+  var hopeful = Set.of([Stop { word: :goat, chair: none, has_arrived: true }])
+  for _ in links {
+    for (stop, leads_to) in links {
+      if leads_to.any(next => hopeful.has(next)) { hopeful.add(stop) }
+    }
+  }
+
+  hopeful
+}
+
+// The chairs and words that a journey might come to, from which these links lead to no goat.
+fn lost_causes_by(links: [(Stop, List<Stop>)], surveys: Map<Stop, Survey>) -> List<(Int, Word)> {
+  hopeful = leading_to_goat(links)
+  lost = surveys.keys().filter(stop => not hopeful.has(stop))
+  causes = lost.map(stop => (stop.chair else panic("the goat is lost at the start"), stop.word))
+  causes.sorted_by(((chair, word)) => (chair, Int(word)))
 }
 
 // What can come out of each chair of each street. A word that goes missing from here may mean that
@@ -36,7 +58,7 @@ fn words_reaching(visits: Map<Stop, Visit>, chair: Int?) -> List<Word> {
   })
 }
 
-test "a street has just the endings that it lists, no dead end, and no chair that drops you" {
+test "a street has just its listed endings and lost causes, no dead end, and no unsafe chair" {
   set_time_limit(5m)
   stage = levels[each(0..levels.size)]
   visits = explore(stage.street)
@@ -61,6 +83,73 @@ test "a street has just the endings that it lists, no dead end, and no chair tha
   // The goat can't get there without being misheard on the way.
   expect visits.all((stop, visit) => not stop.has_arrived or visit.chain.size > 1)
   expect visits.values()[0].leads_to.all(first => first.word != :goat)
+
+  // The surveyor allows for all that the explorer really did.
+  surveys = survey_street(stage.street)
+  for stop, visit in visits {
+    if stop.has_arrived or visit.route is none { continue }
+    survey = surveys.get(stop) else panic("the surveyor missed a stop")
+    expect visit.leads_to.all(next => survey.leads_to.has(next))
+    expect visit.roamed.first_where(figure => not survey.allows(figure, stop.word)) is none
+  }
+
+  // Wherever the game doesn't say that the goat is lost, the explorer has played a way to it.
+  played = visits.map((stop, visit) => (stop, visit.leads_to))
+  expect lost_causes_by(played, surveys) == stage.lost_causes
+}
+
+test "the goat is called lost just where even the surveyor finds no way to it" {
+  stage = levels[each(0..levels.size)]
+  surveys = survey_street(stage.street)
+  possible = surveys.map((stop, survey) => (stop, survey.leads_to.keys()))
+  expect lost_causes_by(possible, surveys) == stage.lost_causes
+}
+
+test "no lost cause leads on to a chair from which the goat is back in reach" {
+  stage = levels[each(0..levels.size)]
+  for (chair, word) in stage.lost_causes {
+    for next in Survey(stage.street, Stop { word, chair, has_arrived: false }).leads_to {
+      expect if next.chair is some(index) {
+        stage.lost_causes.has((index, next.word))
+      } else {
+        next.word != :goat
+      }
+    }
+  }
+}
+
+test "the goat isn't lost at the start of a street, or anywhere along its true route" {
+  stage = levels[each(0..levels.size)]
+  var trip = Journey(stage.street), recording = stage.true_route
+  while not recording.is_over() {
+    expect not stage.is_goat_lost(trip)
+    _ = recording.play(edit trip, stage.street)
+  }
+}
+
+test "no keys take the secret beyond the surveyor's marks, whichever ticks they change on" {
+  set_time_limit(120s)
+  stage = levels[each(0..levels.size)]
+  surveys = survey_street(stage.street)
+  var dice = random.new(1), recording = stage.true_route, guide = Journey(stage.street)
+
+  // These stray from each tick of the true route.
+  while not recording.is_over() {
+    for usual_hold in [2, 10, 60] {
+      var trip = copy guide, press = Press.still
+      for tick in 0..150 {
+        if tick == 0 or dice.below(usual_hold) == 0 {
+          press = Press.all[dice.below(Press.all.size)]
+        }
+
+        _ = trip.step(stage.street, press.keys)
+        if trip.phase == :arrived { break }
+        expect surveys.get(stop_of(trip)) is some(survey) and survey.allows(trip.body, trip.word)
+      }
+    }
+
+    _ = recording.play(edit guide, stage.street)
+  }
 }
 
 test "every mishearing sounds like the word, and no sign lists a word twice" {

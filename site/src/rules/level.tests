@@ -1,0 +1,46 @@
+import ./journey { put_in_chair }
+import ./motion { Keys }
+import ./town { levels }
+
+// Sits with each barber in turn, and says whether the goat is lost as each whisper ends.
+fn losses(street_name: Str, barbers: [Str]) -> List<Bool> {
+  stage = levels.first_where(it => it.name == street_name) else panic("there's such a street")
+  var trip = Journey(stage.street), found = List<Bool>()
+  for name in barbers {
+    was_lost = stage.is_goat_lost(trip)
+    chair = stage.street.chairs.find_where(it => it.barber.name == name) else panic("he's there")
+    trip = put_in_chair(trip, stage.street, chair)
+    expect_until_loose(was_lost, edit trip, stage)
+    is_lost = stage.is_goat_lost(trip)
+    trip.drop()
+    expect_until_loose(is_lost, edit trip, stage)
+    expect stage.is_goat_lost(trip) == is_lost
+    found.push(is_lost)
+  }
+
+  found
+}
+
+fn expect_until_loose(is_lost: Bool, edit trip: Journey, stage: Level) {
+  while trip.phase != :loose {
+    expect stage.is_goat_lost(trip) == is_lost
+    _ = trip.step(stage.street, Keys {})
+  }
+}
+
+test "the goat is lost when Mad Milo's whisper ends, and through the chairs after his" {
+  barbers = ["Captain Suds", "Sexton Gao", "Mad Milo", "Rainspout Ren", "Backstairs Ned"]
+  expect losses("Belfry Arcade", barbers) == [false, false, true, true, true]
+}
+
+test "one chair can lose the goat for one word, and not for another" {
+  expect losses("Whistlers' Yard", ["Humming Hal", "Cellar Sid"]) == [false, true]
+  expect losses("Whistlers' Yard", ["Humming Hal", "Twice-Told Tam", "Cellar Sid"]) == [false; 3]
+}
+
+test "a way back through an earlier chair keeps the goat in reach" {
+  barbers = ["Soapy Lun", "Gatekeeper Fu", "Little Anselm", "Dry Dock Dan"]
+  expect losses("Two Basin Row", barbers) == [false, false, false, true]
+}
+
+expect levels[0].name == "Lather Lane" and levels[0].lost_causes == []
