@@ -74,6 +74,21 @@ h1, h2, p { margin: 0 }
 .advice strong { color: var(--vermilion) }
 .gossip, .chain, .street small { color: var(--faded); font-style: italic }
 
+/* The notice that the goat is lost goes above the advice. What doesn't fit in the caption lies over
+   the earth at the foot of the street, where there's never a sign. */
+.caption:has(.lost) { justify-content: flex-end; padding-bottom: 0.2rem }
+.caption:has(.lost) .advice { background: var(--paper) }
+
+.lost {
+  order: -1;
+  align-self: center;
+  padding: 0.05rem 0.6rem;
+  border-radius: var(--radius);
+  background: var(--vermilion);
+  color: var(--paper);
+  line-height: 1.2;
+}
+
 /* The card over a parade. It may cover the road and the crowd, which are the lowest 270 of the
    painting's 800 units. If it needs more room than that, the painting shrinks. */
 
@@ -201,7 +216,7 @@ canvas.stamp.truth { background: #f8dc9a }
 @media (max-width: 1050px) {
   .bar button > span, .bar kbd { display: none }
   .advice { font-size: 1rem }
-  .gossip { font-size: 0.9rem }
+  .gossip, .lost { font-size: 0.9rem }
 }
 
 /* A street is always shown at its full height, so a tall stage would show too little of its length. */
@@ -218,6 +233,7 @@ canvas.stamp.truth { background: #f8dc9a }
 @media (max-height: 560px) {
   .bar { padding-block: 0 }
   .caption { height: 2.7rem }
+  .caption:has(.lost) p { font-size: 0.85rem; line-height: 1.15 }
   .gossip { display: none }
   .notice { gap: 0.2rem; width: 94%; margin-bottom: 0; padding: 0.3rem; font-size: 0.8rem }
   .notice h1, .verse { font-size: 0.9rem }

@@ -79,5 +79,10 @@ pub view Caption() {
       }
     </p>
     <p class="gossip">{@news}</p>
+    if game.visit.says_goat_is_lost() {
+      <p class="lost">
+        "The goat is out of reach from here. Go on for another parade, or start over."
+      </p>
+    }
   </footer>
 }

@@ -34,6 +34,11 @@ pub fn Outing.shown(self) -> read Play {
   if @mode is :watching(demonstration) { demonstration } else { @own }
 }
 
+// The notice is about the player's own journey, so it would be wrong beside a demonstration.
+pub fn Outing.says_goat_is_lost(self) -> Bool {
+  @mode is not :watching(_) and @own.level().is_goat_lost(@own.trip)
+}
+
 pub fn Outing.resume(edit self) { @mode = :playing }
 
 pub fn Outing.toggle_looking(edit self) {

@@ -18,12 +18,17 @@ pub fn start_game() -> BrowserTab {
   tab
 }
 
-pub fn start_on_phone(width: Int, height: Int) -> BrowserTab {
+fn open_on_phone(width: Int, height: Int) -> BrowserTab {
   tab = open_blank_tab()
   tab.add_touch_screen()
   tab.resize(width, height)
   tab.visit("/")
   tab.set_frame_rate(10)
+  tab
+}
+
+pub fn start_on_phone(width: Int, height: Int) -> BrowserTab {
+  tab = open_on_phone(width, height)
   tab.tap("Slip out")
   wait(500ms)
   tab
@@ -63,8 +68,8 @@ pub fn run_to_parade(tab: BrowserTab) {
 }
 
 // Opens a street with its decorations standing still, and stops before its first tick.
-pub fn start_street(index: Int, width: Int, height: Int) -> BrowserTab {
-  tab = open_game()
+pub fn start_street(index: Int, width: Int, height: Int, has_touch: Bool = false) -> BrowserTab {
+  tab = if has_touch { open_on_phone(width, height) } else { open_game() }
   tab.set_reduced_motion(true)
   tab.resize(width, height)
   tab.click("Streets")

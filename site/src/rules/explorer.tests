@@ -16,7 +16,13 @@ pub data Stop { word: Word, chair: Int?, has_arrived: Bool }
 
 // There's no route to a stop that was only reached by way of a near miss. `roamed` is everywhere
 // that the explorer went from it.
-pub data Visit { route: Text?, chain: List<Word>, is_safe: Bool, leads_to: List<Stop>, roamed: List<Body> }
+pub data Visit {
+  route: Text?,
+  chain: List<Word>,
+  is_safe: Bool,
+  leads_to: List<Stop>,
+  roamed: List<Body>,
+}
 
 // A press, and the place in a list of moves of the one that came before it.
 data Move { press: Press, ticks: Int, after: Int? }
@@ -25,7 +31,11 @@ data Attempt { trip: Journey, last_move: Int? = none, cost: Int = 0 }
 
 data Lead { trip: Journey, route: Text? }
 
-data Onward { reached: Map<Stop, Lead> = Map(), missed: Map<Int, Journey> = Map(), roamed: List<Body> = [] }
+data Onward {
+  reached: Map<Stop, Lead> = Map(),
+  missed: Map<Int, Journey> = Map(),
+  roamed: List<Body> = [],
+}
 
 pub fn stop_of(trip: Journey) -> Stop {
   has_arrived = trip.phase == :arrived

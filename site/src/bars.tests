@@ -1,0 +1,169 @@
+// The notice that the goat is out of reach.
+import test_tabs { BrowserTab, css, role, wait }
+import ./player { play_route, start_street, wait_for }
+import ./rules/route { Route }
+import ./rules/town { levels }
+
+with test_tabs
+
+const notice = "The goat is out of reach from here. Go on for another parade, or start over."
+
+// Each route is from the explorer, and ends as its last whisper begins.
+table Way        | street: Int | route: Str {
+  coat_at_anselm | 1           | "r70 l2 r135 N5 R160 L10 R60 l1"
+  coat_at_dan    | 1           | "r70 l2 r135 N5 R160 L10 R60 l1 r130 l96"
+  note_at_dan    | 1           | "r70 l2 r135 N5 R175 L15 N25 r90 l3"
+  boat_at_sid    | 2           | "r40 N20 R180 l3"
+  coat_at_sid    | 2           | "r40 R90 L20 N25 R105 l34 n30 r40 l1"
+  hat_at_milo    | 4           | "R15 r65 l1 r145 l2 r35 R70 r5 R65 r5 L5"
+  cat_at_felix   | 5           | "r150 l1 r25 R20 r55 N5 L10 l10 R5 L55 l3"
+}
+
+// Leaves no key held, and expects no notice on the way.
+fn follow(tab: BrowserTab, way: Way) {
+  always(
+    () => not tab.is_visible(notice),
+    () => {
+      play_route(tab, Route.parse("{way.route} n1"), levels[way.street].street)
+    },
+  )
+}
+
+fn start_whisper(way: Way, has_touch: Bool = false) -> BrowserTab {
+  tab = start_street(way.street, 390, 600, has_touch: has_touch)
+  follow(tab, way)
+  tab
+}
+
+test "the notice comes as Mad Milo's whisper ends, and stays until the hat reaches the mayor" {
+  set_time_limit(5m)
+  tab = start_whisper(:hat_at_milo)
+  wait(1200ms)
+  expect tab.is_visible("Mad Milo whispers: “the mayor has a hat.”") and not tab.is_visible(notice)
+  wait(200ms)
+  expect tab.has_text(role(:status), notice) and tab.is_focused(css(".stage"))
+  expect tab.has_text(role(:status), "You are a hat. Hold ↑ to skim")
+
+  always(
+    () => tab.is_visible(notice),
+    () => {
+      tab.press("r")
+      expect tab.is_visible("Dropped! Back to Mad Milo's chair.")
+      wait(1s)
+      tab.key_down("left")
+      wait_for(tab, "Dropped! Back to Mad Milo's chair.")
+      tab.key_up("left")
+      wait(1s)
+      tab.key_down("up")
+      wait_for(tab, "Rainspout Ren hears it right: “the mayor has a hat.”")
+      tab.key_up("up")
+      wait(2s)
+    },
+  )
+
+  tab.key_down("right")
+  tab.key_down("up")
+  wait_for(tab, "Not quite the truth")
+  expect tab.texts(css(".chain")) == ["goat → boat → bat → hat"] and not tab.is_visible(notice)
+  tab.click("Streets")
+  expect tab.name_of(css(".street:nth-child(5) canvas")) == "hat"
+}
+
+test "the notice outlasts looking ahead and pausing, and hides only while you're being shown" {
+  set_time_limit(5m)
+  tab = start_whisper(:hat_at_milo)
+  wait_for(tab, notice)
+  always(
+    () => tab.is_visible(notice),
+    () => {
+      tab.press("l")
+      expect tab.is_visible("Looking ahead.")
+      tab.press("up")
+      for way_back in [role(:button, name: "Close"), css(".street:nth-child(5)")] {
+        tab.press("escape")
+        wait(300ms)
+        tab.click(way_back)
+        expect tab.is_visible("You are a hat.")
+      }
+    },
+  )
+
+  tab.click("Show me")
+  expect tab.is_visible("Here's one true way.") and not tab.is_visible(notice)
+  tab.press("left")
+  expect tab.is_visible("You are a hat.") and tab.is_visible(notice)
+
+  tab.click("Show me")
+  always(
+    () => tab.is_visible(notice) != tab.is_visible("Here's one true way."),
+    () => {
+      wait_for(tab, "Backstairs Ned whispers: “the mayor has a goat.”")
+      wait_for(tab, "You are a hat.")
+    },
+  )
+
+  tab.press("escape")
+  tab.click(css(".street:nth-child(6)"))
+  expect tab.is_visible("You are a goat.") and not tab.is_visible(notice)
+}
+
+test "Start over clears the boat's notice at Cellar Sid, whose coat then gets none" {
+  set_time_limit(5m)
+  tab = start_whisper(:boat_at_sid)
+  wait_for(tab, notice)
+  expect tab.is_visible("Cellar Sid whispers: “the mayor has a boat.”")
+  tab.click("Start over")
+  follow(tab, :coat_at_sid)
+  wait(2s)
+  expect tab.is_visible("Cellar Sid whispers: “the mayor has a coat.”")
+    and not tab.is_visible(notice)
+}
+
+test "a coat that can glide back to Gatekeeper Fu gets no notice, and one at Dry Dock Dan does" {
+  set_time_limit(5m)
+  (way, news) = each(
+    (Way.coat_at_anselm, "Little Anselm whispers"),
+    (Way.coat_at_dan, "Dry Dock Dan hears it right"),
+  )
+
+  tab = start_whisper(way)
+  wait(2s)
+  expect tab.is_visible("{news}: “the mayor has a coat.”")
+  expect tab.is_visible(notice) == (way == :coat_at_dan)
+}
+
+const windows: List<(Int, Int)> = [
+  (320, 568), (360, 640), (390, 800), (768, 1024), (568, 320), (667, 375), (844, 390), (1024, 768),
+  (1280, 800),
+]
+
+// The note has the longest gossip, and the cat the longest advice.
+test "in any window the notice and the advice are whole, cover only earth, and move no street" {
+  set_time_limit(5m)
+  (way, has_touch) =
+    each((Way.note_at_dan, true), (Way.cat_at_felix, true), (Way.cat_at_felix, false))
+  tab = start_whisper(way, has_touch: has_touch)
+  stages = windows.map(((width, height)) => {
+    tab.resize(width, height)
+    tab.bounding_box(css(".stage"))
+  })
+
+  expect not tab.is_visible(notice)
+  wait_for(tab, notice)
+  expect tab.is_visible("Leap") == has_touch
+  for index, (width, height) in windows {
+    tab.resize(width, height)
+    stage = tab.bounding_box(css(".stage"))
+    expect stage == stages[index]
+
+    // Signs hang over their chairs, and no chair is below the fourteenth of the sixteen rows.
+    ground = stage.y + stage.height * 14.0 / 16.0
+    (lost, help) = (tab.bounding_box(css(".lost")), tab.bounding_box(css(".advice")))
+    expect not lost.overlaps(help) and not tab.overflows_horizontally(css(".lost"))
+    expect lost.y >= ground and help.y >= stage.y + stage.height
+    for box in [lost, help] {
+      expect box.x >= 0.0 and box.x + box.width <= F64(width) and box.y + box.height <= F64(height)
+      expect not tab.bounding_boxes(css("button")).any(button => button.overlaps(box))
+    }
+  }
+}
