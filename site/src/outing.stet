@@ -25,6 +25,7 @@ pub type Outing { pub readonly own: Play, pub readonly mode: Mode = :playing }
 pub fn Outing.new(level_index: Int) -> Outing {
   claim result.own.level_index == level_index and result.mode is :playing
   claim result.own.trip.phase == :loose and result.own.trip.sittings.is_empty()
+  claim not result.says_goat_is_lost()
 
   Outing { own: Play(level_index) }
 }
@@ -36,7 +37,9 @@ pub fn Outing.shown(self) -> read Play {
 
 // The notice is about the player's own journey, so it would be wrong beside a demonstration.
 pub fn Outing.says_goat_is_lost(self) -> Bool {
-  @mode is not :watching(_) and @own.level().is_goat_lost(@own.trip)
+  claim if @mode is :watching(_) { not result } else { result == @own.is_goat_lost() }
+
+  @mode is not :watching(_) and @own.is_goat_lost()
 }
 
 pub fn Outing.resume(edit self) { @mode = :playing }

@@ -45,7 +45,13 @@ pub spec fn Play.is_demonstration(self) -> Bool { @script is not none }
 
 pub fn Play.is_over(self) -> Bool { @seconds_since_arrival >= pause_on_arrival }
 
-pub fn Play.drop(edit self) { @trip.drop() }
+pub fn Play.is_goat_lost(self) -> Bool { @level().is_goat_lost(@trip) }
+
+pub fn Play.drop(edit self) {
+  claim @is_goat_lost() == (old self).is_goat_lost()
+
+  @trip.drop()
+}
 
 pub fn Play.pass_time(edit self, seconds: F64, edit holds: Holds) -> List<Happening> {
   claim never panics
@@ -71,6 +77,17 @@ pub fn Play.pass_time(edit self, seconds: F64, edit holds: Holds) -> List<Happen
 }
 
 fn Play.tick(edit self, edit holds: Holds) -> Happening? {
+  // The goat is lost as a whisper ends in a lost cause, and stays lost until the journey arrives.
+  claim @is_goat_lost()
+    == if (old self).is_goat_lost() {
+      @trip.phase != :arrived
+    } else {
+      old @trip.phase is :seated(_)
+        and @trip.phase == :loose
+        and @trip.last_chair() is some(chair)
+        and @level().lost_causes.has((chair, @trip.word))
+    }
+
   lane = levels[@level_index].street
   @earlier_body = @trip.body
   happening = try (if edit @script is some(script) {

@@ -17,6 +17,12 @@ pub data Level {
 
 // Whether to tell a player that the goat is out of reach. A whisper counts once it has ended.
 pub fn Level.is_goat_lost(self, trip: Journey) -> Bool {
+  claim result
+    == (trip.phase != :arrived and any index, sitting in trip.sittings {
+      @lost_causes.has((sitting.chair, sitting.heard))
+        and not (index == trip.sittings.size - 1 and trip.phase is :seated(_))
+    })
+
   whispers_ended = match trip.phase {
     :loose | :fallen(_) => trip.sittings.size
     :seated(_) => trip.sittings.size - 1
