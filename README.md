@@ -47,7 +47,8 @@ The brief left these open:
 - Nothing asks before you leave a street. Start over, a reload and picking another street all drop
   your journey at once.
 - While you're in a street, the list marks it "You are here", and picking it does just what Close
-  does. From the title or a parade, no street is marked, and each begins afresh.
+  does. Either way your journey is as it was, though pausing lets go of any keys that were held.
+  From the title or a parade, no street is marked, and each begins afresh.
 - Every street is open from the first. Your parades are kept in the browser, in an album.
 
 The album has two limits:
@@ -98,6 +99,27 @@ checked as each plan is read.
 - Recording a parade adds that one, and loses none. That the page does record each earned parade,
   and that what's saved is that album, are only tested.
 
+**Proved of the notice.** Each street lists its lost causes, which are the chairs and words that put
+the goat out of reach.
+
+- A street begins without the notice. It comes just when a whisper ends in a listed lost cause, and
+  no tick, fall or Last chair takes it away until you arrive.
+- It's about your own journey, and only "Show me" hides it. That the caption draws it is only tested.
+
+**"Out of reach" rests on two searches, and isn't proved.** The gate runs both on every street, and
+fails unless each gives exactly the listed lost causes. So it fails if a change to a plan, a sign or
+a gait makes the notice wrong either way round, or makes it too close to call.
+
+- A surveyor marks out everywhere that a word might get to from each chair, with keys changed on any
+  tick. It's generous: a word may turn in an instant, and drop at will. A lost cause is one from
+  which even it finds no way to the goat. It has its own account of the words' tricks, and that this
+  covers all real play is only tested, against the explorer's play and against random keys.
+- From every other chair and word that the surveyor comes to, the explorer plays a way to the goat
+  through the real rules.
+
+The closest call that's known is in Whistlers' Yard. A note from Grandfather Ko can get back up to
+Twice-Told Tam's basin, and then misses the whistler in it by an eighth of a tile.
+
 **Only tested:**
 
 - An explorer plays each street, changing keys every fifth tick. It finds just the endings that the
@@ -111,6 +133,9 @@ checked as each plan is read.
   banner, its stamp and the saved album are read back. The rest of the canvas is checked at a few
   pixels, and otherwise by eye.
 - The page's keys, touch, focus, pausing, captions and tally, and that no card hides its parade.
+- That pausing and going back keeps your journey, and which street says "You are here".
+- In nine windows, from 320×568 and 568×320 up, the notice and the advice are whole, and the street
+  doesn't move. The notice is in the caption's live region, but nobody has tried a screen reader.
 - Muting stops the sound, with a stand-in for Web Audio. Nobody has listened to the sound.
 
 ## The code
@@ -125,8 +150,11 @@ plan or a gait breaks a recorded route, this finds a new one:
 
     stet eval site/src/rules/town.stet -v --for 2m 'route_for(:goat, levels[0].street)'
 
-parades.tests has recorded routes too. If you redraw a figure or a letter, change its shape in
-silhouettes.txt or reader.tests to match.
+parades.tests and bars.tests have recorded routes too. If a street's `lost_causes` go wrong,
+town.tests prints what the searches found. A new or changed trick has to go in rules/motion.fakes
+too, for the surveyor. If you redraw a figure or a letter, change its shape in silhouettes.txt or
+reader.tests to match.
 
 The page uses Stet's look, dialog, tooltips and icons. It leaves out widgets/shortcuts, which runs a
-command on a press: most keys here are held, and the four others share their handler.
+command on a press: most keys here are held, and the four others share their handler. It leaves out
+widgets/toasts too, since the notice has to stay beside the advice, and come and go with the journey.
