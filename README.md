@@ -14,9 +14,10 @@ It's written in Stet, whose pages are experimental. It has been tried only in Ch
 ## Playing
 
 Move with ← → or A and D, and leap with ↑, W or Space. L looks ahead, R returns you to your last
-chair, M mutes, and Escape pauses on the list of streets. A touch screen gets buttons. "Show me"
-plays a true route, earns nothing, and then puts you back where you were. The ↑ that brings you back
-from that or from looking ahead keeps a leap, a climb or a skim going, but doesn't begin one.
+chair, U takes back a whisper, G pauses on the gossip, M mutes, and Escape pauses on the list of
+streets. A touch screen gets buttons. "Show me" plays a true route, earns nothing, and then puts you
+back where you were. The ↑ that brings you back from that or from looking ahead keeps a leap, a
+climb or a skim going, but doesn't begin one.
 
 | As | You |
 |-|-|
@@ -41,15 +42,42 @@ The brief left these open:
   A bat is also lost as soon as it's above the page, and any other word a whole page above it. A
   fall before your first chair returns you to the start.
 - Every street can be finished as a goat from its start, but a wrong chair can put the goat out of
-  reach. The page says so just when no play, however roundabout, could bring a goat to the mayor.
-- That notice appears when the whisper ends, and stays until you arrive, start over or pick another
-  street. It's hidden while "Show me" plays. It stops nothing, and covers no sign or touch button.
+  reach. The page says so just when no play, however roundabout, could bring a goat to the mayor
+  without going back.
+- That notice appears when the whisper ends, and stays until you arrive, start over, pick another
+  street or go back to before that whisper. It's hidden while "Show me" plays. It stops nothing, and
+  covers no sign or touch button.
 - Nothing asks before you leave a street. Start over, a reload and picking another street all drop
   your journey at once.
 - While you're in a street, the list marks it "You are here", and picking it does just what Close
   does. Either way your journey is as it was, though pausing lets go of any keys that were held.
   From the title or a parade, no street is marked, and each begins afresh.
 - Every street is open from the first. Your parades are kept in the browser, in an album.
+
+The gossip is a sheet with a map and a chain:
+
+- It opens in a street, or from a parade's card, where G works too. It's always about your own
+  journey, so it ends "Show me" or looking ahead. Close, Escape or G returns to the journey or the
+  parade as it was.
+- The map has the whole street, you, the mayor, and each barber with his name and his sign, lit as in
+  the street. It scrolls, and opens with you in view. It shows no route and no lost cause.
+- The chain has a line for the start, and one for each sitting whose whisper has ended. The first
+  that put the goat out of reach is marked "Goat lost here", and stays marked at the parade.
+
+Going back forgets all that came later, and there's no redo:
+
+- Picking a line leaves your journey exactly as it was when that whisper ended. Picking the start is
+  Start over. Neither earns a parade or loses one.
+- "Take back" and U pick the line before your latest sitting, even in mid-whisper or mid-fall, once
+  for each press. They do nothing before your first chair, while you're paused, or once you've landed
+  with the mayor. During "Show me" or looking ahead, they only return you to your journey.
+
+A street is painted by these rules:
+
+- Each barber has a shopfront with a mirror and his name, and looks unlike the others in his street.
+  Each family of rhymes has its own walls.
+- No decoration looks like something to stand on or climb. No sign hides an edge, a sign's highlight
+  stays inside it, and windows keep off roof tiles and edges.
 
 The album has two limits:
 
