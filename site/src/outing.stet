@@ -19,7 +19,9 @@ pub type Outing { pub readonly own: Play, pub readonly mode: Mode = :playing }
     other.is_demonstration() and other.level_index == @own.level_index
   }
   // Looking ahead, "Show me" and coming back from either leave the player's journey as it was.
-  claim every method except [pass_time, return_to_chair] { identical(@own, old @own) }
+  claim every method except [pass_time, return_to_chair, go_back, take_back] {
+    identical(@own, old @own)
+  }
   claim every method { @own.level_index == old @own.level_index }
 
 pub fn Outing.new(level_index: Int) -> Outing {
@@ -60,6 +62,36 @@ pub fn Outing.return_to_chair(edit self) {
 
   @resume()
   @own.drop()
+}
+
+pub fn Outing.go_back(edit self, line: Size) {
+  require line <= @own.trip.whispers_ended()
+  claim @mode is :playing and @own.trip.is_setting_out(levels[@own.level_index].street)
+  claim @own.trip.sittings == (old @own.trip.sittings)[..line]
+
+  // The notice shows just if the marked line is still in the chain.
+  claim @says_goat_is_lost() == ((old @own).line_that_lost_goat() is some(lost) and lost <= line)
+
+  // There's no arrival left over to earn a parade, or to start one.
+  claim @own.trip.phase != :arrived and not @own.is_over()
+
+  @resume()
+  @own.go_back(line)
+}
+
+pub fn Outing.take_back(edit self) {
+  spec count = old @own.trip.sittings.size
+  claim @mode is :playing
+  claim if old @mode is :playing and count > 0 and old @own.trip.phase != :arrived {
+    @own.trip.sittings == (old @own.trip.sittings)[..count - 1]
+      and @own.trip.is_setting_out(levels[@own.level_index].street)
+  } else {
+    identical(@own, old @own)
+  }
+
+  if @mode is not :playing { return @resume() }
+  if @own.trip.sittings.is_empty() or @own.trip.phase == :arrived { return }
+  @go_back(@own.trip.sittings.size - 1)
 }
 
 pub fn Outing.pass_time(edit self, seconds: F64, edit holds: Holds, view_width: F64) -> News {

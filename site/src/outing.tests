@@ -1,6 +1,7 @@
 import ./controls { holding }
 import ./rules/journey { Journey }
-import ./rules/route { Press }
+import ./rules/motion { Keys }
+import ./rules/route { Press, Route }
 
 type Action = hold(Press, frames: u8) | look | show_me | resume | last_chair
 
@@ -68,4 +69,99 @@ test "an arrival earns one parade, even with a demonstration in the pause that f
   expect parades == [Parade { street: "Two Basin Row", word: :goat }] and not visit.own.is_over()
   visit.toggle_demonstration()
   expect run(edit visit, :still, 2000) == [] and visit.own.is_over()
+}
+
+type Detour = follow_true_route(ticks: u8) | stray(Press, ticks: u8) | fall | undo | pick(line: u8)
+
+// A journey as it was when the street began or a whisper ended, and the true route from there.
+data Snapshot { trip: Journey, is_goat_lost: Bool, route: Route }
+
+// The model keeps a copy of every journey that can be gone back to, where the game works it out.
+test "going back gives the very journey that there was then, and its notice" (
+  street: u8,
+  detours: List<Detour>,
+) {
+  index = Int(street) % levels.size
+  var visit = Outing(index), route = levels[index].true_route
+  var snapshots: List<Snapshot> = [Snapshot { trip: visit.own.trip, is_goat_lost: false, route }]
+  for detour in detours {
+    var line: Int? = none
+    match detour {
+      :follow_true_route(ticks) => for _ in 0..Int(ticks) * 4 {
+        keys = route.keys()
+        var guide = copy visit.own.trip
+        _ = route.play(edit guide, levels[index].street)
+        tick_and_remember(edit visit, keys, route, edit snapshots)
+      }
+      :stray(press, ticks) => for _ in 0..ticks {
+        tick_and_remember(edit visit, press.keys, route, edit snapshots)
+      }
+      :fall => visit.return_to_chair()
+      :undo => {
+        before = copy visit.own.trip
+        visit.take_back()
+        if before.phase is :seated(_) {
+          line = snapshots.size - 1
+        } else if before.phase != :arrived and snapshots.size > 1 {
+          line = snapshots.size - 2
+        } else {
+          expect visit.own.trip == before
+        }
+      }
+      :pick(choice) => {
+        line = Int(choice) % snapshots.size
+        visit.go_back(Int(choice) % snapshots.size)
+      }
+    }
+
+    if line is some(kept) {
+      snapshots.truncate(kept + 1)
+      route = copy snapshots[kept].route
+      expect visit.own.trip == snapshots[kept].trip
+      expect visit.says_goat_is_lost() == snapshots[kept].is_goat_lost
+    }
+
+    expect visit.own.trip.whispers_ended() == snapshots.size - 1
+    expect visit.own.line_that_lost_goat() == snapshots.find_where(it => it.is_goat_lost)
+  }
+}
+
+fn tick_and_remember(edit visit: Outing, keys: Keys, route: Route, edit snapshots: List<Snapshot>) {
+  var holds = holding(keys)
+  if visit.pass_time(frame, edit holds, 1000.0).happenings.has(:emerged) {
+    snapshots.push(Snapshot {
+      trip: visit.own.trip,
+      is_goat_lost: visit.says_goat_is_lost(),
+      route,
+    })
+  }
+}
+
+fn follow_true_route(edit visit: Outing) -> List<Parade> {
+  var route = copy visit.own.level().true_route
+  var guide = copy visit.own.trip
+  var parades = List<Parade>()
+  while not visit.own.is_over() {
+    var holds = holding(route.keys())
+    _ = route.play(edit guide, visit.own.level().street)
+    if visit.pass_time(frame, edit holds, 1000.0).parade is some(parade) { parades.push(parade) }
+  }
+
+  parades
+}
+
+test "an arrival can't be taken back, but any line can be picked, which earns nothing" {
+  var visit = Outing(each(0..levels.size))
+  expect follow_true_route(edit visit).size == 1
+  arrival = copy visit.own.trip
+  visit.take_back()
+  expect visit.own.trip == arrival
+  for line in reverse 0..=arrival.sittings.size {
+    visit.go_back(line)
+    expect run(edit visit, :still, 120) == [] and not visit.own.is_over()
+    expect visit.own.trip.sittings == arrival.sittings[..line]
+  }
+
+  visit.go_back(0)
+  expect follow_true_route(edit visit).size == 1
 }

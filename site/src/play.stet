@@ -47,10 +47,24 @@ pub fn Play.is_over(self) -> Bool { @seconds_since_arrival >= pause_on_arrival }
 
 pub fn Play.is_goat_lost(self) -> Bool { @level().is_goat_lost(@trip) }
 
+pub fn Play.line_that_lost_goat(self) -> Int? { @level().line_that_lost_goat(@trip) }
+
 pub fn Play.drop(edit self) {
   claim @is_goat_lost() == (old self).is_goat_lost()
 
   @trip.drop()
+}
+
+// The view cuts to the chair, which may be too far off to wait for.
+pub fn Play.go_back(edit self, line: Size) {
+  require line <= @trip.whispers_ended()
+
+  @trip.go_back(levels[@level_index].street, line)
+  @earlier_body = @trip.body
+  @camera_x = on_page(@trip.body.x)
+  @splashes.clear()
+  @spare_seconds = 0.0
+  @seconds_since_arrival = 0.0
 }
 
 pub fn Play.pass_time(edit self, seconds: F64, edit holds: Holds) -> List<Happening> {

@@ -27,8 +27,12 @@ pub type Journey {
   claim @word == (@sittings.last()?.heard else truth)
   // No barber listens twice running.
   claim every later in 1..@sittings.size { @sittings[later].chair != @sittings[later - 1].chair }
-  // Only a step moves or changes the secret, so no other method can go around its claims.
-  claim every pub method except [step] { @body == old @body and @sittings == old @sittings }
+  // A whisper is always part of a sitting.
+  claim @phase is not :seated(_) or not @sittings.is_empty()
+  // Only a step or going back moves or changes the secret, so nothing can go around their claims.
+  claim every pub method except [step, go_back] {
+    @body == old @body and @sittings == old @sittings
+  }
 
 // What's true of a journey that began in this street, after any number of steps. Each caller of
 // `step` has to prove it, so none can pass a street that the journey doesn't fit.
@@ -37,16 +41,44 @@ pub spec fn Journey.fits(self, lane: Street) -> Bool {
     and @body.is_clear(@word, lane)
     and -17000 < @body.y < 18000
     and every sitting in @sittings { 0 <= sitting.chair < lane.chairs.size }
+    and (@phase is not :seated(_) or @is_at_rest_in_last_chair(lane))
+}
+
+spec fn Journey.is_at_rest_in_last_chair(self, lane: Street) -> Bool {
+  if @sittings.last() is some(sitting) {
+    @body == Body.at(lane.chairs[sitting.chair].spot)
+  } else {
+    @body == Body.at(lane.start)
+  }
+}
+
+// How a journey is as its street begins, as each whisper ends, and on going back to either.
+pub spec fn Journey.is_setting_out(self, lane: Street) -> Bool {
+  @phase == :loose and @is_at_rest_in_last_chair(lane)
+}
+
+// So going back leaves a journey exactly as it was when it last had just those sittings.
+pub proof fn there_is_one_way_to_set_out(then: Journey, now: Journey, lane: Street) {
+  require then.fits(lane) and now.fits(lane)
+  require then.is_setting_out(lane) and now.is_setting_out(lane) and then.sittings == now.sittings
+  claim then == now
 }
 
 pub fn Journey.new(lane: Street) -> Journey {
-  claim result.fits(lane)
+  claim result.fits(lane) and result.is_setting_out(lane)
   claim result.word == :goat and result.sittings.is_empty() and result.body == Body.at(lane.start)
 
   Journey { word: truth, body: Body.at(lane.start), phase: :loose, sittings: [] }
 }
 
 pub fn Journey.last_chair(self) -> Int? { @sittings.last()?.chair }
+
+// The gossip's chain has a line for each of these, after line 0 for the start.
+pub fn Journey.whispers_ended(self) -> Size {
+  claim result == @sittings.size - (if @phase is :seated(_) { 1 } else { 0 })
+
+  if @phase is :seated(_) { @sittings.size - 1 } else { @sittings.size }
+}
 
 // Everything that the secret has been, in order.
 pub fn Journey.chain(self) -> List<Word> {
@@ -106,6 +138,8 @@ pub fn Journey.step(edit self, lane: Street, keys: Keys) -> Happening? {
       and if ticks_left > 1 { @phase == :seated(ticks_left - 1) } else { @phase == :loose }
   }
 
+  claim if old @phase is :seated(_) and @phase == :loose { @is_setting_out(lane) }
+
   // A secret falls just when it's lost and no chair catches it. Otherwise it moves as its own
   // word does, so all that `advance` claims is true of a journey too.
   claim if was_loose and not is_with_mayor and not is_with_barber {
@@ -145,15 +179,18 @@ pub fn Journey.step(edit self, lane: Street, keys: Keys) -> Happening? {
       return :emerged
     }
     :fallen(_) => {
-      @body =
-        Body.at(if @last_chair() is some(index) { lane.chairs[index].spot } else { lane.start })
-      @phase = :loose
+      @set_out(lane)
       return :returned
     }
     :arrived => {}
   }
 
   none
+}
+
+fn Journey.set_out(edit self, lane: Street) {
+  @body = Body.at(if @last_chair() is some(index) { lane.chairs[index].spot } else { lane.start })
+  @phase = :loose
 }
 
 fn Journey.roam(edit self, lane: Street, keys: Keys) -> Happening? {
@@ -196,4 +233,17 @@ pub fn Journey.drop(edit self) {
   claim @phase == (if old @phase == :loose { Phase.fallen(falling_ticks) } else { old @phase })
 
   if @phase == :loose { @phase = :fallen(falling_ticks) }
+}
+
+// Goes back to a line of the chain, and forgets the sittings after it.
+pub fn Journey.go_back(edit self, lane: Street, line: Size) {
+  proved require @fits(lane)
+  require line <= @whispers_ended()
+  claim @fits(lane)
+  claim @sittings == (old @sittings)[..line] and @is_setting_out(lane)
+
+  @phase = :loose
+  @sittings.truncate(line)
+  @word = @sittings.last()?.heard else truth
+  @set_out(lane)
 }

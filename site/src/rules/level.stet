@@ -23,12 +23,22 @@ pub fn Level.is_goat_lost(self, trip: Journey) -> Bool {
         and not (index == trip.sittings.size - 1 and trip.phase is :seated(_))
     })
 
-  whispers_ended = match trip.phase {
-    :loose | :fallen(_) => trip.sittings.size
-    :seated(_) => trip.sittings.size - 1
-    :arrived => return false
+  trip.phase != :arrived and @line_that_lost_goat(trip) is not none
+}
+
+// The line of the chain to mark. Line 0 is the start, so line 1 is the first sitting.
+pub fn Level.line_that_lost_goat(self, trip: Journey) -> Int? {
+  claim if result is some(line) {
+    1 <= line <= trip.whispers_ended()
+      and @lost_causes.has((trip.sittings[line - 1].chair, trip.sittings[line - 1].heard))
   }
 
-  first_lost = trip.sittings.find_where(it => @lost_causes.has((it.chair, it.heard)))
-  first_lost is some(index) and index < whispers_ended
+  // No earlier line lost it, and if none is marked, none did.
+  claim every index in 0..trip.whispers_ended() {
+    not @lost_causes.has((trip.sittings[index].chair, trip.sittings[index].heard))
+      or (result is some(line) and line <= index + 1)
+  }
+
+  index = try trip.sittings.find_where(it => @lost_causes.has((it.chair, it.heard)))
+  if index < trip.whispers_ended() { index + 1 } else { none }
 }

@@ -44,3 +44,16 @@ test "a way back through an earlier chair keeps the goat in reach" {
 }
 
 expect levels[0].name == "Lather Lane" and levels[0].lost_causes == []
+
+test "only the first line that lost the goat is marked, once its whisper has ended" {
+  stage = levels[4]
+  var trip = Journey(stage.street), marks = List<Int?>()
+  for chair in 0..4 {
+    trip = put_in_chair(trip, stage.street, chair)
+    marks.push(stage.line_that_lost_goat(trip))
+    while trip.phase != :loose { _ = trip.step(stage.street, Keys {}) }
+    marks.push(stage.line_that_lost_goat(trip))
+  }
+
+  expect marks == [none, none, none, none, none, some(3), some(3), some(3)]
+}
