@@ -230,6 +230,13 @@ canvas.stamp.truth { background: #f8dc9a }
   .verse { font-size: 1.05rem }
 }
 
+/* Here the street's name and the tools need a row each. */
+@media (max-width: 520px) and (orientation: portrait) {
+  .bar { flex-wrap: wrap; padding: 0.2rem 0.2rem 0 }
+  .bar h1 { flex-basis: 100%; line-height: 1.2; text-align: center }
+  .bar button { flex: auto; padding-inline: 0 }
+}
+
 @media (max-height: 560px) {
   .bar { padding-block: 0 }
   .caption { height: 2.7rem }

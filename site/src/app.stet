@@ -49,6 +49,7 @@ fn run_shortcut(event: KeyEvent) {
   match event.key.lower_ascii() {
     "l" => game.toggle_looking()
     "r" => game.return_to_chair()
+    "u" => game.take_back()
     "escape" => game.open_directory()
     else => return
   }

@@ -15,6 +15,9 @@ pub view TopBar() {
     >
       <Icon name={icons.eye}/>
     </Tool>
+    <Tool label="Take back" shortcut="U" on.use={game.take_back()}>
+      <Icon name={icons.undo_2}/>
+    </Tool>
     <Tool label="Last chair" shortcut="R" on.use={game.return_to_chair()}>
       <Icon name={icons.armchair}/>
     </Tool>
@@ -81,7 +84,7 @@ pub view Caption() {
     <p class="gossip">{@news}</p>
     if game.visit.says_goat_is_lost() {
       <p class="lost">
-        "The goat is out of reach from here. Go on for another parade, or start over."
+        "The goat is out of reach from here. Go on for another parade, or take back a whisper."
       </p>
     }
   </footer>

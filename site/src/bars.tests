@@ -1,12 +1,10 @@
 // The notice that the goat is out of reach.
 import test_tabs { BrowserTab, css, role, wait }
-import ./player { play_route, start_street, wait_for }
+import ./player { notice, play_route, start_street, wait_for }
 import ./rules/route { Route }
 import ./rules/town { levels }
 
 with test_tabs
-
-const notice = "The goat is out of reach from here. Go on for another parade, or start over."
 
 // Each route is from the explorer, and ends as its last whisper begins.
 table Way        | street: Int | route: Str {

@@ -64,6 +64,10 @@ pub fn pick_street(level_index: Int) {
 
 pub fn return_to_chair() { @visit.return_to_chair() }
 
+pub fn take_back() {
+  if not @is_directory_open { @visit.take_back() }
+}
+
 pub fn toggle_looking() { @visit.toggle_looking() }
 
 pub fn toggle_demonstration() { @visit.toggle_demonstration() }

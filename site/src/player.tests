@@ -1,9 +1,12 @@
 // Helpers that play the page as a person would.
 import test_tabs { BrowserTab, becomes_true, css, open_blank_tab, open_tab, wait }
-import ./rules/journey { Journey }
+import ./rules/journey { Journey, put_in_chair }
 import ./rules/motion { Keys }
 import ./rules/route { Route }
 import ./rules/street { Street }
+
+pub const notice =
+  "The goat is out of reach from here. Go on for another parade, or take back a whisper."
 
 pub fn open_game() -> BrowserTab {
   tab = open_tab("/")
@@ -78,9 +81,12 @@ pub fn start_street(index: Int, width: Int, height: Int, has_touch: Bool = false
   tab
 }
 
-// Plays a route on the keyboard, changing keys between just the right two ticks.
-pub fn play_route(tab: BrowserTab, take recording: Route, lane: Street) {
+// Plays a route on the keyboard, changing keys between just the right two ticks. It begins at the
+// start, or just after going back to the last of the chairs in `after`.
+pub fn play_route(tab: BrowserTab, take recording: Route, lane: Street, after: [Int] = []) {
   var trip = Journey(lane), held = Keys {}, ticks = 0, elapsed_ms = 0
+  for chair in after { trip = put_in_chair(trip, lane, chair) }
+  while trip.phase != :loose { _ = trip.step(lane, Keys {}) }
   while trip.phase != :arrived and not recording.is_over() {
     if recording.keys() != held {
       elapsed_ms += pass_frames(tab, ms_after_tick(ticks) - elapsed_ms)

@@ -15,7 +15,7 @@ test "two fingers hold two buttons, and an interrupted touch lets go of both" {
 }
 
 test "the controls fit a phone, whichever way it's held" {
-  (width, height) = each((360, 640), (844, 390))
+  (width, height) = each((320, 568), (360, 640), (568, 320), (844, 390))
   tab = start_on_phone(width, height)
   for box in tab.bounding_boxes(css("button")) {
     expect box.x >= 0.0 and box.x + box.width <= F64(width) and box.y + box.height <= F64(height)
