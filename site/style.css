@@ -125,22 +125,22 @@ main:is(.on-title, .on-parade) {
 }
 
 .notice footer { display: flex; flex-wrap: wrap; gap: 0.5rem; justify-content: center }
-:is(.notice footer, .directory header) button:not(.primary, :hover) { background: #ecdcb8 }
+:is(.notice footer, dialog header) button:not(.primary, :hover) { background: #ecdcb8 }
 .notice strong { white-space: nowrap }
 .seal { background: var(--vermilion); color: var(--paper) }
 .verse { font-size: 1.35rem; font-style: italic }
 
 /* The directory of streets. */
 
-.directory {
-  width: min(58rem, 94vw);
+.directory, .gossip-sheet {
   max-width: none;
   border-inline: 7px solid var(--timber);
   background: var(--paper);
   color: var(--ink);
 }
 
-.directory header { display: flex; flex-wrap: nowrap; align-items: start; justify-content: space-between }
+.directory { width: min(58rem, 94vw) }
+dialog header { display: flex; flex-wrap: nowrap; align-items: start; justify-content: space-between }
 
 .streets {
   display: grid;
@@ -176,6 +176,50 @@ main:is(.on-title, .on-parade) {
 canvas.stamp { border-style: solid }
 .stamp.truth { color: var(--vermilion) }
 canvas.stamp.truth { background: #f8dc9a }
+
+/* The gossip. The sheet never scrolls as a whole, so that Close and the map stay in view. */
+
+.gossip-sheet {
+  display: grid;
+  grid-template: "header" auto "map" auto "lines" minmax(0, 1fr) / minmax(0, 1fr);
+  gap: 0.6rem;
+  width: 96vw;
+  max-height: 96dvh;
+  padding: 0.8rem;
+}
+
+.gossip-sheet > * { margin: 0 }
+.gossip-sheet header { grid-area: header; gap: 0.3rem }
+
+.lines {
+  display: grid;
+  grid-area: lines;
+  grid-template-columns: repeat(auto-fill, minmax(min(17rem, 100%), 1fr));
+  gap: 0.3rem 0.7rem;
+  counter-reset: line;
+  align-content: start;
+  padding: 0;
+  overflow-y: auto;
+}
+
+.lines li { display: flex; gap: 0.3rem; align-items: center; margin: 0; counter-increment: line }
+.lines li::before { content: counter(line) / ""; width: 1.2em; color: var(--faded); text-align: right }
+
+.lines button {
+  display: block;
+  flex: 1;
+  min-height: 2.4rem;
+  padding: 0.2rem 0.5rem;
+  border: 1px solid #d8c7a4;
+  background: #fdf8ea;
+  outline-offset: -2px;
+  line-height: 1.3;
+  text-align: left;
+  white-space: normal;
+}
+
+.lines button:hover { border-color: var(--vermilion) }
+.lines .seal { padding: 0 0.3rem; font-size: 0.85em; white-space: nowrap }
 
 /* Phones and touch screens. */
 
@@ -213,8 +257,16 @@ canvas.stamp.truth { background: #f8dc9a }
   .caption { padding-inline: 10rem 5.5rem }
 }
 
+@media (max-width: 1400px) {
+  .bar button { padding-inline: 0.45rem; font-size: 0.88rem }
+}
+
+@media (max-width: 1150px) {
+  .bar kbd { display: none }
+}
+
 @media (max-width: 1050px) {
-  .bar button > span, .bar kbd { display: none }
+  .bar button > span { display: none }
   .advice { font-size: 1rem }
   .gossip, .lost { font-size: 0.9rem }
 }
@@ -245,4 +297,23 @@ canvas.stamp.truth { background: #f8dc9a }
   .notice { gap: 0.2rem; width: 94%; margin-bottom: 0; padding: 0.3rem; font-size: 0.8rem }
   .notice h1, .verse { font-size: 0.9rem }
   .verse br { display: none }
+}
+
+@media (max-width: 700px), (max-height: 560px) {
+  .bar h1 { font-size: 1rem }
+
+  .gossip-sheet {
+    gap: 0.3rem;
+    width: 100vw;
+    height: 100dvh;
+    max-height: none;
+    margin: 0;
+    padding: 0.3rem;
+    border: none;
+    border-radius: 0;
+    font-size: 0.85rem;
+  }
+
+  .gossip-sheet h2 { font-size: 1rem }
+  .gossip-sheet header p { margin: 0; font-size: 0.8rem; line-height: 1.1 }
 }

@@ -3,9 +3,10 @@ import browser
 import widgets/tooltips
 import ./bars { Caption, TopBar }
 import ./cards { Verdict, Welcome }
-import ./controls { control_for, is_mute_key }
+import ./controls { control_for, is_gossip_key, is_mute_key }
 import ./directory { Directory }
 import ./game
+import ./gossip { Gossip }
 import ./loudspeaker { Loudspeaker, WebAudio }
 import ./outing { Outing }
 import ./rules/album { Album }
@@ -29,6 +30,14 @@ claim never uses Storage.set except [game.add_to_album, speaker.toggle]
 fn on_key_down(event: KeyEvent) {
   if event.ctrl or event.alt or event.meta { return }
   if is_mute_key(event) { return speaker.toggle() }
+
+  // A sheet's keys come here if the focus has strayed out of it.
+  if game.pause is some(sheet) {
+    if sheet == :gossip and is_gossip_key(event) { game.unpause() }
+    return
+  }
+
+  if is_gossip_key(event) and game.screen != :title { return game.open_gossip() }
   if game.screen != :street {
     // A leap that's still held on arriving mustn't press the parade's button.
     if event.repeat { event.prevent_default() }
@@ -73,7 +82,11 @@ view Page() {
       }
       :parade => <Verdict/>
     }
-    if game.is_directory_open { <Directory/> }
+    match game.pause {
+      some(:directory) => <Directory/>
+      some(:gossip) => <Gossip/>
+      none => {}
+    }
     <tooltips.Tooltips/>
   </main>
 }

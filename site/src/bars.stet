@@ -15,6 +15,7 @@ pub view TopBar() {
     >
       <Icon name={icons.eye}/>
     </Tool>
+    <Tool label="Gossip" shortcut="G" on.use={game.open_gossip()}><Icon name={icons.map}/></Tool>
     <Tool label="Take back" shortcut="U" on.use={game.take_back()}>
       <Icon name={icons.undo_2}/>
     </Tool>

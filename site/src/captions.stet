@@ -1,7 +1,7 @@
 // What the page says about each word.
 import ./rules/journey { Journey }
 import ./rules/street { Street }
-import ./rules/words { Word }
+import ./rules/words { Word, truth }
 
 pub table advice(word: Word) -> Str {
   :goat  => "Run with ← → and leap with ↑. Awnings spring you higher."
@@ -40,4 +40,18 @@ pub fn gossip(trip: Journey, lane: Street) -> Text? {
   name = lane.chairs[sitting.chair].barber.name
   verb = if sitting.heard == sitting.told { "hears it right" } else { "whispers" }
   "{name} {verb}: “{sitting.heard.rumor()}.”"
+}
+
+// The lines that a journey can go back to, in the order that `Journey.go_back` numbers them.
+pub fn chain_lines(trip: Journey, lane: Street) -> List<Text> {
+  claim result.size == trip.whispers_ended() + 1
+
+  var lines: List<Text> = ["The start: {truth.name}"]
+  for sitting in trip.sittings[..trip.whispers_ended()] {
+    name = lane.chairs[sitting.chair].barber.name
+    outcome = if sitting.heard == sitting.told { ", heard right" } else { " → {sitting.heard.name}" }
+    lines.push("{name}: {sitting.told.name}{outcome}")
+  }
+
+  lines
 }

@@ -46,6 +46,7 @@ pub view Verdict() {
       <button on.click={game.begin(@index)}>
         if @is_true { "Play again" } else { "Try for the goat" }
       </button>
+      <button aria-keyshortcuts="G" on.click={game.open_gossip()}>"Gossip"</button>
       <button on.click={game.open_directory()}>"Streets"</button>
       if @index + 1 < levels.size {
         <button class="primary" autofocus on.click={game.begin(@index + 1)}>"Next street"</button>

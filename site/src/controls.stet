@@ -11,8 +11,12 @@ pub table control_for(code: Str) -> Control? {
   else                           => none
 }
 
-pub fn is_mute_key(event: KeyEvent) -> Bool {
-  event.key is "m" | "M" and not (event.repeat or event.ctrl or event.alt or event.meta)
+pub fn is_mute_key(event: KeyEvent) -> Bool { is_press_of("m", event) }
+
+pub fn is_gossip_key(event: KeyEvent) -> Bool { is_press_of("g", event) }
+
+fn is_press_of(letter: Str, event: KeyEvent) -> Bool {
+  event.key.lower_ascii() == letter and not (event.repeat or event.ctrl or event.alt or event.meta)
 }
 
 // Each hold is kept by its source, so letting go of one leap key doesn't let go of another. A tap

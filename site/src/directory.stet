@@ -22,7 +22,7 @@ pub view Directory() {
     class="directory"
     aria-label="Directory"
     on.keydown={on_key_down(event)}
-    on.close={game.close_directory()}
+    on.close={game.unpause()}
   >
     <header>
       <hgroup>
@@ -30,7 +30,7 @@ pub view Directory() {
         <Tally/>
         <p>"Each ? is a parade still to find."</p>
       </hgroup>
-      <button type="button" on.click={game.close_directory()}>"Close"</button>
+      <button type="button" on.click={game.unpause()}>"Close"</button>
     </header>
     <div class="streets">
       for index in 0..levels.size { <StreetButton index={index}/> }

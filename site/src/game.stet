@@ -9,10 +9,13 @@ import ./tunes { sounds_for }
 
 pub type Screen = title | street | parade
 
+// The sheets that the game can be paused on.
+pub type Pause = directory | gossip
+
 pub var screen = Screen.title
 pub var visit = Outing(0)
 pub var holds = Holds()
-pub var is_directory_open = false
+pub var pause: Pause? = none
 
 live saved_album = storage.slot("album", Album {})
 
@@ -48,7 +51,7 @@ task release_keys {
 pub fn begin(level_index: Int) {
   @visit = Outing(level_index)
   @screen = :street
-  @is_directory_open = false
+  @pause = none
   Loudspeaker.wake()
   Window.focus("stage")
 }
@@ -59,13 +62,18 @@ pub fn is_in_street(level_index: Int) -> Bool {
 
 // Picking the street that you're in is going back to it, and not leaving it.
 pub fn pick_street(level_index: Int) {
-  if is_in_street(level_index) { close_directory() } else { begin(level_index) }
+  if is_in_street(level_index) { unpause() } else { begin(level_index) }
 }
 
 pub fn return_to_chair() { @visit.return_to_chair() }
 
-pub fn take_back() {
-  if not @is_directory_open { @visit.take_back() }
+pub fn take_back() { @visit.take_back() }
+
+// This can be from a parade, which was recorded on arriving and so isn't lost.
+pub fn pick_line(line: Size) {
+  @visit.go_back(line)
+  @screen = :street
+  unpause()
 }
 
 pub fn toggle_looking() { @visit.toggle_looking() }
@@ -73,7 +81,7 @@ pub fn toggle_looking() { @visit.toggle_looking() }
 pub fn toggle_demonstration() { @visit.toggle_demonstration() }
 
 pub fn pass_time(seconds: F64, view_width: F64) {
-  if @screen != :street or @is_directory_open { return }
+  if @screen != :street or @pause is not none { return }
   news = @visit.pass_time(seconds, edit @holds, view_width)
   if news.parade is some(parade) { add_to_album(parade) }
   for happening in news.happenings { speaker.play(sounds_for(happening, @word)) }
@@ -89,13 +97,20 @@ fn start_parade() {
   @holds = Holds()
 }
 
-pub fn open_directory() {
-  @is_directory_open = true
+pub fn open_directory() { pause_on(:directory) }
+
+pub fn open_gossip() {
+  @visit.resume()
+  pause_on(:gossip)
+}
+
+fn pause_on(sheet: Pause) {
+  @pause = sheet
   @holds = Holds()
 }
 
-pub fn close_directory() {
-  @is_directory_open = false
+pub fn unpause() {
+  @pause = none
 
   // The dialog would give the focus back to the tool that opened it.
   if @screen == :street { Window.focus("stage") }

@@ -1,8 +1,12 @@
 // Going back, played on the page.
+import json
 import test_tabs { BrowserTab, TestColor, css, wait }
-import ./player { is_goat_at_start, notice, play_route, start_street, wait_for }
-import ./rules/route { Route }
+import ./player {
+  follow, is_goat_at_start, notice, open_game, start_street, start_whisper, wait_for,
+}
+import ./rules/album { Album, Parade }
 import ./rules/town { levels }
+import ./rules/words { Word }
 
 with test_tabs
 
@@ -10,18 +14,22 @@ const to_osric = "R35 r5 R10 r15 R110 l1 r145 l2"
 const to_milo = "R15 r65 l1 r145 l2 r35 R70 r5 R65 r5 L5"
 const to_felix = "r150 l1 r25 R20 r55 N5 L10 l10 R5 L55 l3"
 
-// Each route is from the explorer, and ends as its last whisper begins. No key is left held.
-fn follow(tab: BrowserTab, street: Int, route: Str, after: [Int] = []) {
-  play_route(tab, Route.parse("{route} n1"), levels[street].street, after: after)
-}
-
-fn start_whisper(street: Int, route: Str) -> BrowserTab {
-  tab = start_street(street, 390, 600)
-  follow(tab, street, route)
-  tab
-}
-
 fn caption(tab: BrowserTab) -> List<Text> { tab.texts(css(".advice strong, .gossip, .lost")) }
+
+// Opens the gossip, reads its chain and closes it again.
+fn chain(tab: BrowserTab) -> List<Text> {
+  tab.press("g")
+  lines = tab.texts(css(".lines button"))
+  tab.click("Close")
+  lines
+}
+
+const to_milo_lines: List<Text> = [
+  "The start: goat",
+  "Captain Suds: goat → boat",
+  "Sexton Gao: boat → bat",
+  "Mad Milo: bat → hat Goat lost here",
+]
 
 // A line across the stage, through whatever stands in this row, once the view has come to rest.
 fn view_along(tab: BrowserTab, row: Int) -> List<TestColor> {
@@ -41,12 +49,14 @@ test "in Belfry Arcade, one U keeps the notice and a second clears it, until Mil
   set_time_limit(5m)
   tab = start_whisper(4, "{to_milo} N5 L35 l3")
   wait(1500ms)
+  expect chain(tab) == to_milo_lines + ["Rainspout Ren: hat, heard right"]
   tab.press("u")
   expect caption(tab) == hat_from_milo
   in_milos_chair = view_along(tab, 6)
 
   tab.press("u")
   expect caption(tab) == ["You are a bat.", "Sexton Gao whispers: “the mayor has a bat.”"]
+  expect chain(tab) == to_milo_lines[..3]
   follow(tab, 4, "r35 R70 r5 R65 r5 L5", after: [0, 1])
   wait(1200ms)
   expect caption(tab) == hat_from_milo[..2]
@@ -63,6 +73,13 @@ test "Felix's whisper is taken back before it loses the goat, and Chu still won'
     () => {
       wait(1s)
       expect tab.is_visible("Felix Fong whispers: “the mayor has a cat.”")
+      expect chain(tab) == [
+        "The start: goat",
+        "Doorman Dee: goat → coat",
+        "Tabby Tse: coat → cat",
+        "Crossroads Chu: cat → hat",
+      ]
+
       tab.press("u")
       wait(2s)
       expect caption(tab) == hat_from_chu
@@ -103,6 +120,7 @@ test "a U that's held takes back one sitting, and one in mid-fall can be run fro
   tab.press("u")
   wait(100ms)
   expect caption(tab) == ["You are a goat.", levels[0].motto] and is_goat_at_start(tab)
+  expect chain(tab) == ["The start: goat"]
   tab.key_down("right")
   wait(300ms)
   expect not is_goat_at_start(tab)
@@ -117,7 +135,7 @@ test "Take back only ends Show me or looking ahead, and U does nothing in the li
       tab.click(tool)
       wait(200ms)
       if is_by_key { tab.press("u") } else { tab.click("Take back") }
-      expect caption(tab) == hat_from_milo
+      expect caption(tab) == hat_from_milo and chain(tab) == to_milo_lines
     }
   }
 
@@ -127,4 +145,130 @@ test "Take back only ends Show me or looking ahead, and U does nothing in the li
   expect caption(tab) == hat_from_milo
   tab.click("Take back")
   expect tab.is_visible("You are a bat.")
+}
+
+test "in Whistlers' Yard, each of Tam's two lines goes back to the word that left him then" {
+  set_time_limit(5m)
+  (line, phrase) = each((2, "a boat"), (4, "a note"))
+  tab = start_whisper(2, "r40 R90 L20 N25 R105 l34 n30 r40 l26 L25 N20 R10 l5 r15 n15 r30 l50 r60")
+  wait_for(tab, notice)
+  lines: List<Text> = [
+    "The start: goat", "Humming Hal: goat → note", "Twice-Told Tam: note → boat",
+    "Cellar Sid: boat → coat", "Twice-Told Tam: coat → note",
+    "Cellar Sid: note → boat Goat lost here",
+  ]
+
+  expect chain(tab) == lines
+  tab.click("Gossip")
+  tab.click(lines[line])
+  from_tam: List<Text> = ["You are {phrase}.", "Twice-Told Tam whispers: “the mayor has {phrase}.”"]
+  expect tab.count(css("dialog")) == 0 and tab.is_focused(css(".stage"))
+  expect caption(tab) == from_tam and chain(tab) == lines[..line + 1]
+
+  // A note never stands still.
+  if phrase == "a note" { return }
+  in_tams_chair = view_along(tab, 5)
+  tab.key_down("right")
+  wait(400ms)
+  tab.key_up("right")
+  expect view_along(tab, 5) != in_tams_chair
+  tab.press("r")
+  expect tab.is_visible("Dropped! Back to Twice-Told Tam's chair.")
+  wait(1s)
+  expect view_along(tab, 5) == in_tams_chair and caption(tab) == from_tam
+}
+
+test "going back from a parade keeps it, and the next card leaves out what was taken back" {
+  set_time_limit(5m)
+  tab = start_whisper(0, "{to_osric} R210 l1 R250 r5")
+  wait_for(tab, "Not quite the truth")
+  tab.key_up("right")
+  tab.press("u")
+  tab.click("Gossip")
+  expect tab.texts(css(".lines button")) == [
+    "The start: goat",
+    "Old Wen: goat → boat",
+    "Tall Osric: boat → coat",
+    "Uncle Bo: coat → note",
+  ]
+
+  tab.click("Close")
+  expect tab.is_visible("Not quite the truth") and tab.is_focused("Gossip")
+  tab.press("g")
+  tab.click("Uncle Bo: coat → note")
+  tab.click("Streets")
+  expect tab.has_text(css(".street:first-child"), "You are here")
+  expect tab.count(css("canvas.stamp")) == 1 and tab.name_of(css("canvas.stamp")) == "note"
+  tab.click("Close")
+
+  follow(tab, 0, "N5 R160 l2 R85 l4", after: [0, 1, 2])
+  wait_for(tab, "Truth restored")
+  expect tab.texts(css(".chain")) == ["goat → boat → coat → note → goat"]
+  tab.reload()
+  both = [Word.note, :goat].map(it => Parade { street: "Lather Lane", word: it })
+  expect tab.stored(:local, "album") == json.encode(Album { parades: both })
+  tab.click("Streets")
+  expect tab.count(css(".street:first-child canvas")) == 2
+}
+
+test "the gossip is about your own journey while you're being shown, and takes no U" {
+  set_time_limit(5m)
+  tab = start_whisper(4, to_milo)
+  wait_for(tab, notice)
+  tab.click("Show me")
+  wait_for(tab, "Rainspout Ren whispers: “the mayor has a boat.”")
+  wait(1500ms)
+  tab.press("g")
+  tab.press("u")
+  expect tab.texts(css(".lines button")) == to_milo_lines
+  tab.press("escape")
+  expect tab.count(css("dialog")) == 0 and caption(tab) == hat_from_milo
+
+  tab.press("l")
+  expect chain(tab) == to_milo_lines and caption(tab) == hat_from_milo
+}
+
+test "a leap waits in mid-air for the gossip, and goes on however the sheet is closed" {
+  tab = start_street(0, 390, 600)
+  wait(200ms)
+  tab.key_down("up")
+  wait(200ms)
+  tab.press("g")
+  tab.key_up("up")
+  wait(2s)
+  match each("Close", "escape", "g") {
+    "Close" => tab.click("Close")
+    key => tab.press(key)
+  }
+
+  wait(100ms)
+  expect tab.count(css("dialog")) == 0 and not is_goat_at_start(tab)
+  wait(1s)
+  expect is_goat_at_start(tab)
+}
+
+test "a line can be picked by keys alone, and picking the start is Start over" {
+  set_time_limit(120s)
+  tab = start_whisper(0, to_osric)
+  tab.press("g")
+  for _ in 0..3 {
+    if not tab.is_focused("The start: goat") { tab.press("tab") }
+  }
+
+  tab.press(each("enter", "space"))
+  wait(200ms)
+  expect caption(tab) == ["You are a goat.", levels[0].motto] and is_goat_at_start(tab)
+  tab.key_down("space")
+  wait(300ms)
+  expect not is_goat_at_start(tab)
+}
+
+test "G does nothing on the title, or in the list of streets" {
+  tab = open_game()
+  tab.press("g")
+  expect tab.count(css("dialog")) == 0
+  tab.click("Slip out")
+  tab.press("escape")
+  tab.press("g")
+  expect tab.count(css("dialog")) == 1 and tab.is_visible("The barbers' quarter")
 }

@@ -25,7 +25,7 @@ fn expect_repeats_to_do_nothing(tab: BrowserTab, key: Str) {
 }
 
 test "a key that repeats does no more than it did when it went down" {
-  key = each("left", "right", "up", "space", "enter", "escape", "l", "m", "r", "u")
+  key = each("left", "right", "up", "space", "enter", "escape", "l", "m", "r", "u", "g")
   tab = start_game()
   tab.key_down(key)
   expect_repeats_to_do_nothing(tab, key)

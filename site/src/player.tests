@@ -4,6 +4,7 @@ import ./rules/journey { Journey, put_in_chair }
 import ./rules/motion { Keys }
 import ./rules/route { Route }
 import ./rules/street { Street }
+import ./rules/town { levels }
 
 pub const notice =
   "The goat is out of reach from here. Go on for another parade, or take back a whisper."
@@ -125,4 +126,15 @@ fn change_keys(tab: BrowserTab, from: Keys, to: Keys) {
     if is_down and not was_down { tab.key_down(key) }
     if was_down and not is_down { tab.key_up(key) }
   }
+}
+
+// Each route is from the explorer, and ends as its last whisper begins. No key is left held.
+pub fn follow(tab: BrowserTab, street: Int, route: Str, after: [Int] = []) {
+  play_route(tab, Route.parse("{route} n1"), levels[street].street, after: after)
+}
+
+pub fn start_whisper(street: Int, route: Str) -> BrowserTab {
+  tab = start_street(street, 390, 600)
+  follow(tab, street, route)
+  tab
 }
