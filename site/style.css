@@ -191,6 +191,55 @@ canvas.stamp.truth { background: #f8dc9a }
 .gossip-sheet > * { margin: 0 }
 .gossip-sheet header { grid-area: header; gap: 0.3rem }
 
+.map {
+  grid-area: map;
+  overflow: auto;
+  background: #ecdcb8;
+  outline-offset: -2px;
+}
+
+/* The street is as large as will fit, but a tile is never so small that a label needs more than
+   the ten that it's given. The margins hold the rows of labels. */
+.strip {
+  --tile: clamp(0.75rem, (96vw - 3rem) / var(--columns), 2.6dvh);
+  position: relative;
+  width: calc(var(--tile) * var(--columns));
+  height: calc(var(--tile) * 16);
+  margin: 4.05em auto;
+  font-size: max(0.8125rem, var(--tile) * 0.85);
+  line-height: 1.25;
+}
+
+.strip > canvas { display: block; width: 100%; height: 100% }
+.strip ul { margin: 0; padding: 0; list-style: none }
+
+.strip li {
+  position: absolute;
+  top: 100%;
+  width: max-content;
+  margin: 0;
+  padding: 1px 0.2em;
+  border-inline: 2px solid var(--timber);
+  text-align: center;
+  translate: -50%;
+}
+
+.strip li:not(.seal) { background: #fdf8ea }
+.strip li.above { top: auto; bottom: 100% }
+.strip p { display: flex; gap: 0.2em; justify-content: center; margin: 0; padding-inline: 0.15em }
+.strip p canvas { width: 1.25em; height: 1.25em }
+.strip .lit { background: #f6d478 }
+
+.me {
+  position: absolute;
+  padding: 0 0.25em;
+  border-radius: var(--radius);
+  line-height: 1.1;
+  translate: -50% calc(-100% - var(--tile));
+}
+
+.me.hanging { translate: -50% var(--tile) }
+
 .lines {
   display: grid;
   grid-area: lines;
@@ -316,4 +365,10 @@ canvas.stamp.truth { background: #f8dc9a }
 
   .gossip-sheet h2 { font-size: 1rem }
   .gossip-sheet header p { margin: 0; font-size: 0.8rem; line-height: 1.1 }
+}
+
+/* A phone on its side has room for the chain only beside the map. */
+@media (max-height: 560px) and (orientation: landscape) {
+  .gossip-sheet { grid-template: "map header" auto "map lines" minmax(0, 1fr) / minmax(0, 1fr) 14.5rem }
+  .map { display: grid; align-items: safe center }
 }

@@ -49,7 +49,12 @@ pub fn chain_lines(trip: Journey, lane: Street) -> List<Text> {
   var lines: List<Text> = ["The start: {truth.name}"]
   for sitting in trip.sittings[..trip.whispers_ended()] {
     name = lane.chairs[sitting.chair].barber.name
-    outcome = if sitting.heard == sitting.told { ", heard right" } else { " → {sitting.heard.name}" }
+    outcome = if sitting.heard == sitting.told {
+      ", heard right"
+    } else {
+      " → {sitting.heard.name}"
+    }
+
     lines.push("{name}: {sitting.told.name}{outcome}")
   }
 

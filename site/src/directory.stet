@@ -3,8 +3,7 @@ import browser
 import widgets/dialog
 import ./controls { is_mute_key }
 import ./game
-import ./paint/brush { Brush, Placing }
-import ./paint/figures { Pose, paint_figure }
+import ./paint/figures { paint_stamp }
 import ./rules/town { levels }
 import ./rules/words { Word, truth }
 import ./speaker
@@ -68,9 +67,4 @@ view StreetButton(index: Int) {
     </span>
     <small>{levels[index].motto}</small>
   </button>
-}
-
-fn paint_stamp(canvas: HTMLCanvasElement, word: Word) {
-  tip = Brush { pen: canvas.get_context("2d") else return }
-  tip.place(Placing { x: 58, y: 102, size: 0.8 }, () => paint_figure(tip, word, Pose {}))
 }

@@ -5,6 +5,7 @@ import ./captions { chain_lines }
 import ./controls { is_gossip_key, is_mute_key }
 import ./game
 import ./speaker
+import ./street_map { StreetMap }
 
 pub view Gossip() {
   var has_had_a_press = false
@@ -32,6 +33,7 @@ pub view Gossip() {
       </hgroup>
       <button type="button" on.click={game.unpause()}>"Close"</button>
     </header>
+    <StreetMap own={game.visit.own}/>
     <Chain/>
   </dialog.Dialog>
 }

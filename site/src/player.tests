@@ -82,16 +82,16 @@ pub fn start_street(index: Int, width: Int, height: Int, has_touch: Bool = false
   tab
 }
 
-// Plays a route on the keyboard, changing keys between just the right two ticks. It begins at the
-// start, or just after going back to the last of the chairs in `after`.
-pub fn play_route(tab: BrowserTab, take recording: Route, lane: Street, after: [Int] = []) {
+// Plays a route, changing keys or fingers between just the right two ticks. It begins at the start,
+// or just after going back to the last of the chairs in `after`.
+pub fn play_route(tab: BrowserTab, take recording: Route, lane: Street, after: [Int] = [], by_touch: Bool = false) {
   var trip = Journey(lane), held = Keys {}, ticks = 0, elapsed_ms = 0
   for chair in after { trip = put_in_chair(trip, lane, chair) }
   while trip.phase != :loose { _ = trip.step(lane, Keys {}) }
   while trip.phase != :arrived and not recording.is_over() {
     if recording.keys() != held {
       elapsed_ms += pass_frames(tab, ms_after_tick(ticks) - elapsed_ms)
-      change_keys(tab, held, recording.keys())
+      change_keys(tab, held, recording.keys(), by_touch)
       held = recording.keys()
     }
 
@@ -117,14 +117,19 @@ fn pass_frames(tab: BrowserTab, ms: Int) -> Int {
   ms
 }
 
-fn change_keys(tab: BrowserTab, from: Keys, to: Keys) {
-  for (key, was_down, is_down) in [
-    ("left", from.lean == :left, to.lean == :left),
-    ("right", from.lean == :right, to.lean == :right),
-    ("up", from.is_leaping, to.is_leaping),
+fn change_keys(tab: BrowserTab, from: Keys, to: Keys, by_touch: Bool) {
+  for (key, button, finger, was_down, is_down) in [
+    ("left", "Left", 1, from.lean == :left, to.lean == :left),
+    ("right", "Right", 2, from.lean == :right, to.lean == :right),
+    ("up", "Leap", 3, from.is_leaping, to.is_leaping),
   ] {
-    if is_down and not was_down { tab.key_down(key) }
-    if was_down and not is_down { tab.key_up(key) }
+    if is_down == was_down { continue }
+    match (by_touch, is_down) {
+      (false, true) => tab.key_down(key)
+      (false, false) => tab.key_up(key)
+      (true, true) => tab.finger_down(button, 20.0, 20.0, finger: finger)
+      (true, false) => tab.finger_up(finger: finger)
+    }
   }
 }
 

@@ -1,7 +1,8 @@
 // The secret in each of its shapes. Each is about 100 high, faces right, and stands on the origin.
 // All of them wear the goat's red ribbon, so that the player can always tell who they are.
+import browser
 import ../rules/words { Word }
-import ./brush { Brush, wave }
+import ./brush { Brush, Placing, wave }
 import ./colors { gold, ink, paper, vermilion }
 
 // `stride` swings between -1 and 1 as the figure walks.
@@ -20,6 +21,14 @@ pub fn paint_figure(tip: Brush, word: Word, pose: Pose) {
     :toast => toast(tip, pose)
     :post => post(tip, pose)
   }
+}
+
+// Fills a square canvas with a word's figure.
+pub fn paint_stamp(canvas: HTMLCanvasElement, word: Word) {
+  tip = Brush { pen: canvas.get_context("2d") else return }
+  tip.place(Placing { size: F64(canvas.width) / 120.0 }, () => {
+    tip.place(Placing { x: 58, y: 102, size: 0.8 }, () => paint_figure(tip, word, Pose {}))
+  })
 }
 
 fn ribbon(tip: Brush, x: F64, y: F64, pose: Pose) {

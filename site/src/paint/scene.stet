@@ -5,7 +5,7 @@ import ./brush { Brush }
 import ./props { paint_props }
 import ./secret { paint_secret }
 import ./sheet { Sheet }
-import ./shops { paint_shops }
+import ./shops { paint_shops, paint_signs }
 import ./splashes { paint_splash }
 
 pub fn paint_scene(
@@ -24,6 +24,7 @@ pub fn paint_scene(
     lane = game.level().street
     paint_props(tip, lane, left, left + view_width, seconds)
     paint_shops(tip, lane, game.trip, left, left + view_width, seconds)
+    paint_signs(tip, lane, game.trip, left, left + view_width, seconds)
     paint_secret(tip, game, seconds)
     for splash in game.splashes { paint_splash(tip, splash) }
   })

@@ -1,0 +1,93 @@
+// The gossip's map. It's drawn while the street is paused, so it's painted only once.
+import browser
+import ./labels { labels_for }
+import ./paint/brush { Brush }
+import ./paint/figures { paint_stamp }
+import ./paint/miniature { middle_of_secret, paint_miniature }
+import ./paint/sheet { cell_size, on_page, page_height }
+import ./paint/shops { lit_word }
+import ./play { Play }
+import ./rules/street { row_count }
+import ./rules/words { Barber, Word }
+
+// This is sharp on a phone, and keeps the longest street to a size that a phone's canvas can have.
+const pixels_per_tile = 36
+const pixels_per_unit: F64 = F64(pixels_per_tile) / cell_size
+
+fn width_of(own: Play) -> F64 { F64(own.level().street.column_count) * cell_size }
+
+pub view StreetMap(own: Play) {
+  live lane = own.level().street
+  live me = middle_of_secret(own.trip)
+
+  <div
+    class="map"
+    role="region"
+    aria-label="The map"
+    tabindex="0"
+    autofocus
+    on.mount={await scroll_to(element, @me.0 / width_of(own))}
+  >
+    <div class="strip" style.--columns={@lane.column_count}>
+      <canvas
+        width={@lane.column_count * pixels_per_tile}
+        height={row_count * pixels_per_tile}
+        role="img"
+        aria-label="{own.level().name}, where you are {own.trip.word.phrase}"
+        on.mount={paint_map(element, own)}
+      ></canvas>
+      <span
+        class="me seal"
+        class.hanging={@me.1 < 3.0 * cell_size}
+        aria-hidden="true"
+        style.left="{@me.0 / width_of(own) * 100.0}%"
+        style.top="{@me.1 / page_height * 100.0}%"
+      >
+        "You"
+      </span>
+      <ul aria-label="The signs, from left to right">
+        for place, label in labels_for(@lane) key place {
+          <li
+            class.above={label.is_above}
+            class.seal={label.chair is none}
+            style.left="{on_page(label.x) / width_of(own) * 100.0}%"
+          >
+            if label.chair is some(index) {
+              <Sign barber={@lane.chairs[index].barber} lit={lit_word(own.trip, index)}/>
+            } else {
+              <strong>"The mayor"</strong>
+            }
+          </li>
+        }
+      </ul>
+    </div>
+  </div>
+}
+
+view Sign(barber: Barber, lit: Word?) {
+  <strong>{barber.name}</strong>
+  for line in barber.mishearings key line.told {
+    <p class.lit={line.told == lit}>
+      "{line.told.name} → {line.heard.name}"
+      if line.told == lit { <span class="sr-only">"(lit)"</span> }
+      <canvas
+        width="48"
+        height="48"
+        aria-hidden="true"
+        on.mount={paint_stamp(element, line.heard)}
+      ></canvas>
+    </p>
+  }
+}
+
+fn paint_map(canvas: HTMLCanvasElement, own: Play) {
+  tip = Brush { pen: canvas.get_context("2d") else return }
+  tip.pen.scale(pixels_per_unit, pixels_per_unit)
+  paint_miniature(tip, own.level().street, own.trip)
+}
+
+// Puts a share of the way along the street in the middle of the frame, once the sheet has a size.
+fn scroll_to(frame: Element, share: F64) {
+  await next_draw()
+  frame.scroll_left = F64(frame.scroll_width) * share - F64(frame.client_width) / 2.0
+}

@@ -1,0 +1,162 @@
+import test_tabs { BoundingBox, BrowserTab, becomes_true, css, role, wait }
+import ./player { notice, play_route, start_street, start_whisper, wait_for }
+import ./reader { Canvas, Place, color_at, read_figure }
+import ./rules/route { Route }
+import ./rules/street { Spot, Street, Tile }
+import ./rules/town { levels }
+
+with test_tabs
+
+fn open_map(tab: BrowserTab) -> Canvas {
+  tab.press("g")
+  wait(200ms)
+  Canvas(tab, css(".strip > canvas"), 800.0)
+}
+
+fn place_of(spot: Spot) -> Place {
+  Place { x: F64(spot.x) / 20.0, y: F64(spot.y) / 20.0, size: 1 }
+}
+
+fn figure_at(map: Canvas, spot: Spot) -> Word? {
+  read_figure(map, Place { x: place_of(spot).x, y: place_of(spot).y + 2.0, size: 0.56 })
+}
+
+fn is_inside(inner: BoundingBox, outer: BoundingBox) -> Bool {
+  (right, bottom) = (outer.x + outer.width + 1.0, outer.y + outer.height + 1.0)
+  outer.x - 1.0 <= inner.x <= right - inner.width
+    and outer.y - 1.0 <= inner.y <= bottom - inner.height
+}
+
+fn is_in_view(tab: BrowserTab, target: Str) -> Bool {
+  is_inside(tab.bounding_box(target), tab.bounding_box(css(".map")))
+}
+
+test "the map of Two Basin Row has each name and sign, lit for a goat, and warns of nothing" {
+  tab = start_street(1, 1280, 800)
+  _ = open_map(tab)
+  expect tab.texts(css(".lines button")) == ["The start: goat"]
+  expect tab.texts(css(".strip li")) == [
+    "Soapy Lun goat → boat (lit)", "Attic Joe goat → coat (lit)",
+    "Gatekeeper Fu boat → note coat → boat", "Little Anselm note → coat",
+    "Dry Dock Dan boat → goat", "The mayor",
+  ]
+
+  expect tab.texts(css(".lit")) == ["goat → boat (lit)", "goat → coat (lit)"]
+  expect not tab.has_text(role(:dialog), "lost")
+}
+
+test "the map shows your own hat in Milo's chair, and not the boat that you were being shown" {
+  set_time_limit(5m)
+  tab = start_whisper(4, "R15 r65 l1 r145 l2 r35 R70 r5 R65 r5 L5")
+
+  // Milo's line stays lit while he whispers, as it does in the street.
+  _ = open_map(tab)
+  expect tab.texts(css("li:has(.lit) strong")) == ["Mad Milo"]
+  tab.press("g")
+  wait_for(tab, notice)
+  tab.click("Show me")
+  wait_for(tab, "Rainspout Ren whispers: “the mayor has a boat.”")
+  wait(1500ms)
+  map = open_map(tab)
+  expect figure_at(map, levels[4].street.chairs[2].spot) == Word.hat
+  expect tab.count(css(".lit")) == 0 and is_in_view(tab, css(".me"))
+}
+
+// How many of some points across a tile aren't sky.
+fn paint_in(map: Canvas, spot: Spot) -> Int {
+  points = [(0.0, -46.0), (0.0, -25.0), (0.0, -15.0), (-12.0, -25.0), (12.0, -25.0)]
+  sky = color_at(map, Place { x: 25, y: 25, size: 1 }, 0, 0)
+  points.count(((x, y)) => color_at(map, place_of(spot), x, y) != sky)
+}
+
+fn last_spot_of(tile: Tile, lane: Street) -> Spot? {
+  for column in reverse 0..lane.column_count {
+    for row in 0..row_count {
+      if lane.tile(column, row) == tile { return Spot.in_cell(column, row) }
+    }
+  }
+
+  none
+}
+
+test "each street's map has every kind of tile, and a whole label by each chair, on any screen" {
+  set_time_limit(120s)
+  street = each(0..levels.size)
+  lane = levels[street].street
+  tab = start_street(street, 568, 320)
+  map = open_map(tab)
+  expect figure_at(map, lane.start) == Word.goat and is_in_view(tab, css(".me"))
+  for tile in Tile.all {
+    if last_spot_of(tile, lane) is some(spot) {
+      expect (paint_in(map, spot) == 0) == (tile == :air)
+    }
+  }
+
+  seats = lane.chairs.map(it => (it.barber.name[..], it.spot)) + [("The mayor", lane.mayors_chair)]
+  for spot in seats.map(it => it.1) + lane.letterboxes.map(it => it.spot) {
+    expect paint_in(map, spot) > 0
+  }
+
+  for (width, height) in [(320, 568), (568, 320), (844, 390), (768, 1024), (1920, 1080)] {
+    tab.resize(width, height)
+    window_box = BoundingBox { x: 0, y: 0, width: F64(width), height: F64(height) }
+    (frame, painting) = (tab.bounding_box(css(".map")), tab.bounding_box(css(".strip > canvas")))
+    (names, boxes) = (tab.texts(css(".strip strong")), tab.bounding_boxes(css(".strip li")))
+    expect is_inside(frame, window_box) and is_inside(tab.bounding_box("Close"), window_box)
+    expect tab.bounding_boxes(css(".strip p")).all(line => line.height >= 16.0)
+    expect names.size == seats.size
+    for (name, spot) in seats {
+      box = boxes[names.find(name) else panic("everyone has a label")]
+      expect box.x < painting.x + place_of(spot).x / map.width * painting.width < box.x + box.width
+      expect is_inside(box, BoundingBox { ..frame, x: painting.x, width: painting.width })
+      expect boxes.count(other => other.overlaps(box)) == 1 and not box.overlaps(painting)
+    }
+  }
+}
+
+test "the arrow keys scroll the map, but not one that was down already" {
+  tab = start_street(8, 390, 600)
+  tab.key_down("right")
+  tab.click("Gossip")
+  for _ in 0..10 { tab.key_repeat("right") }
+  tab.key_up("right")
+  wait(1s)
+  expect is_in_view(tab, css(".me"))
+  for _ in 0..10 { tab.press("right") }
+  expect becomes_true(5s, () => not is_in_view(tab, css(".me")))
+}
+
+const to_butter_bao_again = "r30 l2 R80 L15 N5 R115 l2 R5 r190 l10 r35 R85 l4 N5 L55 R30 r5 N4 r35 R5 r40 R5 r35 R15 r109 l2 r25 R25 l2 R35 r5 L70 l5 r50 l35 n40 l1 n1"
+
+test "The Mayor's Mile is lost and then finished by touch alone, on the smallest phone" {
+  set_time_limit(5m)
+  (width, height) = each((320, 568), (568, 320))
+  lane = levels[8].street
+  tab = start_street(8, width, height, has_touch: true)
+  play_route(tab, Route.parse(to_butter_bao_again), lane, by_touch: true)
+  wait_for(tab, notice)
+  tab.tap("Gossip")
+  wait(200ms)
+  lines = tab.texts(css(".lines button"))
+  expect lines.size == 11 and lines[10] == "Butter Bao: ghost, heard right Goat lost here"
+  expect tab.count(css(".lines .seal")) == 1 and is_in_view(tab, css(".me"))
+  expect tab.count(css(".strip li:not(.seal) strong")) == 10 and tab.count(css(".strip p")) == 12
+
+  list = tab.bounding_box(css(".lines"))
+  expect is_inside(list, BoundingBox { x: 0, y: 0, width: F64(width), height: F64(height) })
+  expect is_inside(tab.bounding_box(lines[10]), list)
+  for line in lines {
+    tab.focus(line)
+    box = tab.bounding_box(line)
+    expect box.overlaps(list) and box.height >= 36.0 and not tab.overflows_horizontally(line)
+  }
+
+  tab.tap("Midnight Mo: toast → ghost")
+  expect tab.is_visible("You are a ghost.") and not tab.is_visible(notice)
+  nine = [0, 1, 2, 3, 4, 5, 6, 7, 8]
+  play_route(tab, Route.parse("r110 l1 R5 r20 l23"), lane, after: nine, by_touch: true)
+  wait_for(tab, "Truth restored")
+  tab.cancel_touch()
+  tab.tap("Gossip")
+  expect tab.texts(css(".lines button")) == lines[..10] + ["Last Word Lao: ghost → goat"]
+}
