@@ -18,9 +18,12 @@ const longest_frame_ms = 100.0
 data Sheets { level_index: Int, pixels_per_unit: F64, sky: Backdrop, street: Sheet }
 
 fn Sheets.new(level_index: Int, pixels_per_unit: F64) -> Sheets {
-  lane = levels[level_index].street
-  street =
-    Sheet(F64(lane.column_count) * cell_size, pixels_per_unit, tip => paint_scenery(tip, lane))
+  (lane, family) = (levels[level_index].street, levels[level_index].family)
+  street = Sheet(
+    F64(lane.column_count) * cell_size,
+    pixels_per_unit,
+    tip => paint_scenery(tip, lane, family),
+  )
   hour = Hour.all[level_index * Hour.all.size / levels.size]
   Sheets { level_index, pixels_per_unit, sky: Backdrop(hour, pixels_per_unit), street }
 }

@@ -83,7 +83,7 @@ view Sign(barber: Barber, lit: Word?) {
 fn paint_map(canvas: HTMLCanvasElement, own: Play) {
   tip = Brush { pen: canvas.get_context("2d") else return }
   tip.pen.scale(pixels_per_unit, pixels_per_unit)
-  paint_miniature(tip, own.level().street, own.trip)
+  paint_miniature(tip, own.level().street, own.level().family, own.trip)
 }
 
 // Puts a share of the way along the street in the middle of the frame, once the sheet has a size.

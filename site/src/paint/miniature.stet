@@ -2,6 +2,7 @@
 import ../labels { Label, labels_for }
 import ../rules/journey { Journey }
 import ../rules/street { Street }
+import ../rules/words { Family }
 import ./brush { Brush, Placing, Point }
 import ./colors { ink, paper, vermilion }
 import ./figures { Pose, paint_figure }
@@ -13,10 +14,10 @@ import ./shops { paint_shops }
 const sky = "#e4e6e0"
 const ring_radius = 44.0
 
-pub fn paint_miniature(tip: Brush, lane: Street, trip: Journey) {
+pub fn paint_miniature(tip: Brush, lane: Street, family: Family, trip: Journey) {
   width = F64(lane.column_count) * cell_size
   tip.block(sky, 0, 0, width, page_height)
-  paint_scenery(tip, lane)
+  paint_scenery(tip, lane, family)
   paint_props(tip, lane, 0, width, 1)
   for label in labels_for(lane) { dotted_line(tip, label) }
   paint_shops(tip, lane, trip, 0, width, 1)

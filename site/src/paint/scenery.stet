@@ -1,10 +1,10 @@
 // The parts of a street that never move. Each tile is painted from its own top left corner.
 import ../rules/street { Street, Tile, row_count }
+import ../rules/words { Family }
 import ./brush { Brush, scatter }
 import ./colors { gold, indigo, jade, paper, plum, slate, soot, timber, vermilion }
+import ./masonry { paint_masonry }
 import ./sheet { cell_size, point_of }
-
-const masonry = "#8b8794"
 
 // A tile, with its neighbors, and a seed that makes it a little unlike the others.
 data Cell {
@@ -18,10 +18,11 @@ data Cell {
   seed: F64,
 }
 
-pub fn paint_scenery(tip: Brush, lane: Street) {
+pub fn paint_scenery(tip: Brush, lane: Street, family: Family) {
   each_cell(tip, lane, cell => if cell.tile == :whistler { stilts(tip, lane, cell) })
-  each_cell(tip, lane, cell => paint_ground(tip, cell))
+  each_cell(tip, lane, cell => paint_ground(tip, cell, family))
   each_cell(tip, lane, cell => paint_detail(tip, cell))
+  each_cell(tip, lane, cell => if has_window(lane, cell.column, cell.row) { window(tip, cell.seed) })
   for box in lane.letterboxes {
     (x, y) = point_of(box.spot)
     tip.at(x, y, () => letterbox(tip, box.pair))
@@ -54,9 +55,9 @@ fn stilts(tip: Brush, lane: Street, cell: Cell) {
   for x in [18.0, 32.0] { tip.stroke(timber, 5, [(x, 66), (x * 1.6 - 15.0, drop)]) }
 }
 
-fn paint_ground(tip: Brush, cell: Cell) {
+fn paint_ground(tip: Brush, cell: Cell, family: Family) {
   match cell.tile {
-    :wall => tip.block(masonry, -0.7, -0.7, 51.4, 51.4)
+    :wall => paint_masonry(tip, family, cell.seed)
     :water => tip.block("#7fb2c6", -0.7, 3, 51.4, 47)
     :hot_air => tip.stroke("#f59a4a1c", 52, [(25, 60), (23, 20), (26, -30)])
     else => {}
@@ -76,22 +77,24 @@ fn paint_detail(tip: Brush, cell: Cell) {
 }
 
 fn wall(tip: Brush, cell: Cell) {
-  y = 14.0 + scatter(cell.seed) * 22.0
-  reach = if cell.right == :wall { 92.0 } else { 50.0 }
-  tip.stroke("#2a263316", 20.0 + scatter(cell.seed + 0.4) * 8.0, [(13, y), (reach, y + 2.0)])
-  tip.stroke("#f8efdb30", 7, [(8, 52.0 - y), (reach * 0.7, 51.0 - y)])
-
-  is_inside = [cell.above, cell.below, cell.left, cell.right].all(it => it == :wall)
-  if is_inside and cell.column % 2 == 1 and cell.row % 2 == 0 { window(tip, cell.seed) }
-
+  reach = if cell.right == :wall { 68.0 } else { 50.0 }
   width = 7.0 + scatter(cell.seed + 0.7) * 3.0
   if cell.left != :wall { tip.stroke(soot, width, [(2, 3), (0.5, 28), (2, 56)]) }
   if cell.right != :wall { tip.stroke(soot, width, [(48, 3), (49.5, 28), (48, 56)]) }
   if cell.below != :wall {
-    tip.stroke(soot, width, [(2, 47), (28, 48.5), (min(reach, 68.0), 47)])
+    tip.stroke(soot, width, [(2, 47), (28, 48.5), (reach, 47)])
   }
 
   if cell.above == :water { porcelain(tip) } else if cell.above != :wall { roof(tip, cell) }
+}
+
+// Where two thin walls meet there's wall on all four sides, so the corners count too.
+fn has_window(lane: Street, column: Int, row: Int) -> Bool {
+  is_deep_inside = [-1, 0, 1].all(across => [-1, 0, 1].all(down => {
+    lane.tile(column + across, row + down) == :wall
+  }))
+
+  column % 2 == 1 and row % 2 == 0 and is_deep_inside
 }
 
 fn window(tip: Brush, seed: F64) {

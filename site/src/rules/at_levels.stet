@@ -11,6 +11,7 @@ const hatters_cross_plan: Str = embed "plans/hatters_cross.txt"
 pub const striped_pole_alley = Level {
   name: "Striped Pole Alley",
   motto: "The firecrackers are louder here. A coat can even sound like a cat.",
+  family: :at,
   street: Street.parse(striped_pole_alley_plan, [
     Barber("Steamy Ma", [(:goat, :coat), (:cat, :coat)]),
     Barber("Whiskers Yu", [(:coat, :cat)]),
@@ -29,6 +30,7 @@ pub const striped_pole_alley = Level {
 pub const belfry_arcade = Level {
   name: "Belfry Arcade",
   motto: "What goes up must find a ceiling.",
+  family: :at,
   street: Street.parse(belfry_arcade_plan, [
     Barber("Captain Suds", [(:goat, :boat)]),
     Barber("Sexton Gao", [(:boat, :bat)]),
@@ -44,6 +46,7 @@ pub const belfry_arcade = Level {
 pub const hatters_cross = Level {
   name: "Hatters' Cross",
   motto: "A barber will listen again, once you've sat with another.",
+  family: :at,
   street: Street.parse(hatters_cross_plan, [
     Barber("Doorman Dee", [(:goat, :coat)]),
     Barber("Tabby Tse", [(:coat, :cat)]),

@@ -1,14 +1,16 @@
 import ./journey { Journey }
 import ./route { Route }
 import ./street { Street }
-import ./words { Word }
+import ./words { Family, Word }
 
+// `family` is the family of rhymes that the street belongs to, which gives it its walls.
 // `endings` are the words that are known to reach the mayor, and `true_route` brings him the goat.
 // A lost cause is a chair, and a word that leaves it, from which no play brings him the goat.
 // town.tests works those out, and fails if there's one too many or too few here.
 pub data Level {
   name: Text,
   motto: Text,
+  family: Family,
   street: Street,
   endings: List<Word>,
   lost_causes: List<(Int, Word)>,

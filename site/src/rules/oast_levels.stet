@@ -11,6 +11,7 @@ const mayors_mile_plan: Str = embed "plans/mayors_mile.txt"
 pub const paper_screen_court = Level {
   name: "Paper Screen Court",
   motto: "It's getting late, and the barbers are hearing things.",
+  family: :oast,
   street: Street.parse(paper_screen_court_plan, [
     Barber("Nervous Nye", [(:goat, :ghost)]),
     Barber("Hungry Hob", [(:ghost, :toast)]),
@@ -25,6 +26,7 @@ pub const paper_screen_court = Level {
 pub const dead_letter_close = Level {
   name: "Dead Letter Close",
   motto: "Check the address before you go.",
+  family: :oast,
   street: Street.parse(dead_letter_close_plan, [
     Barber("Candle Kwan", [(:goat, :ghost)]),
     Barber("Postmaster Ip", [(:ghost, :post)]),
@@ -43,6 +45,7 @@ pub const dead_letter_close = Level {
 pub const mayors_mile = Level {
   name: "The Mayor's Mile",
   motto: "Be everything once, and then be true.",
+  family: :oast,
   street: Street.parse(mayors_mile_plan, [
     Barber("Piper Po", [(:goat, :note), (:coat, :note)]),
     Barber("Tailor Teng", [(:note, :coat)]),

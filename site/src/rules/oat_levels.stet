@@ -11,6 +11,7 @@ const whistlers_yard_plan: Str = embed "plans/whistlers_yard.txt"
 pub const lather_lane = Level {
   name: "Lather Lane",
   motto: "Land in a chair, and come out as what the barber heard.",
+  family: :oat,
   street: Street.parse(lather_lane_plan, [
     Barber("Old Wen", [(:goat, :boat)]),
     Barber("Tall Osric", [(:boat, :coat)]),
@@ -25,6 +26,7 @@ pub const lather_lane = Level {
 pub const two_basin_row = Level {
   name: "Two Basin Row",
   motto: "The nearest mistake isn't always the right one. Look ahead.",
+  family: :oat,
   street: Street.parse(two_basin_row_plan, [
     Barber("Soapy Lun", [(:goat, :boat)]),
     Barber("Attic Joe", [(:goat, :coat)]),
@@ -40,6 +42,7 @@ pub const two_basin_row = Level {
 pub const whistlers_yard = Level {
   name: "Whistlers' Yard",
   motto: "Some barbers are worth visiting twice.",
+  family: :oat,
   street: Street.parse(whistlers_yard_plan, [
     Barber("Humming Hal", [(:goat, :note), (:coat, :note)]),
     Barber("Twice-Told Tam", [(:note, :boat), (:coat, :note)]),
