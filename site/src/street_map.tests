@@ -160,3 +160,15 @@ test "The Mayor's Mile is lost and then finished by touch alone, on the smallest
   tab.tap("Gossip")
   expect tab.texts(css(".lines button")) == lines[..10] + ["Last Word Lao: ghost → goat"]
 }
+
+test "a street's barbers are painted in robes that can be told apart" {
+  set_time_limit(120s)
+  street = each(0..levels.size)
+  map = open_map(start_street(street, 1280, 800))
+  robes = levels[street].street.chairs.map(it => color_at(map, place_of(it.spot), 62, -24))
+  for robe in robes {
+    expect robes.count(
+      it => (it.r - robe.r).abs() + (it.g - robe.g).abs() + (it.b - robe.b).abs() < 50
+    ) == 1
+  }
+}

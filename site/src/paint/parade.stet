@@ -5,6 +5,7 @@ import ./brush { Brush, Placing, Point, scatter, wave }
 import ./colors { gold, indigo, ink, jade, paper, slate, soot, timber, vermilion }
 import ./figures { Pose, paint_figure }
 import ./lettering { width_of, write }
+import ./looks { Look, Robe }
 import ./people { Person, paint_barber, paint_mayor }
 import ./sheet { page_height }
 import ./signs { scroll }
@@ -54,11 +55,11 @@ fn each_passing(marched: F64, view_width: F64, spacing: F64, paint: fn(F64, F64)
 }
 
 fn procession(tip: Brush, word: Word, seconds: F64) {
-  for look, x in [-800.0, -670.0, -540.0, -410.0, -285.0, 440.0, 570.0, 700.0] {
-    stride = wave(seconds * 5.0 + F64(look))
+  for place, x in [-800.0, -670.0, -540.0, -410.0, -285.0, 440.0, 570.0, 700.0] {
+    stride = wave(seconds * 5.0 + F64(place))
     tip.place(
       Placing { x, y: -stride.abs() * 4.0, size: 1.25 },
-      () => lantern_bearer(tip, look, stride),
+      () => lantern_bearer(tip, place, stride),
     )
   }
 
@@ -82,7 +83,7 @@ fn procession(tip: Brush, word: Word, seconds: F64) {
   sag = if leaning > 0.0 { 0.0 } else { 20.0 }
   tip.stroke(vermilion, 5, [hand, ((hand.0 + tied.0) / 2.0, (hand.1 + tied.1) / 2.0 + sag), tied])
   tip.place(Placing { x: 215, y: mayor_y, size: 1.8, turn: leaning }, () => {
-    paint_mayor(tip, Person { look: 0, hand: (-36, -56), stride })
+    paint_mayor(tip, Person { hand: (-36, -56), stride })
   })
 }
 
@@ -159,10 +160,17 @@ fn swarm(tip: Brush, seconds: F64, paint: fn()) {
   }
 }
 
-fn lantern_bearer(tip: Brush, look: Int, stride: F64) {
+fn lantern_bearer(tip: Brush, place: Int, stride: F64) {
+  robe = [Robe.indigo, :jade, :plum, :timber][place % 4]
+  look = match place % 3 {
+    0 => Look(robe, :bald, :goatee, :white)
+    1 => Look(robe, :topknot, :handlebar, :black)
+    else => Look(robe, :quiff, :handlebar, :black)
+  }
+
   tip.stroke(timber, 4, [(22, -40), (30, -110), (56, -150)])
   tip.place(Placing { x: 54, y: -148, size: 0.8, turn: stride * 0.15 }, () => lantern(tip))
-  paint_barber(tip, Person { look, hand: (23, -54), stride })
+  paint_barber(tip, look, Person { hand: (23, -54), stride })
 }
 
 fn crowd(tip: Brush, marched: F64, view_width: F64, seconds: F64) {

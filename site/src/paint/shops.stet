@@ -4,6 +4,7 @@ import ../rules/street { Chair, Street }
 import ../rules/words { Word }
 import ./brush { Brush, Placing, wave }
 import ./colors { gold, paper, vermilion }
+import ./looks { look_of }
 import ./people { Person, paint_barber, paint_chair, paint_mayor, paint_scissors }
 import ./props { sparks }
 import ./sheet { point_of }
@@ -47,7 +48,7 @@ pub fn lit_word(trip: Journey, index: Int) -> Word? {
 
 fn shop(tip: Brush, chair: Chair, index: Int, trip: Journey, seconds: F64) {
   is_last_used = trip.last_chair() == index
-  var person = Person { look: chair.barber.name.size + index, hand: (24, -66) }
+  var person = Person { hand: (24, -66) }
   var bow = wave(seconds * 1.5) * 0.025
   if is_last_used { tip.glow("#ffd166", 0, -34, 80) }
   if is_last_used and trip.phase is :seated(ticks_left) {
@@ -60,7 +61,7 @@ fn shop(tip: Brush, chair: Chair, index: Int, trip: Journey, seconds: F64) {
   }
 
   tip.place(Placing { x: 50, widen: -1, turn: bow }, () => {
-    paint_barber(tip, person)
+    paint_barber(tip, look_of(chair.barber.name), person)
     if bow < 0.1 { paint_scissors(tip, person.hand, seconds) }
   })
 
@@ -71,7 +72,7 @@ fn last_chair(tip: Brush, seconds: F64) {
   tip.glow("#ffd166", 0, -40, 110)
   paint_chair(tip, gold)
   tip.place(Placing { x: 68, widen: -1 }, () => {
-    paint_mayor(tip, Person { look: 0, hand: (36, -66.0 + wave(seconds * 4.0) * 6.0) })
+    paint_mayor(tip, Person { hand: (36, -66.0 + wave(seconds * 4.0) * 6.0) })
 
     // He's still in his lather.
     for (x, y) in [(-2.0, -73.0), (6.0, -70.0), (14.0, -74.0)] { tip.dab(paper, x, y, 6) }
