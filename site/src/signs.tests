@@ -10,17 +10,28 @@ with test_tabs
 
 data Line { told: List<Word>, heard: List<Word>, figure: Word?, is_lit: Bool }
 
-// Reads upward until there's no more writing. `scrolled` is how far the view is along the street.
-fn read_sign(stage: Canvas, lane: Street, index: Int, scrolled: F64) -> List<Line> {
-  spot = lane.chairs[index].spot
-  sway = F64(index + 1).sin_full_range() * 0.012
-  sign = Place {
-    x: F64(spot.x) / 20.0 - scrolled,
-    y: F64(spot.y) / 20.0 - 112.0,
-    size: 1,
-    turn: sway,
-  }
+// The barbers who are under a low ceiling have their signs on the wall above it.
+table height_of_sign(name: Str) -> F64 {
+  "Gatekeeper Fu" or "Twice-Told Tam" or "Grandfather Ko" or "Doorman Dee" => 116.0
+  "Mad Milo"       => 166.0
+  "Crossroads Chu" => 216.0
+  else             => 112.0
+}
 
+// `scrolled` is how far the view is along the street.
+fn place_of_sign(lane: Street, index: Int, scrolled: F64) -> Place {
+  chair = lane.chairs[index]
+  Place {
+    x: F64(chair.spot.x) / 20.0 - scrolled,
+    y: F64(chair.spot.y) / 20.0 - height_of_sign(chair.barber.name),
+    size: 1,
+    turn: F64(index + 1).sin_full_range() * 0.012,
+  }
+}
+
+// Reads upward until there's no more writing.
+fn read_sign(stage: Canvas, lane: Street, index: Int, scrolled: F64) -> List<Line> {
+  sign = place_of_sign(lane, index, scrolled)
   var lines = List<Line>()
   loop {
     line = within(sign, 0, -16.0 - 44.0 * F64(lines.size))
@@ -77,4 +88,17 @@ test "a line is lit for the word that you are now, over any barber who would lis
   expect [0, 1].map(index => read_sign(stage, lane, index, 0.0)[0].is_lit) == [true, true]
   wait(2s)
   expect [0, 1].map(index => read_sign(stage, lane, index, 0.0)[0].is_lit) == [false, true]
+}
+
+test "a highlight stays off its sign's rod and off what's beyond it" {
+  set_time_limit(120s)
+  tab = start_street(7, 1800, 1300)
+  wait(200ms)
+  stage = Canvas(tab, css(".stage"), 800.0)
+  sign = place_of_sign(levels[7].street, 0, 0.0)
+  rod = color_at(stage, sign, -112, -26)
+  expect color_at(stage, sign, 60, -38).b < 190
+  for y in [-36.0, -33.0, -30.0, -27.0, -24.0, -21.0, -18.0] {
+    expect color_at(stage, sign, 112, y) == rod
+  }
 }

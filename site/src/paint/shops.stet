@@ -8,9 +8,8 @@ import ./looks { look_of }
 import ./people { Person, paint_barber, paint_chair, paint_mayor, paint_scissors }
 import ./props { sparks }
 import ./sheet { point_of }
-import ./signs { paint_mayors_sign, paint_sign }
+import ./signs { lift_of, paint_mayors_sign, paint_sign }
 
-const sign_height = 112.0
 const margin = 130.0
 
 pub fn paint_shops(tip: Brush, lane: Street, trip: Journey, left: F64, right: F64, seconds: F64) {
@@ -25,12 +24,12 @@ pub fn paint_shops(tip: Brush, lane: Street, trip: Journey, left: F64, right: F6
 pub fn paint_signs(tip: Brush, lane: Street, trip: Journey, left: F64, right: F64, seconds: F64) {
   each_in_view(tip, lane, left, right, (index, chair) => {
     own_seconds = seconds + F64(index)
-    sign = Placing { y: -sign_height, turn: wave(own_seconds) * 0.012 }
+    sign = Placing { y: -lift_of(chair, lane), turn: wave(own_seconds) * 0.012 }
     tip.place(sign, () => paint_sign(tip, chair.barber, lit_word(trip, index), own_seconds))
   })
 
   (x, y) = point_of(lane.mayors_chair)
-  tip.at(x + 20.0, y - sign_height - 20.0, () => paint_mayors_sign(tip))
+  tip.at(x + 20.0, y - 132.0, () => paint_mayors_sign(tip))
 }
 
 fn each_in_view(tip: Brush, lane: Street, left: F64, right: F64, paint: fn(Int, Chair)) {

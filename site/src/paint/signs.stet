@@ -1,23 +1,63 @@
 // The sign over each barber, which says what he mishears.
+import ../rules/street { Chair, Street, Tile, tile_size }
 import ../rules/words { Barber, Mishearing, Word }
 import ./brush { Brush, Placing, scatter, wave }
 import ./colors { gold, ink, paper, timber, vermilion }
 import ./figures { Pose, paint_figure }
 import ./lettering { write }
+import ./sheet { cell_size, point_of }
 
 const half_width = 112.0
 const line_height = 44.0
 
+// A sign hangs just over its barber's head, if that hides no edge.
+const usual_lift = 112.0
+
+// What a sign needs around it, for its rods, its sway, and the ink line along an edge.
+const room_beside = 6.0
+const room_below = 15.0
+const room_above = 9.0
+
+fn height_of(barber: Barber) -> F64 { line_height * F64(barber.mishearings.size) + 8.0 }
+
+// How far above its chair a sign hangs. Under a low ceiling, it goes up on the face of that wall.
+pub fn lift_of(chair: Chair, lane: Street) -> F64 {
+  if is_all(:air, chair, usual_lift, lane) { return usual_lift }
+  for rows in 2..=chair.spot.y / tile_size {
+    lift = F64(rows) * cell_size + room_below + 1.0
+    if is_all(:wall, chair, lift, lane) { return lift }
+  }
+
+  panic("every sign has somewhere to hang")
+}
+
+fn is_all(tile: Tile, chair: Chair, lift: F64, lane: Street) -> Bool {
+  (x, floor) = point_of(chair.spot)
+  reach = half_width + room_beside
+  top = floor - lift - height_of(chair.barber) - room_above
+  for row in cell_at(top)..=cell_at(floor - lift + room_below) {
+    for column in cell_at(x - reach)..=cell_at(x + reach) {
+      if lane.tile(column, row) != tile { return false }
+    }
+  }
+
+  true
+}
+
+fn cell_at(distance: F64) -> Int {
+  (distance / cell_size).floor().to_int() else panic("a sign is near its chair")
+}
+
 // The origin is the middle of the sign's lower edge. The line for `word` is the wettest.
 pub fn paint_sign(tip: Brush, barber: Barber, word: Word?, seconds: F64) {
-  top = -line_height * F64(barber.mishearings.size) - 8.0
+  top = -height_of(barber)
   scroll(tip, "#fdf8ea", half_width, top)
   for index, mishearing in barber.mishearings {
     y = top + line_height * F64(index + 1) - 8.0
     applies = mishearing.told == word
     tip.place(Placing { y, opacity: if applies { 1.0 } else { 0.72 } }, () => {
       if applies {
-        tip.stroke("#f3c35a88", 36, [(-90, -11), (0, -13), (125, -10)])
+        tip.stroke("#f3c35a88", 36, [(-90, -11), (0, -13), (107, -11)])
       }
 
       paint_line(tip, mishearing, if applies { seconds } else { 0.0 })
