@@ -84,7 +84,13 @@ pub fn start_street(index: Int, width: Int, height: Int, has_touch: Bool = false
 
 // Plays a route, changing keys or fingers between just the right two ticks. It begins at the start,
 // or just after going back to the last of the chairs in `after`.
-pub fn play_route(tab: BrowserTab, take recording: Route, lane: Street, after: [Int] = [], by_touch: Bool = false) {
+pub fn play_route(
+  tab: BrowserTab,
+  take recording: Route,
+  lane: Street,
+  after: [Int] = [],
+  by_touch: Bool = false,
+) {
   var trip = Journey(lane), held = Keys {}, ticks = 0, elapsed_ms = 0
   for chair in after { trip = put_in_chair(trip, lane, chair) }
   while trip.phase != :loose { _ = trip.step(lane, Keys {}) }

@@ -1,8 +1,9 @@
 // Reads the barbers' signs off the canvas, as a player would.
 import test_tabs { css, wait }
+import ./paint/lettering { first_touches, width_of }
 import ./player { start_street, wait_for }
 import ./reader { Canvas, Place, color_at, read_figure, read_name, within }
-import ./rules/street { Street }
+import ./rules/street { Chair, Street }
 import ./rules/town { levels }
 import ./rules/words { Word }
 
@@ -46,7 +47,24 @@ fn read_sign(stage: Canvas, lane: Street, index: Int, scrolled: F64) -> List<Lin
   }
 }
 
-test "each barber's sign shows what he does with each word that he mishears" {
+// The names of the street's barbers that fit what's written over this one's sign.
+fn read_name_board(stage: Canvas, lane: Street, index: Int, scrolled: F64) -> List<Text> {
+  sign = place_of_sign(lane, index, scrolled)
+  y = sign.y - 44.0 * F64(lane.chairs[index].barber.mishearings.size) - 15.0
+  lane.chairs.map(it => it.barber.name).filter(name => {
+    board = Place { x: sign.x + 1.0, y, size: min(0.36, 196.0 / width_of(name)) }
+    first_touches(name).all(((across, down)) => color_at(stage, board, across, down).g > 190)
+  })
+}
+
+// The glass is pale blue. Honest Pim's shop is turned about, to fit his shelf.
+fn has_mirror(stage: Canvas, chair: Chair, scrolled: F64) -> Bool {
+  floor = Place { x: F64(chair.spot.x) / 20.0 - scrolled, y: F64(chair.spot.y) / 20.0, size: 1 }
+  glass = color_at(stage, floor, if chair.barber.name == "Honest Pim" { 122.0 } else { -72.0 }, -78)
+  glass.b > 220 and glass.b > glass.r + 30
+}
+
+test "each barber has a mirror, his name, and a sign that shows what he does with each word" {
   set_time_limit(5m)
   street = each(0..levels.size)
   lane = levels[street].street
@@ -58,7 +76,7 @@ test "each barber's sign shows what he does with each word that he mishears" {
   var scrolled = 0.0
   for index in List.filled_by(lane.chairs.size, it => it).sorted_by(it => lane.chairs[it].spot.x) {
     chair = lane.chairs[index]
-    while scrolled + stage.width < F64(chair.spot.x) / 20.0 + 120.0 {
+    while scrolled + stage.width < F64(chair.spot.x) / 20.0 + 130.0 {
       expect scrolled < last_view
       tab.key_down("right")
       wait(500ms)
@@ -72,6 +90,8 @@ test "each barber's sign shows what he does with each word that he mishears" {
     })
 
     expect read_sign(stage, lane, index, scrolled) == expected
+    expect read_name_board(stage, lane, index, scrolled) == [chair.barber.name]
+    expect has_mirror(stage, chair, scrolled)
   }
 }
 

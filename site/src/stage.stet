@@ -7,6 +7,7 @@ import ./paint/parade { paint_parade }
 import ./paint/scene { paint_scene }
 import ./paint/scenery { paint_scenery }
 import ./paint/sheet { Sheet, cell_size, page_height }
+import ./paint/shopfronts { paint_names }
 import ./rules/town { levels }
 
 // Any taller, and the longest street's sheet would be more than a phone lets a canvas hold.
@@ -19,11 +20,11 @@ data Sheets { level_index: Int, pixels_per_unit: F64, sky: Backdrop, street: She
 
 fn Sheets.new(level_index: Int, pixels_per_unit: F64) -> Sheets {
   (lane, family) = (levels[level_index].street, levels[level_index].family)
-  street = Sheet(
-    F64(lane.column_count) * cell_size,
-    pixels_per_unit,
-    tip => paint_scenery(tip, lane, family),
-  )
+  street = Sheet(F64(lane.column_count) * cell_size, pixels_per_unit, tip => {
+    paint_scenery(tip, lane, family)
+    paint_names(tip, lane)
+  })
+
   hour = Hour.all[level_index * Hour.all.size / levels.size]
   Sheets { level_index, pixels_per_unit, sky: Backdrop(hour, pixels_per_unit), street }
 }

@@ -101,15 +101,14 @@ fn paint_shops(tip: Brush) {
   tip.pen.fill_rect(0, 480, sheet_width, page_height)
 }
 
-// These are kept pale, so that nobody mistakes one for a roof to land on.
+// These are kept pale, so that nobody mistakes one for a roof to land on. They have no striped
+// poles, which a cat would expect to climb.
 fn shop(tip: Brush, seed: F64) {
   tip.block("#e3d0b9", 22, 0, 196, 420)
   tip.wash("#c5b7b1", [(44, -44), (196, -44), (250, 8), (-10, 8)])
   tip.stroke("#b9aba9", 13, [(120, 5), (24, 3), (-18, -20)])
   tip.stroke("#b9aba9", 13, [(120, 5), (216, 3), (258, -20)])
   tip.stroke("#b9aba9", 8, [(42, -50), (70, -43), (170, -43), (204, -54)])
-  tip.block("#f6ecdc", 221, 34, 13, 74)
-  for y in [42.0, 60.0, 78.0, 96.0] { tip.stroke("#e3a08c", 7, [(224, y + 5.0), (236, y - 3.0)]) }
   for index in 0..9 {
     is_lit = scatter(seed * 9.0 + F64(index)) < 0.55
     (x, y) = (46.0 + F64(index % 3) * 56.0, 36.0 + F64(index / 3) * 88.0)

@@ -24,7 +24,9 @@ fn red_brick(tip: Brush, seed: F64) {
   for course in 0..4 {
     y = F64(course) * 12.5 + 1.0
     if course % 2 == 0 {
-      for x in [1.0, 26.0] { tip.block(shade(seed + x * 0.013 + y * 0.07), x, y, 23, 10.5) }
+      for x in [1.0, 26.0] {
+        tip.block(shade(seed + x * 0.013 + y * 0.07), x, y, 23, 10.5)
+      }
     } else {
       // The halves at each end meet those of the next tile, so they're all one shade.
       for x in [0.0, 38.5] { tip.block("#2a263318", x, y, 11.5, 10.5) }

@@ -6,11 +6,7 @@ import ./looks { Head, Look, Whiskers }
 const robes = [indigo, jade, plum, timber]
 
 // `hand` is where the front hand is held.
-pub data Person {
-  hand: Point = (24, -44),
-  stride: F64 = 0.0,
-  is_whispering: Bool = false,
-}
+pub data Person { hand: Point = (24, -44), stride: F64 = 0.0, is_whispering: Bool = false }
 
 pub fn paint_barber(tip: Brush, look: Look, person: Person) {
   robe = look.robe.color
@@ -75,7 +71,9 @@ fn whiskers(tip: Brush, style: Whiskers, hair: Str) {
     :shaven => {}
   }
 
-  if style is :shaven | :sideburns | :beard { tip.stroke("#a8402e", 2.4, [(2, 6), (6.5, 9), (12, 5)]) }
+  if style is :shaven | :sideburns | :beard {
+    tip.stroke("#a8402e", 2.4, [(2, 6), (6.5, 9), (12, 5)])
+  }
 }
 
 fn top_of_head(tip: Brush, style: Head, hair: Str, cloth: Str) {
@@ -87,10 +85,14 @@ fn top_of_head(tip: Brush, style: Head, hair: Str, cloth: Str) {
       tip.stroke(gold, 2.5, [(-14, -25), (9, -17)])
     }
     :quiff => tip.stroke(hair, 11, [(-7, -12), (8, -16), (22, -25)])
-    :curls => for (x, y) in [(-15.0, -3.0), (-13.0, -13.0), (-4.0, -18.0), (6.0, -18.0), (13.0, -13.0)] {
+    :curls => for (x, y) in [
+      (-15.0, -3.0), (-13.0, -13.0), (-4.0, -18.0), (6.0, -18.0), (13.0, -13.0),
+    ] {
       tip.dab(hair, x, y, 6.5)
     }
-    :spikes => for (x, y) in [(-30.0, -8.0), (-22.0, -23.0), (-7.0, -30.0), (9.0, -29.0), (23.0, -21.0)] {
+    :spikes => for (x, y) in [
+      (-30.0, -8.0), (-22.0, -23.0), (-7.0, -30.0), (9.0, -29.0), (23.0, -21.0),
+    ] {
       tip.stroke(hair, 7, [(x * 0.42, y * 0.42), (x, y)])
     }
     :skullcap => {
@@ -119,7 +121,9 @@ fn top_of_head(tip: Brush, style: Head, hair: Str, cloth: Str) {
     }
     :towel => {
       tip.oval(cloth, -1, -17, 17, 11)
-      for x in [-12.0, -3.0, 6.0] { tip.stroke(paper, 3.5, [(x, -9), (x + 2.0, -17), (x + 8.0, -25)]) }
+      for x in [-12.0, -3.0, 6.0] {
+        tip.stroke(paper, 3.5, [(x, -9), (x + 2.0, -17), (x + 8.0, -25)])
+      }
     }
   }
 }

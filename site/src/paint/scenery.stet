@@ -5,6 +5,8 @@ import ./brush { Brush, scatter }
 import ./colors { gold, indigo, jade, paper, plum, slate, soot, timber, vermilion }
 import ./masonry { paint_masonry }
 import ./sheet { cell_size, point_of }
+import ./shopfronts { paint_shopfronts }
+import ./signs { cells_behind, lift_of }
 
 // A tile, with its neighbors, and a seed that makes it a little unlike the others.
 data Cell {
@@ -19,10 +21,17 @@ data Cell {
 }
 
 pub fn paint_scenery(tip: Brush, lane: Street, family: Family) {
+  paint_shopfronts(tip, lane)
   each_cell(tip, lane, cell => if cell.tile == :whistler { stilts(tip, lane, cell) })
   each_cell(tip, lane, cell => paint_ground(tip, cell, family))
   each_cell(tip, lane, cell => paint_detail(tip, cell))
-  each_cell(tip, lane, cell => if has_window(lane, cell.column, cell.row) { window(tip, cell.seed) })
+
+  behind_signs = lane.chairs.flat_map(chair => cells_behind(chair, lift_of(chair, lane)))
+  each_cell(tip, lane, cell => {
+    is_covered = behind_signs.has((cell.column, cell.row))
+    if has_window(lane, cell.column, cell.row) and not is_covered { window(tip, cell.seed) }
+  })
+
   for box in lane.letterboxes {
     (x, y) = point_of(box.spot)
     tip.at(x, y, () => letterbox(tip, box.pair))
@@ -81,9 +90,7 @@ fn wall(tip: Brush, cell: Cell) {
   width = 7.0 + scatter(cell.seed + 0.7) * 3.0
   if cell.left != :wall { tip.stroke(soot, width, [(2, 3), (0.5, 28), (2, 56)]) }
   if cell.right != :wall { tip.stroke(soot, width, [(48, 3), (49.5, 28), (48, 56)]) }
-  if cell.below != :wall {
-    tip.stroke(soot, width, [(2, 47), (28, 48.5), (reach, 47)])
-  }
+  if cell.below != :wall { tip.stroke(soot, width, [(2, 47), (28, 48.5), (reach, 47)]) }
 
   if cell.above == :water { porcelain(tip) } else if cell.above != :wall { roof(tip, cell) }
 }

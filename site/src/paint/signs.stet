@@ -16,9 +16,12 @@ const usual_lift = 112.0
 // What a sign needs around it, for its rods, its sway, and the ink line along an edge.
 const room_beside = 6.0
 const room_below = 15.0
-const room_above = 9.0
+const room_above = 3.0
 
-fn height_of(barber: Barber) -> F64 { line_height * F64(barber.mishearings.size) + 8.0 }
+// The barber's name goes on top.
+pub const name_height = 33.0
+
+pub fn height_of(barber: Barber) -> F64 { line_height * F64(barber.mishearings.size) + 8.0 }
 
 // How far above its chair a sign hangs. Under a low ceiling, it goes up on the face of that wall.
 pub fn lift_of(chair: Chair, lane: Street) -> F64 {
@@ -32,16 +35,20 @@ pub fn lift_of(chair: Chair, lane: Street) -> F64 {
 }
 
 fn is_all(tile: Tile, chair: Chair, lift: F64, lane: Street) -> Bool {
+  cells_behind(chair, lift).all(((column, row)) => lane.tile(column, row) == tile)
+}
+
+// The column and row of each cell that a sign would be in front of, at this lift.
+pub fn cells_behind(chair: Chair, lift: F64) -> List<(Int, Int)> {
   (x, floor) = point_of(chair.spot)
   reach = half_width + room_beside
-  top = floor - lift - height_of(chair.barber) - room_above
+  top = floor - lift - height_of(chair.barber) - name_height - room_above
+  var cells = List<(Int, Int)>()
   for row in cell_at(top)..=cell_at(floor - lift + room_below) {
-    for column in cell_at(x - reach)..=cell_at(x + reach) {
-      if lane.tile(column, row) != tile { return false }
-    }
+    for column in cell_at(x - reach)..=cell_at(x + reach) { cells.push((column, row)) }
   }
 
-  true
+  cells
 }
 
 fn cell_at(distance: F64) -> Int {

@@ -33,12 +33,12 @@ fn edges_of(lane: Street) -> List<Area> {
   edges
 }
 
-test "no sign hides an edge, or goes off the page" {
+test "no sign or name hides an edge, or goes off the page" {
   lane = levels[each(0..levels.size)].street
   var signs = lane.chairs.map(chair => {
     (x, y) = point_of(chair.spot)
     bottom = y - lift_of(chair, lane)
-    top = bottom - 44.0 * F64(chair.barber.mishearings.size) - 17.0
+    top = bottom - 44.0 * F64(chair.barber.mishearings.size) - 41.0
     Area { left: x - 117.5, top, right: x + 117.5, bottom: bottom + 9.0 }
   })
 
