@@ -41,6 +41,7 @@ h1, h2, p { margin: 0 }
 /* The bars above and below a street. */
 
 .bar {
+  container-type: inline-size;
   display: flex;
   align-items: center;
   padding: 0.2rem 0.5rem 0.2rem 1rem;
@@ -306,16 +307,21 @@ canvas.stamp.truth { background: #f8dc9a }
   .caption { padding-inline: 10rem 5.5rem }
 }
 
-@media (max-width: 1400px) {
+/* These go by the bar, since in a low window it's narrower than the window. */
+@container (min-width: 1027px) and (max-width: 1380px) {
   .bar button { padding-inline: 0.45rem; font-size: 0.88rem }
 }
 
-@media (max-width: 1150px) {
+@container (max-width: 1180px) {
   .bar kbd { display: none }
 }
 
-@media (max-width: 1050px) {
+@container (max-width: 1026px) {
+  .bar button { padding-inline: 0.7rem }
   .bar button > span { display: none }
+}
+
+@media (max-width: 1050px) {
   .advice { font-size: 1rem }
   .gossip, .lost { font-size: 0.9rem }
 }

@@ -165,3 +165,17 @@ test "in any window the notice and the advice are whole, cover only earth, and m
     }
   }
 }
+
+test "in any window the longest street name is whole, and the eight tools fit beside or under it" {
+  set_time_limit(120s)
+  tab = start_street(6, 390, 600, has_touch: each(true, false))
+  for (width, height) in windows
+      + [(521, 900), (1060, 800), (1210, 800), (1410, 800), (1280, 400)] {
+    tab.resize(width, height)
+    (bar, tools) = (tab.bounding_box(css(".bar")), tab.bounding_boxes(css(".bar button")))
+    expect tools.size == 8 and not tab.overflows_horizontally(css(".bar h1"))
+    for tool in tools {
+      expect tool.width >= 30.0 and tool.x >= bar.x and tool.x + tool.width <= bar.x + bar.width
+    }
+  }
+}
