@@ -253,7 +253,7 @@ canvas.stamp.truth { background: #f8dc9a }
 }
 
 .lines li { display: flex; gap: 0.3rem; align-items: center; margin: 0; counter-increment: line }
-.lines li::before { content: counter(line) / ""; width: 1.2em; color: var(--faded); text-align: right }
+.lines li::before { content: counter(line) / ""; min-width: 1.2em; color: var(--faded); text-align: right }
 
 .lines button {
   display: block;

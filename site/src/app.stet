@@ -37,8 +37,9 @@ fn on_key_down(event: KeyEvent) {
     return
   }
 
-  if is_gossip_key(event) and game.screen != :title { return game.open_gossip() }
   if game.screen != :street {
+    if game.screen == :parade and is_gossip_key(event) { game.open_gossip() }
+
     // A leap that's still held on arriving mustn't press the parade's button.
     if event.repeat { event.prevent_default() }
     return
@@ -56,6 +57,7 @@ fn on_key_down(event: KeyEvent) {
 
 fn run_shortcut(event: KeyEvent) {
   match event.key.lower_ascii() {
+    "g" => game.open_gossip()
     "l" => game.toggle_looking()
     "r" => game.return_to_chair()
     "u" => game.take_back()

@@ -219,7 +219,13 @@ test "the gossip is about your own journey while you're being shown, and takes n
   wait_for(tab, "Rainspout Ren whispers: “the mayor has a boat.”")
   wait(1500ms)
   tab.press("g")
-  tab.press("u")
+
+  // This takes the focus all the way round the sheet, and off its end.
+  for _ in 0..8 {
+    tab.press("u")
+    tab.press("tab")
+  }
+
   expect tab.texts(css(".lines button")) == to_milo_lines
   tab.press("escape")
   expect tab.count(css("dialog")) == 0 and caption(tab) == hat_from_milo

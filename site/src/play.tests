@@ -36,3 +36,14 @@ test "each demonstration ends as a goat, whatever is held, and pauses before it'
   _ = game.pass_time(1.0, edit holds)
   expect game.is_over()
 }
+
+test "going back cuts to the chair, and paints the secret there at once" {
+  var game = Play.demonstration(0), holds = Holds()
+  while not game.is_over() {
+    _ = game.pass_time(0.11, edit holds)
+    game.follow(0.11, 1000.0)
+  }
+
+  game.go_back(1)
+  expect game.position() == (1225.0, 350.0) and game.camera_x == 1225.0 and game.splashes.is_empty()
+}

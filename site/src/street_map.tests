@@ -172,3 +172,23 @@ test "a street's barbers are painted in robes that can be told apart" {
     ) == 1
   }
 }
+
+test "a leap in Two Basin Row is in the same place after a wait on the gossip, and then goes on" {
+  tab = start_street(1, 1280, 800)
+  wait(200ms)
+  _ = open_map(tab)
+  on_the_ground = tab.attribute(css(".me"), "style")
+  tab.press("g")
+  tab.key_down("up")
+  wait(200ms)
+  _ = open_map(tab)
+  in_the_air = tab.attribute(css(".me"), "style")
+  wait(2s)
+  tab.press("g")
+  _ = open_map(tab)
+  expect tab.attribute(css(".me"), "style") == in_the_air and in_the_air != on_the_ground
+  tab.press("g")
+  wait(1s)
+  _ = open_map(tab)
+  expect tab.attribute(css(".me"), "style") == on_the_ground
+}
