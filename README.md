@@ -61,6 +61,8 @@ The gossip is a sheet with a map and a chain:
   parade as it was.
 - The map has the whole street, you, the mayor, and each barber with his name and his sign, lit as in
   the street. It scrolls, and opens with you in view. It shows no route and no lost cause.
+- The names and signs are written above and below the painting, at the end of a dotted line, so that
+  a phone can show them and they hide nothing. A screen reader gets them from left to right.
 - The chain has a line for the start, and one for each sitting whose whisper has ended. The first
   that put the goat out of reach is marked "Goat lost here", and stays marked at the parade.
 
@@ -77,7 +79,8 @@ A street is painted by these rules:
 - Each barber has a shopfront with a mirror and his name, and looks unlike the others in his street.
   Each family of rhymes has its own walls.
 - No decoration looks like something to stand on or climb. No sign hides an edge, a sign's highlight
-  stays inside it, and windows keep off roof tiles and edges.
+  stays inside it, and windows keep off roof tiles and edges. Under a low ceiling, a sign and its
+  name hang on the face of that wall.
 
 The album has two limits:
 
@@ -89,8 +92,9 @@ The album has two limits:
 
 **Proved of a journey,** for any keys and any street:
 
-- You change only in a chair, and only to what its barber makes of your word. His answer depends on
-  nothing but his sign and the word. It's on his sign, or the word isn't listed and is unchanged.
+- Going back aside, you change only in a chair, and only to what its barber makes of your word. His
+  answer depends on nothing but his sign and the word. It's on his sign, or the word isn't listed
+  and is unchanged.
 - A barber's chair catches you whenever you're loose in it, unless he was the last to listen. No
   barber listens twice running.
 - A whisper counts down, and leaves you loose in that chair.
@@ -127,6 +131,19 @@ checked as each plan is read.
 - Recording a parade adds that one, and loses none. That the page does record each earned parade,
   and that what's saved is that album, are only tested.
 
+**Proved of going back:**
+
+- It keeps just the sittings up to that line, and leaves your journey exactly as it was when that
+  whisper ended, or when the street began.
+- "Take back" undoes just your latest sitting. It leaves your journey alone before your first chair,
+  once you've arrived, and during "Show me" or looking ahead, which it ends.
+- It leaves no arrival behind, and the album's rules above cover it, so it earns and loses no parade.
+- The chain has one line for the start, and one for each whisper that has ended. The marked line is
+  the first that's a listed lost cause, and after going back the notice shows just if it was kept.
+
+What the lines say, that each button goes to its own line, and that U does nothing while you're
+paused, are only tested.
+
 **Proved of the notice.** Each street lists its lost causes, which are the chairs and words that put
 the goat out of reach.
 
@@ -156,12 +173,18 @@ Twice-Told Tam's basin, and then misses the whistler in it by an eighth of a til
   parade can still be reached, and standing still is safe.
 - Every mishearing is a rhyme or a near miss.
 - Every barber's sign is read back from the canvas: both words and the figure of each line, and
-  whether it's lit.
+  whether it's lit. His name and his mirror are checked at a few points.
+- No sign or name overlaps an edge, by its measurements. A street's barbers have different robes and
+  heads, and no two in the town share a face. Each street's walls have their family's color. The
+  highlight and the windows are checked at a few places. Whether any decoration looks like a
+  foothold was judged by eye.
+- Each street's map has every kind of tile that's in it, and a whole label for each chair, in five
+  windows from 320×568 and 568×320 up. The Mayor's Mile is lost and won back by touch at those two.
 - The page is played to all ten parades, using all nine streets. Each one's figure, the word on its
   banner, its stamp and the saved album are read back. The rest of the canvas is checked at a few
   pixels, and otherwise by eye.
 - The page's keys, touch, focus, pausing, captions and tally, and that no card hides its parade.
-- That pausing and going back keeps your journey, and which street says "You are here".
+- That pausing and then going on keeps your journey, and which street says "You are here".
 - In nine windows, from 320×568 and 568×320 up, the notice and the advice are whole, and the street
   doesn't move. The notice is in the caption's live region, but nobody has tried a screen reader.
 - Muting stops the sound, with a stand-in for Web Audio. Nobody has listened to the sound.
@@ -171,7 +194,8 @@ Twice-Told Tam's basin, and then misses the whistler in it by an eighth of a til
 It's in site/src. rules/ has the game in whole numbers, with no vars or views, and journey.stet is
 the place to start. paint/ has the brush and all that it paints, so there are no pictures or fonts
 to load. outing.stet keeps your journey apart from a demonstration, game.stet has the page's state,
-and stage.stet its frame loop. controls.stet keeps each press until a tick has had it.
+and stage.stet its frame loop. controls.stet keeps each press until a tick has had it. gossip.stet is
+the sheet, and street_map.stet its map.
 
 The streets are text files in rules/plans, whose symbols are in rules/street.stet. If a change to a
 plan or a gait breaks a recorded route, this finds a new one:
@@ -181,8 +205,12 @@ plan or a gait breaks a recorded route, this finds a new one:
 parades.tests and bars.tests have recorded routes too. If a street's `lost_causes` go wrong,
 town.tests prints what the searches found. A new or changed trick has to go in rules/motion.fakes
 too, for the surveyor. If you redraw a figure or a letter, change its shape in silhouettes.txt or
-reader.tests to match.
+reader.tests to match. A new barber needs a row in paint/looks.stet, and any letter of his name that
+paint/lettering.stet lacks.
 
 The page uses Stet's look, dialog, tooltips and icons. It leaves out widgets/shortcuts, which runs a
-command on a press: most keys here are held, and the four others share their handler. It leaves out
+command on a press: most keys here are held, and the six others share their handler. It leaves out
 widgets/toasts too, since the notice has to stay beside the advice, and come and go with the journey.
+The map scrolls in place of using extra/zoomable, which opens on the whole picture, where a phone
+couldn't read a name. Going back doesn't use extra/undo, since there's no redo, and a journey's
+sittings already say all that it needs.
