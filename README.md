@@ -137,7 +137,7 @@ checked as each plan is read.
   whisper ended, or when the street began.
 - "Take back" undoes just your latest sitting. It leaves your journey alone before your first chair,
   once you've arrived, and during "Show me" or looking ahead, which it ends.
-- It leaves no arrival behind, and the album's rules above cover it, so it earns and loses no parade.
+- It never counts as arriving, and it doesn't write to the album, so it earns and loses no parade.
 - The chain has one line for the start, and one for each whisper that has ended. The marked line is
   the first that's a listed lost cause, and after going back the notice shows just if it was kept.
 
