@@ -59,8 +59,8 @@ The gossip is a sheet with a map and a chain:
 - It opens in a street, or from a parade's card, where G works too. It's always about your own
   journey, so it ends "Show me" or looking ahead. Close, Escape or G returns to the journey or the
   parade as it was.
-- The map has the whole street, you, the mayor, and each barber with his name and his sign, lit as in
-  the street. It scrolls, and opens with you in view. It shows no route and no lost cause.
+- The map has the whole street, you, the mayor, and each barber with his name and his sign, lit as
+  in the street. It scrolls, and opens with you in view. It shows no route and no lost cause.
 - The names and signs are written above and below the painting, at the end of a dotted line, so that
   a phone can show them and they hide nothing. A screen reader gets them from left to right.
 - The chain has a line for the start, and one for each sitting whose whisper has ended. The first
@@ -71,8 +71,8 @@ Going back forgets all that came later, and there's no redo:
 - Picking a line leaves your journey exactly as it was when that whisper ended. Picking the start is
   Start over. Neither earns a parade or loses one.
 - "Take back" and U pick the line before your latest sitting, even in mid-whisper or mid-fall, once
-  for each press. They do nothing before your first chair, while you're paused, or once you've landed
-  with the mayor. During "Show me" or looking ahead, they only return you to your journey.
+  for each press. They do nothing before your first chair, while you're paused, or once you've
+  landed with the mayor. During "Show me" or looking ahead, they only return you to your journey.
 
 A street is painted by these rules:
 
@@ -149,7 +149,8 @@ the goat out of reach.
 
 - A street begins without the notice. It comes just when a whisper ends in a listed lost cause, and
   no tick, fall or Last chair takes it away until you arrive.
-- It's about your own journey, and only "Show me" hides it. That the caption draws it is only tested.
+- It's about your own journey, and only "Show me" hides it. That the caption draws it is only
+  tested.
 
 **"Out of reach" rests on two searches, and isn't proved.** The gate runs both on every street, and
 fails unless each gives exactly the listed lost causes. So it fails if a change to a plan, a sign or
@@ -194,8 +195,8 @@ Twice-Told Tam's basin, and then misses the whistler in it by an eighth of a til
 It's in site/src. rules/ has the game in whole numbers, with no vars or views, and journey.stet is
 the place to start. paint/ has the brush and all that it paints, so there are no pictures or fonts
 to load. outing.stet keeps your journey apart from a demonstration, game.stet has the page's state,
-and stage.stet its frame loop. controls.stet keeps each press until a tick has had it. gossip.stet is
-the sheet, and street_map.stet its map.
+and stage.stet its frame loop. controls.stet keeps each press until a tick has had it. gossip.stet
+is the sheet, and street_map.stet its map.
 
 The streets are text files in rules/plans, whose symbols are in rules/street.stet. If a change to a
 plan or a gait breaks a recorded route, this finds a new one:
@@ -210,7 +211,7 @@ paint/lettering.stet lacks.
 
 The page uses Stet's look, dialog, tooltips and icons. It leaves out widgets/shortcuts, which runs a
 command on a press: most keys here are held, and the six others share their handler. It leaves out
-widgets/toasts too, since the notice has to stay beside the advice, and come and go with the journey.
-The map scrolls in place of using extra/zoomable, which opens on the whole picture, where a phone
-couldn't read a name. Going back doesn't use extra/undo, since there's no redo, and a journey's
-sittings already say all that it needs.
+widgets/toasts too, since the notice has to stay beside the advice, and come and go with the
+journey. The map scrolls in place of using extra/zoomable, which opens on the whole picture, where a
+phone couldn't read a name. Going back doesn't use extra/undo, since there's no redo, and a
+journey's sittings already say all that it needs.
