@@ -34,16 +34,18 @@ climb or a skim going, but doesn't begin one.
 
 The brief left these open:
 
-- A barber's sign lists all that he mishears. He passes any other word on correctly.
+- A barber's sign lists all that he mishears, and he catches only those words. Any other goes
+  through his chair as through open air, or can stand in it. That isn't a sitting, so there's no
+  whisper, sound, caption or line in the chain, and your last chair stays the one that it was.
 - A barber won't listen twice running, so neither a stray hop nor a fall changes you. He will again
-  once you've sat with another.
-- Nobody mishears you in the last chair, which is the mayor's.
+  once you've sat with another, and going past one doesn't count.
+- The last chair is the mayor's. It catches every word, and nobody mishears you in it.
 - It's a fall to be up to your waist in water or firecrackers, or more than a tile below the page.
   A bat is also lost as soon as it's above the page, and any other word a whole page above it. A
   fall before your first chair returns you to the start.
 - Every street can be finished as a goat from its start, but a wrong chair can put the goat out of
   reach. The page says so just when no play, however roundabout, could bring a goat to the mayor
-  without going back.
+  without going back to an earlier whisper. Returning to your last chair, by R or a fall, is play.
 - That notice appears when the whisper ends, and stays until you arrive, start over, pick another
   street or go back to before that whisper. It's hidden while "Show me" plays. It stops nothing, and
   covers no sign or touch button.
@@ -73,6 +75,7 @@ Going back forgets all that came later, and there's no redo:
 - "Take back" and U pick the line before your latest sitting, even in mid-whisper or mid-fall, once
   for each press. They do nothing before your first chair, while you're paused, or once you've
   landed with the mayor. During "Show me" or looking ahead, they only return you to your journey.
+- A phone's tools have no labels, so the icons of "Take back" and "Start over" are plainly unlike.
 
 A street is painted by these rules:
 
