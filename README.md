@@ -11,6 +11,16 @@ It's written in Stet, whose pages are experimental. It has been tried only in Ch
     stet test           # needs Node 22.15 or later, and Chromium
     stet release        # writes the site to site/dist
 
+## An open question
+
+**Should Tabby Tse still stop a hat?** You go straight past a barber whose sign doesn't list your
+word, but for this one case in Hatters' Cross. The goat's only way there is through Crossroads Chu
+twice, as a cat and then as a hat. He won't listen twice running, and the only sign in between that
+lists a hat is Felix Fong's, who loses the goat. Every street has to be winnable, and the plans and
+signs were to stay, so Tabby Tse sits a hat down and hears it right. Nothing on his sign says so. To
+be rid of the exception, the owner could change that street's plan or signs, or let going past one
+barber make the last one listen again.
+
 ## Playing
 
 Move with ← → or A and D, and leap with ↑, W or Space. L looks ahead, R returns you to your last
@@ -36,7 +46,8 @@ The brief left these open:
 
 - A barber's sign lists all that he mishears, and he catches only those words. Any other goes
   through his chair as through open air, or can stand in it. That isn't a sitting, so there's no
-  whisper, sound, caption or line in the chain, and your last chair stays the one that it was.
+  whisper, sound, caption or line in the chain, and your last chair stays the one that it was. The
+  one exception is Tabby Tse, who also catches a hat, and passes it on unchanged.
 - A barber won't listen twice running, so neither a stray hop nor a fall changes you. He will again
   once you've sat with another, and going past one doesn't count.
 - The last chair is the mayor's. It catches every word, and nobody mishears you in it.
