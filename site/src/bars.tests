@@ -6,11 +6,11 @@ import ./rules/town { levels }
 
 with test_tabs
 
-// Each route is from the explorer, and ends as its last whisper begins.
+// Each route ends as its last whisper begins, but for the coat's that ends just past Dan's chair.
 table Way        | street: Int | route: Str {
   coat_at_anselm | 1           | "r70 l2 r135 N5 R160 L10 R60 l1"
-  coat_at_dan    | 1           | "r70 l2 r135 N5 R160 L10 R60 l1 r130 l96"
-  note_at_dan    | 1           | "r70 l2 r135 N5 R175 L15 N25 r90 l3"
+  coat_past_dan  | 1           | "r70 l2 r135 N5 R160 L10 R60 l1 r130 l106"
+  note_at_ko     | 2           | "r40 R90 L20 N25 R105 l4 r147"
   boat_at_sid    | 2           | "r40 N20 R180 l3"
   coat_at_sid    | 2           | "r40 R90 L20 N25 R105 l34 n30 r40 l1"
   hat_at_milo    | 4           | "R15 r65 l1 r145 l2 r35 R70 r5 R65 r5 L5"
@@ -53,9 +53,10 @@ test "the notice comes as Mad Milo's whisper ends, and stays until the hat reach
       tab.key_up("left")
       wait(1s)
       tab.key_down("up")
-      wait_for(tab, "Rainspout Ren hears it right: “the mayor has a hat.”")
+      wait(800ms)
       tab.key_up("up")
       wait(2s)
+      expect tab.is_visible("Mad Milo whispers: “the mayor has a hat.”")
     },
   )
 
@@ -117,17 +118,12 @@ test "Start over clears the boat's notice at Cellar Sid, whose coat then gets no
     and not tab.is_visible(notice)
 }
 
-test "a coat that can glide back to Gatekeeper Fu gets no notice, and one at Dry Dock Dan does" {
+test "a coat that can glide back to Gatekeeper Fu gets no notice, nor does one that needs R first" {
   set_time_limit(5m)
-  (way, news) = each(
-    (Way.coat_at_anselm, "Little Anselm whispers"),
-    (Way.coat_at_dan, "Dry Dock Dan hears it right"),
-  )
-
-  tab = start_whisper(way)
+  tab = start_whisper(each(Way.coat_at_anselm, Way.coat_past_dan))
   wait(2s)
-  expect tab.is_visible("{news}: “the mayor has a coat.”")
-  expect tab.is_visible(notice) == (way == :coat_at_dan)
+  expect tab.is_visible("Little Anselm whispers: “the mayor has a coat.”")
+  expect not tab.is_visible(notice)
 }
 
 const windows: List<(Int, Int)> = [
@@ -139,7 +135,7 @@ const windows: List<(Int, Int)> = [
 test "in any window the notice and the advice are whole, cover only earth, and move no street" {
   set_time_limit(5m)
   (way, has_touch) =
-    each((Way.note_at_dan, true), (Way.cat_at_felix, true), (Way.cat_at_felix, false))
+    each((Way.note_at_ko, true), (Way.cat_at_felix, true), (Way.cat_at_felix, false))
   tab = start_whisper(way, has_touch: has_touch)
   stages = windows.map(((width, height)) => {
     tab.resize(width, height)

@@ -45,23 +45,36 @@ const hat_from_milo: List<Text> = [
   notice,
 ]
 
-test "in Belfry Arcade, one U keeps the notice and a second clears it, until Milo whispers again" {
+test "in Whistlers' Yard, one U keeps the notice and a second clears it, until Sid whispers again" {
   set_time_limit(5m)
-  tab = start_whisper(4, "{to_milo} N5 L35 l3")
+  lines: List<Text> = [
+    "The start: goat",
+    "Humming Hal: goat → note",
+    "Cellar Sid: note → boat Goat lost here",
+    "Grandfather Ko: boat → note",
+  ]
+
+  boat_from_sid: List<Text> = [
+    "You are a boat.",
+    "Cellar Sid whispers: “the mayor has a boat.”",
+    notice,
+  ]
+
+  tab = start_whisper(2, "r40 N20 R180 l3 r145 l2")
   wait(1500ms)
-  expect chain(tab) == to_milo_lines + ["Rainspout Ren: hat, heard right"]
+  expect chain(tab) == lines
   tab.press("u")
-  expect caption(tab) == hat_from_milo
-  in_milos_chair = view_along(tab, 6)
+  expect caption(tab) == boat_from_sid
+  in_sids_chair = view_along(tab, 13)
 
   tab.press("u")
-  expect caption(tab) == ["You are a bat.", "Sexton Gao whispers: “the mayor has a bat.”"]
-  expect chain(tab) == to_milo_lines[..3]
-  follow(tab, 4, "r35 R70 r5 R65 r5 L5", after: [0, 1])
+  expect caption(tab) == ["You are a note.", "Humming Hal whispers: “the mayor has a note.”"]
+  expect chain(tab) == lines[..2]
+  follow(tab, 2, "N20 R180 l3", after: [0])
   wait(1200ms)
-  expect caption(tab) == hat_from_milo[..2]
+  expect caption(tab) == boat_from_sid[..2]
   wait(200ms)
-  expect caption(tab) == hat_from_milo and view_along(tab, 6) == in_milos_chair
+  expect caption(tab) == boat_from_sid and view_along(tab, 13) == in_sids_chair
 }
 
 test "Felix's whisper is taken back before it loses the goat, and Chu still won't listen twice" {

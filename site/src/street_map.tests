@@ -126,30 +126,33 @@ test "the arrow keys scroll the map, but not one that was down already" {
   expect becomes_true(5s, () => not is_in_view(tab, css(".me")))
 }
 
-const to_butter_bao_again = "r30 l2 R80 L15 N5 R115 l2 R5 r190 l10 r35 R85 l4 N5 L55 R30 r5 N4 r35 R5 r40 R5 r35 R15 r109 l2 r25 R25 l2 R35 r5 L70 l5 r50 l35 n40 l1 n1"
-
-test "The Mayor's Mile is lost and then finished by touch alone, on the smallest phone" {
-  set_time_limit(5m)
-  (width, height) = each((320, 568), (568, 320))
-  lane = levels[8].street
-  tab = start_street(8, width, height, has_touch: true)
-  play_route(tab, Route.parse(to_butter_bao_again), lane, by_touch: true)
-  wait_for(tab, notice)
-  tab.tap("Gossip")
-  wait(200ms)
-  lines = tab.texts(css(".lines button"))
-  expect lines.size == 11 and lines[10] == "Butter Bao: ghost, heard right Goat lost here"
-  expect tab.count(css(".lines .seal")) == 1 and is_in_view(tab, css(".me"))
-  expect tab.count(css(".strip li:not(.seal) strong")) == 10 and tab.count(css(".strip p")) == 12
-
-  list = tab.bounding_box(css(".lines"))
+// The latest line is in view, and every line is whole and large enough to tap.
+fn expect_chain_to_fit(tab: BrowserTab, width: Int, height: Int) {
+  (lines, list) = (tab.texts(css(".lines button")), tab.bounding_box(css(".lines")))
   expect is_inside(list, BoundingBox { x: 0, y: 0, width: F64(width), height: F64(height) })
-  expect is_inside(tab.bounding_box(lines[10]), list)
+  expect is_inside(tab.bounding_box(lines[lines.size - 1]), list)
   for line in lines {
     tab.focus(line)
     box = tab.bounding_box(line)
     expect box.overlaps(list) and box.height >= 36.0 and not tab.overflows_horizontally(line)
   }
+}
+
+const past_butter_bao = "r30 l2 R80 L15 N5 R115 l2 R5 r190 l10 r35 R85 l4 N5 L55 R30 r5 N4 r35 R5 r40 R5 r35 R15 r109 l2 r25 R25 l2 R35 r5 L70 l5 r50 l35 n40 l20 n1"
+
+test "The Mayor's Mile is gone back in and then finished by touch alone, on the smallest phone" {
+  set_time_limit(5m)
+  (width, height) = each((320, 568), (568, 320))
+  lane = levels[8].street
+  tab = start_street(8, width, height, has_touch: true)
+  play_route(tab, Route.parse(past_butter_bao), lane, by_touch: true)
+  tab.tap("Gossip")
+  wait(200ms)
+  lines = tab.texts(css(".lines button"))
+  expect lines.size == 10 and lines[9] == "Midnight Mo: toast → ghost"
+  expect tab.count(css(".lines .seal")) == 0 and is_in_view(tab, css(".me"))
+  expect tab.count(css(".strip li:not(.seal) strong")) == 10 and tab.count(css(".strip p")) == 12
+  expect_chain_to_fit(tab, width, height)
 
   tab.tap("Midnight Mo: toast → ghost")
   expect tab.is_visible("You are a ghost.") and not tab.is_visible(notice)
@@ -158,7 +161,27 @@ test "The Mayor's Mile is lost and then finished by touch alone, on the smallest
   wait_for(tab, "Truth restored")
   tab.cancel_touch()
   tab.tap("Gossip")
-  expect tab.texts(css(".lines button")) == lines[..10] + ["Last Word Lao: ghost → goat"]
+  expect tab.texts(css(".lines button")) == lines + ["Last Word Lao: ghost → goat"]
+}
+
+test "Whistlers' Yard is lost and then won back by touch alone, on the smallest phone" {
+  set_time_limit(5m)
+  (width, height) = each((320, 568), (568, 320))
+  lane = levels[2].street
+  tab = start_street(2, width, height, has_touch: true)
+  play_route(tab, Route.parse("r40 R90 L20 N25 R105 l4 r147 n1"), lane, by_touch: true)
+  wait_for(tab, notice)
+  tab.tap("Gossip")
+  wait(200ms)
+  expect tab.texts(css(".lines button"))[3..] == ["Grandfather Ko: boat → note Goat lost here"]
+  expect tab.count(css(".lines .seal")) == 1
+  expect_chain_to_fit(tab, width, height)
+
+  tab.tap("Twice-Told Tam: note → boat")
+  expect tab.is_visible("You are a boat.") and not tab.is_visible(notice)
+  way_on = Route.parse("l30 n30 r40 l26 L25 N20 R10 l5 r15 n15 r130 l10 n25 r155 l4")
+  play_route(tab, way_on, lane, after: [0, 1], by_touch: true)
+  wait_for(tab, "Truth restored")
 }
 
 test "a street's barbers are painted in robes that can be told apart" {

@@ -21,7 +21,7 @@ pub const striped_pole_alley = Level {
     Barber("Plain Pieter", [(:coat, :goat)]),
   ]),
   endings: [:goat, :coat, :cat, :hat],
-  lost_causes: [(3, :coat)],
+  lost_causes: [],
   true_route: Route.parse(
     "r64 R88 l1 r16 R136 r23 N8 L48 r8 N8 L56 r16 N7 r16 R32 r127 l22 N8 r32 l8"
   ),
@@ -39,7 +39,7 @@ pub const belfry_arcade = Level {
     Barber("Backstairs Ned", [(:boat, :goat)]),
   ]),
   endings: [:goat, :boat, :hat, :bat],
-  lost_causes: [(2, :hat), (3, :hat), (4, :hat)],
+  lost_causes: [(2, :hat)],
   true_route: Route.parse("R80 l7 r144 l3 r32 R64 r8 R88 r8 R8 r32 R8 L8 r56 l78 R128 r8"),
 }
 
@@ -49,14 +49,15 @@ pub const hatters_cross = Level {
   family: :at,
   street: Street.parse(hatters_cross_plan, [
     Barber("Doorman Dee", [(:goat, :coat)]),
-    Barber("Tabby Tse", [(:coat, :cat)]),
+    // A hat has to sit with another barber before Chu will make it a bat, and Felix loses the goat.
+    Barber { ..Barber("Tabby Tse", [(:coat, :cat)]), also_catches: [:hat] },
     Barber("Crossroads Chu", [(:cat, :hat), (:hat, :bat)]),
     Barber("Felix Fong", [(:hat, :cat)]),
     Barber("Gutter Gus", [(:bat, :boat)]),
     Barber("Sober Sol", [(:boat, :goat)]),
   ]),
   endings: [:goat, :boat, :cat],
-  lost_causes: [(3, :cat), (4, :cat), (5, :cat)],
+  lost_causes: [(3, :cat)],
   true_route: Route.parse(
     "r167 R40 r46 L8 l16 L56 l2 R8 L48 l8 R8 L8 r24 R8 r32 R72 r8 R72 r8 R8 l3 r88 l8 R56 r8"
   ),

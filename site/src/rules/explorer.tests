@@ -130,7 +130,8 @@ fn after_whisper(take trip: Journey, lane: Street) -> Journey {
 
 fn note_near_misses(edit missed: Map<Int, Journey>, trip: Journey, lane: Street) {
   for index, chair in lane.chairs {
-    if is_near(trip.body, chair.spot) and trip.last_chair() != index and not missed.has(index) {
+    would_listen = chair.barber.catches(trip.word) and trip.last_chair() != index
+    if would_listen and is_near(trip.body, chair.spot) and not missed.has(index) {
       missed[index] = after_whisper(put_in_chair(trip, lane, index), lane)
     }
   }

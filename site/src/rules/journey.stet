@@ -1,7 +1,7 @@
 // One trip down a street, from the start to the mayor's chair. The game's rules are claimed here.
 import ./body { Body }
 import ./motion { Feat, Keys, advance }
-import ./street { Spot, Street }
+import ./street { Chair, Spot, Street }
 import ./words { Word, truth }
 
 pub const whisper_ticks = 80
@@ -94,6 +94,11 @@ pub spec fn has_landed_in(figure: Body, chair: Spot) -> Bool {
   -550 < figure.x - chair.x < 550 and 0 <= chair.y - figure.y < 1300
 }
 
+// They read a sign for themselves too, without `Barber.catches`.
+spec fn is_wanted_in(word: Word, chair: Chair) -> Bool {
+  chair.barber.also_catches.has(word) or any line in chair.barber.mishearings { line.told == word }
+}
+
 spec fn moved_as(word: Word, figure: Body, keys: Keys, lane: Street) -> Body {
   var moved = figure
   _ = advance(edit moved, word, keys, lane)
@@ -109,7 +114,9 @@ pub fn Journey.step(edit self, lane: Street, keys: Keys) -> Happening? {
   spec was_loose = old @phase == :loose
   spec is_with_mayor = was_loose and has_landed_in(old @body, lane.mayors_chair)
   spec is_with_barber = was_loose and not is_with_mayor and any index, chair in lane.chairs {
-    has_landed_in(old @body, chair.spot) and old @sittings.last()?.chair != index
+    has_landed_in(old @body, chair.spot)
+      and is_wanted_in(old @word, chair)
+      and old @sittings.last()?.chair != index
   }
 
   // The secret changes only in a chair, and only to what that chair's barber makes of it.
@@ -117,13 +124,24 @@ pub fn Journey.step(edit self, lane: Street, keys: Keys) -> Happening? {
     has_landed_in(old @body, chair.spot) and @word == chair.barber.hear(old @word)
   }
 
-  // A barber's chair catches whatever lands in it, unless he was the last to listen.
+  // A barber's chair catches just the words on his sign and any that he `also_catches`, unless he
+  // was the last to listen.
   claim (result == some(:sat)) == is_with_barber
+
+  // Nobody slips past a barber who would mishear them and is ready to listen.
+  claim if was_loose and @phase is :loose | :fallen(_) {
+    every index, chair in lane.chairs {
+      not has_landed_in(old @body, chair.spot)
+        or chair.barber.hear(old @word) == old @word
+        or old @sittings.last()?.chair == index
+    }
+  }
 
   // Sitting down starts a whisper and records the chair, and nothing else touches that record.
   claim if result == some(:sat) {
     @phase == :seated(whisper_ticks) and any index, chair in lane.chairs {
       has_landed_in(old @body, chair.spot)
+        and is_wanted_in(old @word, chair)
         and @body == Body.at(chair.spot)
         and @word == chair.barber.hear(old @word)
         and @sittings == old @sittings + [Sitting { chair: index, told: old @word, heard: @word }]
@@ -141,7 +159,7 @@ pub fn Journey.step(edit self, lane: Street, keys: Keys) -> Happening? {
   claim if old @phase is :seated(_) and @phase == :loose { @is_setting_out(lane) }
 
   // A secret falls just when it's lost and no chair catches it. Otherwise it moves as its own
-  // word does, so all that `advance` claims is true of a journey too.
+  // word does, in a chair or out of one, so all that `advance` claims is true of a journey too.
   claim if was_loose and not is_with_mayor and not is_with_barber {
     if (old @body).is_lost(old @word, lane) {
       @phase == :fallen(falling_ticks) and result == some(:fell)
@@ -202,7 +220,7 @@ fn Journey.roam(edit self, lane: Street, keys: Keys) -> Happening? {
 
   // A barber won't listen to the secret that he has only just passed on.
   for index, chair in lane.chairs {
-    if is_in_chair(@body, chair.spot) and @last_chair() != index {
+    if is_in_chair(@body, chair.spot) and chair.barber.catches(@word) and @last_chair() != index {
       @sit(lane, index)
       return :sat
     }

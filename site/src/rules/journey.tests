@@ -1,12 +1,13 @@
 import ./helpers { small_street }
+import ./route { Press }
 import ./words { Barber }
 
 const left = Keys { lean: :left }
 const right = Keys { lean: :right }
 
 fn two_chairs(floor: Str) -> Street {
-  barbers = [Barber("Wen", [(:goat, :boat), (:boat, :coat)]), Barber("Bo", [(:note, :goat)])]
-  small_street(["S.0.1.........M", floor], barbers: barbers)
+  wen = Barber("Wen", [(:goat, :boat), (:boat, :coat), (:post, :toast)])
+  small_street(["S.0.1.........M", floor], barbers: [wen, Barber("Bo", [(:boat, :post)])])
 }
 
 fn hold_until(edit trip: Journey, lane: Street, keys: Keys, wanted: Happening) {
@@ -24,13 +25,61 @@ test "a chair changes the secret once, and again only after another chair" {
   for _ in 0..200 { _ = trip.step(lane, Keys {}) }
   expect trip.word == :boat and trip.sittings.size == 1
   hold_until(edit trip, lane, right, :sat)
-  expect trip.word == :boat and trip.last_chair() == 1
+  expect trip.word == :post and trip.last_chair() == 1
   hold_until(edit trip, lane, left, :sat)
-  expect trip.chain() == [:goat, :boat, :coat]
+  expect trip.chain() == [:goat, :boat, :post, :toast]
+}
+
+test "the chairs of barbers who don't list the word are just like open air, for any keys" (
+  word: Word,
+  presses: List<(Press, u8)>,
+) {
+  first = Barber("Wen", [(:goat, word)])
+  other = Barber("Bo", Word.all.filter(it => it != word).map(it => (it, word)))
+  (roof, floor) = ("###########", "###########")
+  lane = small_street(
+    [roof, "1...2...3.#", "...........", "4.5S0.6.7#M", floor],
+    barbers: [first] + List.filled(7, other),
+  )
+  bare = small_street([roof, "..........#", "...........", "...S0....#M", floor], barbers: [first])
+  var trip = Journey(lane)
+  hold_until(edit trip, lane, right, :emerged)
+  var plain = copy trip
+  for (press, ticks) in presses {
+    for _ in 0..ticks % 64 {
+      expect trip.step(lane, press.keys) == plain.step(bare, press.keys) and trip == plain
+    }
+  }
+}
+
+test "a barber who was passed isn't the last chair, and catches a word on his sign later" {
+  barbers = [Barber("Wen", [(:boat, :coat)]), Barber("Bo", [(:goat, :boat)])]
+  lane = small_street(["S.0...1...M", "###########"], barbers: barbers)
+  var trip = Journey(lane)
+  while trip.body.x < 3500 { _ = trip.step(lane, right) }
+  trip.drop()
+  hold_until(edit trip, lane, Keys {}, :returned)
+  expect trip == Journey(lane)
+  hold_until(edit trip, lane, right, :sat)
+  hold_until(edit trip, lane, left, :sat)
+  expect trip.sittings.map(it => (it.chair, it.heard)) == [(1, :boat), (0, :coat)]
+}
+
+test "going past one barber doesn't make the last one listen again, but sitting with him does" {
+  does_bo_stop_it = each(false, true)
+  bo = Barber { ..Barber("Bo", []), also_catches: if does_bo_stop_it { [:boat] } else { [] } }
+  wen = Barber("Wen", [(:goat, :boat), (:boat, :coat)])
+  lane = small_street(["S.0.1.........M", "###############"], barbers: [wen, bo])
+  var trip = Journey(lane)
+  while trip.body.x < 5500 { _ = trip.step(lane, right) }
+  while trip.body.x > 1000 { _ = trip.step(lane, left) }
+  expect trip.sittings.size == (if does_bo_stop_it { 3 } else { 1 })
+  expect trip.chain() == (if does_bo_stop_it { [:goat, :boat, :coat] } else { [:goat, :boat] })
 }
 
 test "a chair catches the secret even within reach of the one that it has just left" {
-  lane = small_street(["S.01..M", "#######"], barbers: [Barber("Wen", []), Barber("Bo", [])])
+  barbers = [Barber("Wen", [(:goat, :coat)]), Barber("Bo", [(:coat, :goat)])]
+  lane = small_street(["S.01..M", "#######"], barbers: barbers)
   var trip = Journey(lane)
   hold_until(edit trip, lane, right, :emerged)
   while trip.body.x <= 2950 { _ = trip.step(lane, right) }
@@ -57,7 +106,7 @@ test "a fall returns the secret to its last chair, as what it was" {
   lane = two_chairs("#####.........#")
   var trip = Journey(lane)
   hold_until(edit trip, lane, right, :returned)
-  expect trip.word == :boat and (trip.body.x, trip.body.y) == (4500, 15000)
+  expect trip.word == :post and (trip.body.x, trip.body.y) == (4500, 15000)
 }
 
 test "a pit, water or firecrackers before any chair return it to the start" {
@@ -96,5 +145,5 @@ test "whatever reaches the mayor's chair stays there" {
   hold_until(edit trip, lane, right, :arrived)
   trip.drop()
   expect trip.step(lane, left) is none
-  expect trip.phase == :arrived and trip.word == :boat
+  expect trip.phase == :arrived and trip.word == :post
 }

@@ -28,9 +28,10 @@ fn expect_until_loose(is_lost: Bool, edit trip: Journey, stage: Level) {
   }
 }
 
-test "the goat is lost when Mad Milo's whisper ends, and through the chairs after his" {
-  barbers = ["Captain Suds", "Sexton Gao", "Mad Milo", "Rainspout Ren", "Backstairs Ned"]
-  expect losses("Belfry Arcade", barbers) == [false, false, true, true, true]
+test "the goat is lost when Milo's or Sid's whisper ends, and through any chair after that" {
+  expect losses("Belfry Arcade", ["Captain Suds", "Sexton Gao", "Mad Milo"]) == [false, false, true]
+  barbers = ["Humming Hal", "Cellar Sid", "Grandfather Ko"]
+  expect losses("Whistlers' Yard", barbers) == [false, true, true]
 }
 
 test "one chair can lose the goat for one word, and not for another" {
@@ -39,21 +40,21 @@ test "one chair can lose the goat for one word, and not for another" {
 }
 
 test "a way back through an earlier chair keeps the goat in reach" {
-  barbers = ["Soapy Lun", "Gatekeeper Fu", "Little Anselm", "Dry Dock Dan"]
-  expect losses("Two Basin Row", barbers) == [false, false, false, true]
+  barbers = ["Soapy Lun", "Gatekeeper Fu", "Little Anselm", "Gatekeeper Fu", "Dry Dock Dan"]
+  expect losses("Two Basin Row", barbers) == [false; 5]
 }
 
 expect levels[0].name == "Lather Lane" and levels[0].lost_causes == []
 
 test "only the first line that lost the goat is marked, once its whisper has ended" {
-  stage = levels[4]
+  stage = levels[2]
   var trip = Journey(stage.street), marks = List<Int?>()
-  for chair in 0..4 {
+  for chair in [0, 2, 3] {
     trip = put_in_chair(trip, stage.street, chair)
     marks.push(stage.line_that_lost_goat(trip))
     while trip.phase != :loose { _ = trip.step(stage.street, Keys {}) }
     marks.push(stage.line_that_lost_goat(trip))
   }
 
-  expect marks == [none, none, none, none, none, some(3), some(3), some(3)]
+  expect marks == [none, none, none, some(2), some(2), some(2)]
 }

@@ -19,7 +19,7 @@ pub const paper_screen_court = Level {
     Barber("Skeptic Shen", [(:ghost, :goat)]),
   ]),
   endings: [:goat, :ghost, :toast],
-  lost_causes: [(3, :toast)],
+  lost_causes: [],
   true_route: Route.parse("r136 R72 r8 R16 r32 R64 l4 r40 R40 r8 R72 r245"),
 }
 
@@ -36,7 +36,7 @@ pub const dead_letter_close = Level {
     Barber("Level Lem", [(:ghost, :goat)]),
   ]),
   endings: [:goat, :boat, :ghost, :toast, :post],
-  lost_causes: [(2, :boat), (3, :boat)],
+  lost_causes: [(2, :boat)],
   true_route: Route.parse(
     "r120 l1 r24 R16 r16 R8 r8 R16 r16 R32 r8 R24 r8 R48 r8 R64 r38 R48 r8 R56 r80 l16 R56 r8"
   ),
@@ -59,7 +59,7 @@ pub const mayors_mile = Level {
     Barber("Last Word Lao", [(:ghost, :goat)]),
   ]),
   endings: [:goat, :ghost, :toast, :post],
-  lost_causes: [(7, :ghost)],
+  lost_causes: [],
   true_route: Route.parse(
     "r128 l8 n16 r96 l1 R8 r184 l10 R104 r16 l5 R8 L48 R24 r8 N8 r24 R8 r40 R16 r40 R8 l4 r104 l3 r24 R24 l3 R32 r8 L72 l3 R104 r31 l28"
   ),

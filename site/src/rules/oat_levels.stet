@@ -35,7 +35,7 @@ pub const two_basin_row = Level {
     Barber("Dry Dock Dan", [(:boat, :goat)]),
   ]),
   endings: [:goat, :coat, :note],
-  lost_causes: [(4, :coat), (4, :note)],
+  lost_causes: [],
   true_route: Route.parse("R104 r144 n16 r24 l7 r176 l5 r56"),
 }
 

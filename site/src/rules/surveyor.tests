@@ -152,7 +152,8 @@ fn Survey.is_caught(edit self, patch: Patch, from: Stop, lane: Street) -> Bool {
   }
 
   for index, chair in lane.chairs {
-    if from.chair == index or not is_caught_by(patch.nearest(chair.spot), chair.spot) { continue }
+    if from.chair == index or not chair.barber.catches(from.word) { continue }
+    if not is_caught_by(patch.nearest(chair.spot), chair.spot) { continue }
     @leads_to.add(Stop { word: chair.barber.hear(from.word), chair: index, has_arrived: false })
     if patch.corners().all(it => is_caught_by(it, chair.spot)) { return true }
   }

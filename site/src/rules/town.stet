@@ -31,6 +31,13 @@ pub proof fn a_barber_always_mishears_a_word_the_same_way() {
   claim is_every_sign_true
 }
 
+const unlisted_catches: List<(Text, Word)> =
+  barbers.flat_map(barber => barber.also_catches.map(word => (barber.name, word)))
+
+const is_there_one_exception: Bool = unlisted_catches == [("Tabby Tse", :hat)]
+
+pub proof fn only_tabby_tse_stops_a_word_that_is_not_on_his_sign() { claim is_there_one_exception }
+
 // The album knows a street by its name, so two with one name would share their parades.
 const are_street_names_distinct: Bool = Set.of(levels.map(it => it.name)).size == levels.size
 

@@ -38,17 +38,17 @@ fn lost_causes_by(links: [(Stop, List<Stop>)], surveys: Map<Stop, Survey>) -> Li
 }
 
 // What can come out of each chair of each street. A word that goes missing from here may mean that
-// the explorer has got worse, as with the cat in the last two chairs of Hatters' Cross.
+// the explorer has got worse.
 table words_by_chair(street_name: Str) -> Str? {
   "Lather Lane"        => "boat, coat, note, goat"
-  "Two Basin Row"      => "boat coat, coat, boat note, coat, goat coat note"
+  "Two Basin Row"      => "boat, coat, boat note, coat, goat"
   "Whistlers' Yard"    => "note, boat note, boat coat, goat note"
-  "Striped Pole Alley" => "coat, cat, hat, coat cat, coat, goat cat"
-  "Belfry Arcade"      => "boat, bat, hat, boat hat, goat hat bat"
-  "Hatters' Cross"     => "coat, cat hat, hat bat, cat, boat cat, goat cat"
-  "Paper Screen Court" => "ghost, toast, ghost, goat toast"
-  "Dead Letter Close"  => "ghost, post, boat, goat boat ghost toast, ghost, goat toast"
-  "The Mayor's Mile"   => "note, coat, cat, hat, bat, boat, post, goat ghost toast, ghost, goat toast"
+  "Striped Pole Alley" => "coat, cat, hat, cat, coat, goat"
+  "Belfry Arcade"      => "boat, bat, hat, boat, goat"
+  "Hatters' Cross"     => "coat, cat hat, hat bat, cat, boat, goat"
+  "Paper Screen Court" => "ghost, toast, ghost, goat"
+  "Dead Letter Close"  => "ghost, post, boat, toast, ghost, goat"
+  "The Mayor's Mile"   => "note, coat, cat, hat, bat, boat, post, toast, ghost, goat"
   else                 => none
 }
 

@@ -5,6 +5,13 @@ test "a barber mishears the words on his sign, and repeats any other" {
   expect barber.hear(:coat) == :coat
 }
 
+test "a barber catches the words on his sign and those that he also catches, and no others" {
+  wen = Barber("Old Wen", [(:goat, :boat), (:boat, :coat)])
+  expect Word.all.filter(it => wen.catches(it)) == [:goat, :boat]
+  nosy = Barber { ..wen, also_catches: [:hat] }
+  expect Word.all.filter(it => nosy.catches(it)) == [:goat, :boat, :hat]
+}
+
 test "a barber may have two chairs, but only if he hears alike in both" {
   wen = Barber("Old Wen", [(:goat, :boat), (:boat, :coat)])
   bo = Barber("Uncle Bo", [(:goat, :note)])
