@@ -2,7 +2,8 @@
 import json
 import test_tabs { BrowserTab, TestColor, css, wait }
 import ./player {
-  follow, is_goat_at_start, notice, open_game, start_street, start_whisper, wait_for,
+  caption, chain, follow, is_goat_at_start, notice, open_game, start_street, start_whisper,
+  wait_for,
 }
 import ./rules/album { Album, Parade }
 import ./rules/town { levels }
@@ -13,16 +14,6 @@ with test_tabs
 const to_osric = "R35 r5 R10 r15 R110 l1 r145 l2"
 const to_milo = "R15 r65 l1 r145 l2 r35 R70 r5 R65 r5 L5"
 const to_felix = "r150 l1 r25 R20 r55 N5 L10 l10 R5 L55 l3"
-
-fn caption(tab: BrowserTab) -> List<Text> { tab.texts(css(".advice strong, .gossip, .lost")) }
-
-// Opens the gossip, reads its chain and closes it again.
-fn chain(tab: BrowserTab) -> List<Text> {
-  tab.press("g")
-  lines = tab.texts(css(".lines button"))
-  tab.click("Close")
-  lines
-}
 
 const to_milo_lines: List<Text> = [
   "The start: goat",

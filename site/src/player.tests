@@ -149,3 +149,13 @@ pub fn start_whisper(street: Int, route: Str) -> BrowserTab {
   follow(tab, street, route)
   tab
 }
+
+pub fn caption(tab: BrowserTab) -> List<Text> { tab.texts(css(".advice strong, .gossip, .lost")) }
+
+// Opens the gossip, reads its chain and closes it again.
+pub fn chain(tab: BrowserTab) -> List<Text> {
+  tab.press("g")
+  lines = tab.texts(css(".lines button"))
+  tab.click("Close")
+  lines
+}
