@@ -86,7 +86,7 @@ Going back forgets all that came later, and there's no redo:
 - "Take back" and U pick the line before your latest sitting, even in mid-whisper or mid-fall, once
   for each press. They do nothing before your first chair, while you're paused, or once you've
   landed with the mayor. During "Show me" or looking ahead, they only return you to your journey.
-- A phone's tools have no labels, so the icons of "Take back" and "Start over" are plainly unlike.
+- A phone's tools have no labels, so "Take back" is a curling arrow, and "Start over" is a flag.
 
 A street is painted by these rules:
 

@@ -23,7 +23,7 @@ pub view TopBar() {
       <Icon name={icons.armchair}/>
     </Tool>
     <Tool label="Start over" on.use={game.begin(game.current.level_index)}>
-      <Icon name={icons.rotate_ccw}/>
+      <Icon name={icons.flag}/>
     </Tool>
     <Tool
       label="Show me"

@@ -175,3 +175,15 @@ test "in any window the longest street name is whole, and the eight tools fit be
     }
   }
 }
+
+// That these two look unlike was judged by eye, so look again if either has to change.
+test "on the smallest phone, Take back is a curling arrow and Start over is a flag" {
+  set_time_limit(120s)
+  (width, height) = each((320, 568), (568, 320))
+  tab = start_street(0, width, height, has_touch: true)
+  for (tool, first_stroke) in [("Take back", "M9 14 4 9l5-5"), ("Start over", "M4 22V4")] {
+    icon = css(".bar [aria-label='{tool}'] path")
+    expect tab.attribute(icon, "d") is some(strokes) and strokes.starts_with(first_stroke)
+    expect tab.bounding_box(icon).width >= 10.0
+  }
+}
