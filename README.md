@@ -53,7 +53,7 @@ The brief left these open:
 - The last chair is the mayor's. It catches every word, and nobody mishears you in it.
 - It's a fall to be up to your waist in water or firecrackers, or more than a tile below the page.
   A bat is also lost as soon as it's above the page, and any other word a whole page above it. A
-  fall before your first chair returns you to the start.
+  fall before your first sitting returns you to the start.
 - Every street can be finished as a goat from its start, but a wrong chair can put the goat out of
   reach. The page says so just when no play, however roundabout, could bring a goat to the mayor
   without going back to an earlier whisper. Returning to your last chair, by R or a fall, is play.
@@ -84,7 +84,7 @@ Going back forgets all that came later, and there's no redo:
 - Picking a line leaves your journey exactly as it was when that whisper ended. Picking the start is
   Start over. Neither earns a parade or loses one.
 - "Take back" and U pick the line before your latest sitting, even in mid-whisper or mid-fall, once
-  for each press. They do nothing before your first chair, while you're paused, or once you've
+  for each press. They do nothing before your first sitting, while you're paused, or once you've
   landed with the mayor. During "Show me" or looking ahead, they only return you to your journey.
 - A phone's tools have no labels, so "Take back" is a curling arrow, and "Start over" is a flag.
 
@@ -109,8 +109,11 @@ The album has two limits:
 - Going back aside, you change only in a chair, and only to what its barber makes of your word. His
   answer depends on nothing but his sign and the word. It's on his sign, or the word isn't listed
   and is unchanged.
-- A barber's chair catches you whenever you're loose in it, unless he was the last to listen. No
-  barber listens twice running.
+- A barber's chair catches you just when you're loose in it as a word on his sign, or as one that he
+  `also_catches`, and he wasn't the last to listen. So you never slip past one who would mishear
+  you, unless he was the last. No barber listens twice running.
+- In any other barber's chair you move just as you do outside it, and your word, your chain and your
+  last chair stay as they were. That the caption stays too is only tested.
 - A whisper counts down, and leaves you loose in that chair.
 - Unless a chair catches you, you fall just when the list above says so, or when you ask to. A fall
   counts down, and puts you in your last chair, or at the start, as the word that you were.
@@ -133,6 +136,8 @@ checked as each plan is read.
 - Every street can be finished as a goat, from its start. The build plays a recorded route through
   the real rules. The loop that plays it is only tested.
 - Barbers with the same name hear every word alike, and each line of a sign is what its barber does.
+- Tabby Tse's hat is the only word that any barber `also_catches`. That Hatters' Cross can't be won
+  without it rests on the surveyor, below.
 - No two streets share a name, which is how the album tells them apart.
 
 **Proved of the album, "Show me" and looking ahead:**
@@ -149,8 +154,8 @@ checked as each plan is read.
 
 - It keeps just the sittings up to that line, and leaves your journey exactly as it was when that
   whisper ended, or when the street began.
-- "Take back" undoes just your latest sitting. It leaves your journey alone before your first chair,
-  once you've arrived, and during "Show me" or looking ahead, which it ends.
+- "Take back" undoes just your latest sitting. It leaves your journey alone before your first
+  sitting, once you've arrived, and during "Show me" or looking ahead, which it ends.
 - It never counts as arriving, and it doesn't write to the album, so it earns and loses no parade.
 - The chain has one line for the start, and one for each whisper that has ended. The marked line is
   the first that's a listed lost cause, and after going back the notice shows just if it was kept.
@@ -168,7 +173,8 @@ the goat out of reach.
 
 **"Out of reach" rests on two searches, and isn't proved.** The gate runs both on every street, and
 fails unless each gives exactly the listed lost causes. So it fails if a change to a plan, a sign or
-a gait makes the notice wrong either way round, or makes it too close to call.
+a gait makes the notice wrong either way round, or makes it too close to call. Both start from
+your last chair, since R always returns you there.
 
 - A surveyor marks out everywhere that a word might get to from each chair, with keys changed on any
   tick. It's generous: a word may turn in an instant, and drop at will. A lost cause is one from
@@ -184,8 +190,8 @@ Twice-Told Tam's basin, and then misses the whistler in it by an eighth of a til
 
 - An explorer plays each street, changing keys every fifth tick. It finds just the endings that the
   list of streets offers, and no way to arrive without being misheard. It doesn't try every move, so
-  it also goes on from any chair that it comes within two tiles of. From all of those chairs, some
-  parade can still be reached, and standing still is safe.
+  it also goes on from any chair that would have caught it, if it comes within two tiles. From all
+  of those chairs, some parade can still be reached, and standing still is safe.
 - Every mishearing is a rhyme or a near miss.
 - Every barber's sign is read back from the canvas: both words and the figure of each line, and
   whether it's lit. His name and his mirror are checked at a few points.
@@ -194,7 +200,10 @@ Twice-Told Tam's basin, and then misses the whistler in it by an eighth of a til
   highlight and the windows are checked at a few places. Whether any decoration looks like a
   foothold was judged by eye.
 - Each street's map has every kind of tile that's in it, and a whole label for each chair, in five
-  windows from 320×568 and 568×320 up. The Mayor's Mile is lost and won back by touch at those two.
+  windows from 320×568 and 568×320 up. At those two, Whistlers' Yard is lost and won back by touch,
+  and The Mayor's Mile is finished by touch.
+- Going past a barber is played on the page in four streets, with the caption, the chain, R and U.
+- The eight tools fit in fourteen windows. That the arrow and the flag look unlike was judged by eye.
 - The page is played to all ten parades, using all nine streets. Each one's figure, the word on its
   banner, its stamp and the saved album are read back. The rest of the canvas is checked at a few
   pixels, and otherwise by eye.
