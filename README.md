@@ -203,7 +203,8 @@ Twice-Told Tam's basin, and then misses the whistler in it by an eighth of a til
   windows from 320×568 and 568×320 up. At those two, Whistlers' Yard is lost and won back by touch,
   and The Mayor's Mile is finished by touch.
 - Going past a barber is played on the page in four streets, with the caption, the chain, R and U.
-- The eight tools fit in fourteen windows. That the arrow and the flag look unlike was judged by eye.
+- The eight tools fit in fourteen windows. That the arrow and the flag look unlike was judged by
+  eye.
 - The page is played to all ten parades, using all nine streets. Each one's figure, the word on its
   banner, its stamp and the saved album are read back. The rest of the canvas is checked at a few
   pixels, and otherwise by eye.
