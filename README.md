@@ -106,70 +106,75 @@ The album has two limits:
 
 **Proved of a journey,** for any keys and any street:
 
-- Going back aside, you change only in a chair, and only to what its barber makes of your word. His
-  answer depends on nothing but his sign and the word. It's on his sign, or the word isn't listed
-  and is unchanged.
-- A barber's chair catches you just when you're loose in it as a word on his sign, or as one that he
-  `also_catches`, and he wasn't the last to listen. So you never slip past one who would mishear
-  you, unless he was the last. No barber listens twice running.
-- In any other barber's chair you move just as you do outside it, and your word, your chain and your
-  last chair stay as they were. That the caption stays too is only tested.
-- A whisper counts down, and leaves you loose in that chair.
-- Unless a chair catches you, you fall just when the list above says so, or when you ask to. A fall
-  counts down, and puts you in your last chair, or at the start, as the word that you were.
+- Unless you go back, you change only in a chair, and only to what its barber makes of your word.
+  That's what his sign says, and a word that isn't on it stays as it is.
+- A barber catches you just when you come into his chair as a word on his sign, and he wasn't the
+  last to listen. A street may give him other words to catch, as with Tabby Tse's hat. So you never
+  get through the chair of one who would mishear you, unless he was the last, though you may leap
+  over it. No barber listens twice running.
+- In a chair that doesn't catch you, you move just as you do outside it, and your word, your chain
+  and your last chair stay as they were. That the caption stays too is only tested.
+- A whisper ends, and leaves you in that chair, free to move.
+- Unless a chair catches you, you fall just where "Playing" says that you do, or when you ask to. A
+  fall ends in your last chair, or at the start, and you're the word that you were.
 - A street ends just when you land in the mayor's chair, as the word that you were.
 - You're never inside a wall or a dryer, nor inside paper unless you're a ghost.
-- You move as the word that you are. Nothing lifts you but your own leap, or an awning if you're a
-  goat, hot air if a coat, a whistler if a note, or a pole if a cat. Nothing lifts a boat.
-- Only a boat stands on water, only a cat climbs, and only a hat skims. Only post jumps from place
-  to place, and only from a letterbox to its twin. That each word can do its trick, and how far and
-  fast it goes, are only tested.
-- Every step ends, and none panics. Nor does moving the game on by a frame. That doesn't cover
-  opening a street, the painting, the sound or the views.
+- You move only as the word that you are. This much of that is proved:
+  - Nothing lifts you but your own leap, or an awning if you're a goat, hot air if a coat, a
+    whistler if a note, or a pole if a cat. Nothing lifts a boat.
+  - Only a boat stands on water. Only post jumps from place to place, and only from a letterbox to
+    its twin.
+- No step hangs or panics, and moving the journey on by a frame doesn't panic. That doesn't cover
+  opening a street, saving, the painting, the sound or the views.
 
-These take a street's tiles as given. Reading them from a plan, and looking up which one you touch
-or stand on, are only tested. That the start, the chairs and the letterboxes are in empty cells is
-checked as each plan is read.
+The rest of moving is only tested: that each word can do its trick, how far and fast it goes, that
+only a hat skims, and that you can't leap again in mid-air. So are reading a street's tiles from its
+plan, and looking up which one you touch or stand on. That the start, the chairs and the letterboxes
+are in empty cells is checked as each plan is read.
 
 **Proved of the nine streets,** by having the build work it out:
 
 - Every street can be finished as a goat, from its start. The build plays a recorded route through
   the real rules. The loop that plays it is only tested.
 - Barbers with the same name hear every word alike, and each line of a sign is what its barber does.
-- Tabby Tse's hat is the only word that any barber `also_catches`. That Hatters' Cross can't be won
-  without it rests on the surveyor, below.
+  That the painted sign shows those lines is only tested.
+- Tabby Tse's hat is the only word that a barber catches without listing it. That Hatters' Cross
+  can't be won otherwise isn't proved, and rests on the surveyor, a search that's described below.
 - No two streets share a name, which is how the album tells them apart.
 
 **Proved of the album, "Show me" and looking ahead:**
 
-- Looking ahead, "Show me", and coming back from either leave your own journey exactly as it was.
-  That the keys and buttons call the right things is only tested.
+- Looking ahead, "Show me", and coming back from either leave your own journey exactly as it was. If
+  you come back by R, it also returns you to your last chair, as it does in play.
 - A parade is earned just when your own journey arrives, as that word and in that street.
 - The page records only an earned parade, and saves only when it does that or mutes. This rests on
   Stet's experimental model of a page.
 - Recording a parade adds that one, and loses none. That the page does record each earned parade,
   and that what's saved is that album, are only tested.
 
+**Proved of the notice** that the goat is out of reach. Each street has a list of *lost causes*,
+each a chair and a word that leaves it. It's proved that the notice follows that list, but not that
+the list is right.
+
+- A street begins without the notice. It comes just when a whisper ends in a lost cause. Until you
+  arrive, no move or fall takes it away, and nor does R.
+- It's about your own journey, and only "Show me" hides it.
+
 **Proved of going back:**
 
-- It keeps just the sittings up to that line, and leaves your journey exactly as it was when that
-  whisper ended, or when the street began.
+- It keeps just the sittings up to the line that you pick, and leaves your journey exactly as it was
+  when that whisper ended, or when the street began.
 - "Take back" undoes just your latest sitting. It leaves your journey alone before your first
   sitting, once you've arrived, and during "Show me" or looking ahead, which it ends.
-- It never counts as arriving, and it doesn't write to the album, so it earns and loses no parade.
-- The chain has one line for the start, and one for each whisper that has ended. The marked line is
-  the first that's a listed lost cause, and after going back the notice shows just if it was kept.
+- Going back never counts as arriving, and doesn't write to the album, so it earns and loses no
+  parade.
+- The chain has one line for the start, and one for each whisper that has ended. "Goat lost here"
+  belongs to the first that's a lost cause. After going back, the notice shows just if that line was
+  kept.
 
-What the lines say, that each button goes to its own line, and that U does nothing while you're
-paused, are only tested.
-
-**Proved of the notice.** Each street lists its lost causes, which are the chairs and words that put
-the goat out of reach.
-
-- A street begins without the notice. It comes just when a whisper ends in a listed lost cause, and
-  no tick, fall or Last chair takes it away until you arrive.
-- It's about your own journey, and only "Show me" hides it. That the caption draws it is only
-  tested.
+None of these proofs covers the controls or what the page shows. So it's only tested that each key
+and button does the right thing, that U does nothing while you're paused, and that the page draws
+the notice, the chain's lines and its mark.
 
 **"Out of reach" rests on two searches, and isn't proved.** The gate runs both on every street, and
 fails unless each gives exactly the listed lost causes. So it fails if a change to a plan, a sign or
