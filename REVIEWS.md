@@ -48,3 +48,72 @@ All of it was in Chromium, with real key, mouse and touch events, but for the la
   million states. It merges states that are close, and found no way out that the surveyor misses.
 
 Not tried: a real phone, another browser, a screen reader, the sound, or killing the browser.
+
+## 2027-01-08, a second look, at e515ba0
+
+Three bugs, all in how the page meets the browser, and none that loses a parade or gives a wrong
+notice. The code is as it was for the review above, so its bug and its questions still stand.
+
+### The bugs
+
+**1. When the browser's graphics are reset, the street vanishes and doesn't come back.**
+
+- Input: in Chromium with an accelerated canvas, begin Lather Lane, and end the browser's GPU
+  process, as a driver's reset would. I used DevTools' `Browser.crashGpuProcess`, with the flags
+  `--enable-gpu --use-gl=angle --use-angle=swiftshader --enable-unsafe-swiftshader
+  --ignore-gpu-blocklist --enable-gpu-rasterization`. Wait half a minute, and hold →.
+- Right answer: the street is painted again. The browser gives the canvas back within seconds, and
+  the journey goes on, but nobody can play without seeing what to stand on.
+- What it did: the ground, walls, shelves, awnings, names and sky are gone, though the walls still
+  stop you. All that moves leaves a trail, so there's a row of goats on blank paper. R, opening the
+  gossip and Start over don't mend it. Picking another street does, which drops the journey, and so
+  does changing the window's height.
+
+**2. On a touch screen, the tools do nothing while a thumb is on an arrow.**
+
+- Input: at 844×390, in Lather Lane, hold → with one finger, and tap "Gossip" with another.
+- Right answer: the street pauses on the gossip, as it does for G while the → key is held. The game
+  is played with two thumbs, and a pause is most wanted in the middle of a move.
+- What it did: nothing, then or when the thumb was lifted, and the goat ran on. It's the same for
+  "Streets", "Last chair", "Look ahead", "Show me" and "Mute". Each works with no other finger down.
+
+**3. With large text in a low window, the gossip has no chain.**
+
+- Input: set the browser's font size to 24, which is Chrome's "Very large". At 1280×600, as on a
+  small laptop, sit with Hal and Tam in Whistlers' Yard, and open the gossip.
+- Right answer: three lines that can be read and picked. README.md gives the sheet a map and a
+  chain, and the sheet itself says "Pick a line to go back to it."
+- What it did: the map takes all the room. The chain is 11 pixels high, with no word showing, and at
+  1024×600 it's 0. The sheet doesn't scroll. A window that's 650 high has room for one line, and U
+  is still a way back.
+
+### For the owner to decide
+
+- **Should half a phone's screen be enough?** README.md starts at 320×568 and 568×320. At 360×370,
+  with ordinary text, the chain is 10 pixels high, as in bug 3. At 360×340, the advice is a narrow
+  column that runs over the street and off the screen.
+- **Should the album show in a dark high-contrast theme?** With forced colors, its stamps are black
+  ink on black, so little but a red scarf and the eyes can be seen. The map's lit lines aren't lit
+  either. The street itself is fine.
+- **Should a thumb that slides from → to ← turn you?** It keeps → held until it's lifted. That looks
+  deliberate, but the two buttons are side by side, and a note has to be steered back and forth.
+- **A key that's down as you leave the page is still held when you come Back,** even if it was let
+  go meanwhile. Going to another tab lets go of it, as it should.
+
+### What was tried
+
+All of it was on the release build in Chromium, but for the last item.
+
+- The real Web Audio, by measuring what it puts out: a leap, a whole "Show me", muting and unmuting,
+  and both after a reload. It sounds when it should, is silent when muted, and never clips.
+- The focus: clicks on the caption, the street's name and the margin, tabbing through the tools, and
+  arriving with a tool in focus. The names that a screen reader gets, in a street and both sheets.
+- Two fingers at once, and a finger that's on ↑ when "Next street" appears under it.
+- Three font sizes in 99 windows, zoom up to 400%, forced colors, and windows from 1×1 to 5120×400.
+  Resizing in The Mayor's Mile, and a frame clock that has run for 90 days.
+- Killing the browser. A parade was lost a second after it began, as README.md allows, and kept
+  after 15 seconds.
+- Whether the surveyor allows any move from a chair to another, or to the mayor, that the explorer
+  doesn't play. It allows none, in any street, so it leaves no room for an unlisted ending.
+
+Not tried: a real phone or graphics card, another browser, a screen reader, or listening.
