@@ -1,7 +1,7 @@
 // Reads the barbers' signs off the canvas, as a player would.
-import test_tabs { css, wait }
+import test_tabs { BrowserTab, css, wait }
 import ./paint/lettering { first_touches, width_of }
-import ./player { start_street, wait_for }
+import ./player { caption, chain, follow, start_street, start_whisper, wait_for }
 import ./reader { Canvas, Place, color_at, read_figure, read_name, within }
 import ./rules/street { Chair, Street }
 import ./rules/town { levels }
@@ -121,4 +121,62 @@ test "a highlight stays off its sign's rod and off what's beyond it" {
   for y in [-36.0, -33.0, -30.0, -27.0, -24.0, -21.0, -18.0] {
     expect color_at(stage, sign, 112, y) == rod
   }
+}
+
+// What Tabby Tse's sign and Crossroads Chu's say, first in the street and then on the map.
+fn signs_of_tabby_and_chu(tab: BrowserTab) -> List<Text> {
+  tab.press("l")
+  tab.key_down("left")
+  wait(2s)
+  tab.key_up("left")
+  tab.resize(2400, 1200)
+  wait(200ms)
+  stage = Canvas(tab, css(".stage"), 800.0)
+  painted = [1, 2].map(
+    index => read_sign(stage, levels[5].street, index, 0.0)
+      .map(line => {
+        expect line.told.size == 1 and line.heard.size == 1 and line.figure == line.heard[0]
+        "{line.told[0].name} → {line.heard[0].name}{if line.is_lit { " (lit)" } else { "" }}"
+      })
+      .join(" ")
+  )
+
+  tab.resize(390, 600)
+  tab.press("g")
+  mapped = ["Tabby Tse", "Crossroads Chu"].flat_map(it => tab.texts(css(".strip li", showing: it)))
+  tab.click("Close")
+  painted + mapped
+}
+
+test "Tabby Tse's sign tells a hat that he'll stop it, and that's the way to the goat" {
+  set_time_limit(5m)
+  tab = start_whisper(5, "r150 l1 r25 R20 r55")
+  wait(1500ms)
+  expect caption(tab) == ["You are a hat.", "Crossroads Chu whispers: “the mayor has a hat.”"]
+  expect signs_of_tabby_and_chu(tab) == [
+    "coat → cat hat → hat (lit)",
+    "cat → hat hat → bat",
+    "Tabby Tse coat → cat hat → hat (lit)",
+    "Crossroads Chu cat → hat hat → bat",
+  ]
+
+  follow(tab, 5, "L15 l10 L50 l4", after: [0, 1, 2])
+  wait(1500ms)
+  expect caption(tab) == ["You are a hat.", "Tabby Tse hears it right: “the mayor has a hat.”"]
+  expect chain(tab) == [
+    "The start: goat", "Doorman Dee: goat → coat", "Tabby Tse: coat → cat",
+    "Crossroads Chu: cat → hat", "Tabby Tse: hat, heard right",
+  ]
+
+  expect signs_of_tabby_and_chu(tab) == [
+    "coat → cat hat → hat",
+    "cat → hat hat → bat (lit)",
+    "Tabby Tse coat → cat hat → hat",
+    "Crossroads Chu cat → hat hat → bat (lit)",
+  ]
+
+  follow(tab, 5, "N5 L50 l5 R5 L10 l3 r30 R75 r5 R25 r30 R20 r30 R15 r5 r95 R60 r4", after: [
+    0, 1, 2, 1,
+  ])
+  wait_for(tab, "Truth restored")
 }
