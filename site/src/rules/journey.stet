@@ -96,7 +96,7 @@ pub spec fn has_landed_in(figure: Body, chair: Spot) -> Bool {
 
 // They read a sign for themselves too, without `Barber.catches`.
 spec fn is_wanted_in(word: Word, chair: Chair) -> Bool {
-  chair.barber.also_catches.has(word) or any line in chair.barber.mishearings { line.told == word }
+  any line in chair.barber.mishearings { line.told == word }
 }
 
 spec fn moved_as(word: Word, figure: Body, keys: Keys, lane: Street) -> Body {
@@ -124,8 +124,7 @@ pub fn Journey.step(edit self, lane: Street, keys: Keys) -> Happening? {
     has_landed_in(old @body, chair.spot) and @word == chair.barber.hear(old @word)
   }
 
-  // A barber's chair catches just the words on his sign and any that he `also_catches`, unless he
-  // was the last to listen.
+  // A barber's chair catches just the words on his sign, unless he was the last to listen.
   claim (result == some(:sat)) == is_with_barber
 
   // Nobody slips past a barber who would mishear them and is ready to listen.
