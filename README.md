@@ -11,16 +11,6 @@ It's written in Stet, whose pages are experimental. It has been tried only in Ch
     stet test           # needs Node 22.15 or later, and Chromium
     stet release        # writes the site to site/dist
 
-## An open question
-
-**Should Tabby Tse still stop a hat?** You go straight past a barber whose sign doesn't list your
-word, but for this one case in Hatters' Cross. The goat's only way there is through Crossroads Chu
-twice, as a cat and then as a hat. He won't listen twice running, and the only sign in between that
-lists a hat is Felix Fong's, who loses the goat. Every street has to be winnable, and the plans and
-signs were to stay, so Tabby Tse sits a hat down and hears it right. Nothing on his sign says so. To
-be rid of the exception, the owner could change that street's plan or signs, or let going past one
-barber make the last one listen again.
-
 ## Playing
 
 Move with ← → or A and D, and leap with ↑, W or Space. L looks ahead, R returns you to your last
@@ -44,10 +34,11 @@ climb or a skim going, but doesn't begin one.
 
 The brief left these open:
 
-- A barber's sign lists all that he mishears, and he catches only those words. Any other goes
-  through his chair as through open air, or can stand in it. That isn't a sitting, so there's no
-  whisper, sound, caption or line in the chain, and your last chair stays the one that it was. The
-  one exception is Tabby Tse, who also catches a hat, and passes it on unchanged.
+- A barber catches just the words on his sign. Any other goes through his chair as through open air,
+  or can stand in it. That isn't a sitting, so there's no whisper, sound, caption or line in the
+  chain, and your last chair stays the one that it was.
+- Only Tabby Tse's sign lists a word that's heard right, as "hat → hat". Hatters' Cross needs that
+  sitting, so that Crossroads Chu will listen again.
 - A barber won't listen twice running, so neither a stray hop nor a fall changes you. He will again
   once you've sat with another, and going past one doesn't count.
 - The last chair is the mayor's. It catches every word, and nobody mishears you in it.
@@ -109,9 +100,8 @@ The album has two limits:
 - Unless you go back, you change only in a chair, and only to what its barber makes of your word.
   That's what his sign says, and a word that isn't on it stays as it is.
 - A barber catches you just when you come into his chair as a word on his sign, and he wasn't the
-  last to listen. A street may give him other words to catch, as with Tabby Tse's hat. So you never
-  get through the chair of one who would mishear you, unless he was the last, though you may leap
-  over it. No barber listens twice running.
+  last to listen. So you never get through the chair of one who would mishear you, unless he was the
+  last, though you may leap over it. No barber listens twice running.
 - In a chair that doesn't catch you, you move just as you do outside it, and your word, your chain
   and your last chair stay as they were. That the caption stays too is only tested.
 - A whisper ends, and leaves you in that chair, free to move.
@@ -138,7 +128,7 @@ are in empty cells is checked as each plan is read.
   the real rules. The loop that plays it is only tested.
 - Barbers with the same name hear every word alike, and each line of a sign is what its barber does.
   That the painted sign shows those lines is only tested.
-- Tabby Tse's hat is the only word that a barber catches without listing it. That Hatters' Cross
+- Tabby Tse's hat is the only word that a sign lists and its barber hears right. That Hatters' Cross
   can't be won otherwise isn't proved, and rests on the surveyor, a search that's described below.
 - No two streets share a name, which is how the album tells them apart.
 

@@ -3,7 +3,7 @@ import ./rules/motion { Keys }
 import ./rules/words { Barber }
 
 test "the gossip tells of a fall before any chair, and of a barber who stops a word that he hears right" {
-  bo = Barber { ..Barber("Bo", [(:note, :boat)]), also_catches: [:goat] }
+  bo = Barber("Bo", [(:note, :boat), (:goat, :goat)])
   lane = small_street(["S0.M", "####"], barbers: [bo])
   var trip = Journey(lane)
   expect gossip(trip, lane) is none

@@ -123,7 +123,8 @@ test "a highlight stays off its sign's rod and off what's beyond it" {
   }
 }
 
-// What Tabby Tse's sign and Crossroads Chu's say, first in the street and then on the map.
+// What Tabby Tse's sign and Crossroads Chu's say, first in the street and then on the map. It
+// leaves by the latest line, since a recorded route has to begin on a whole tick.
 fn signs_of_tabby_and_chu(tab: BrowserTab) -> List<Text> {
   tab.press("l")
   tab.key_down("left")
@@ -144,7 +145,7 @@ fn signs_of_tabby_and_chu(tab: BrowserTab) -> List<Text> {
   tab.resize(390, 600)
   tab.press("g")
   mapped = ["Tabby Tse", "Crossroads Chu"].flat_map(it => tab.texts(css(".strip li", showing: it)))
-  tab.click("Close")
+  tab.click(css(".lines li:last-child button"))
   painted + mapped
 }
 

@@ -50,7 +50,7 @@ pub const hatters_cross = Level {
   street: Street.parse(hatters_cross_plan, [
     Barber("Doorman Dee", [(:goat, :coat)]),
     // A hat has to sit with another barber before Chu will make it a bat, and Felix loses the goat.
-    Barber { ..Barber("Tabby Tse", [(:coat, :cat)]), also_catches: [:hat] },
+    Barber("Tabby Tse", [(:coat, :cat), (:hat, :hat)]),
     Barber("Crossroads Chu", [(:cat, :hat), (:hat, :bat)]),
     Barber("Felix Fong", [(:hat, :cat)]),
     Barber("Gutter Gus", [(:bat, :boat)]),

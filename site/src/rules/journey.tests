@@ -67,7 +67,7 @@ test "a barber who was passed isn't the last chair, and catches a word on his si
 
 test "going past one barber doesn't make the last one listen again, but sitting with him does" {
   does_bo_stop_it = each(false, true)
-  bo = Barber { ..Barber("Bo", []), also_catches: if does_bo_stop_it { [:boat] } else { [] } }
+  bo = if does_bo_stop_it { Barber("Bo", [(:boat, :boat)]) } else { Barber("Bo", []) }
   wen = Barber("Wen", [(:goat, :boat), (:boat, :coat)])
   lane = small_street(["S.0.1.........M", "###############"], barbers: [wen, bo])
   var trip = Journey(lane)

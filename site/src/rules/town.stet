@@ -31,12 +31,13 @@ pub proof fn a_barber_always_mishears_a_word_the_same_way() {
   claim is_every_sign_true
 }
 
-const unlisted_catches: List<(Text, Word)> =
-  barbers.flat_map(barber => barber.also_catches.map(word => (barber.name, word)))
+const words_heard_right: List<(Text, Word)> = barbers.flat_map(barber => {
+  barber.mishearings.filter(it => it.heard == it.told).map(it => (barber.name, it.told))
+})
 
-const is_there_one_exception: Bool = unlisted_catches == [("Tabby Tse", :hat)]
+const is_one_word_heard_right: Bool = words_heard_right == [("Tabby Tse", :hat)]
 
-pub proof fn only_tabby_tse_stops_a_word_that_is_not_on_his_sign() { claim is_there_one_exception }
+pub proof fn only_tabby_tse_lists_a_word_that_he_hears_right() { claim is_one_word_heard_right }
 
 // The album knows a street by its name, so two with one name would share their parades.
 const are_street_names_distinct: Bool = Set.of(levels.map(it => it.name)).size == levels.size

@@ -34,13 +34,11 @@ pub fn Word.sounds_like(self, other: Word) -> Bool {
 
 pub data Mishearing { told: Word, heard: Word }
 
-// He `also_catches` a word that isn't on his sign only if his street couldn't be won otherwise.
-pub data Barber { name: Text, mishearings: List<Mishearing>, also_catches: List<Word> = [] }
+// `mishearings` are the lines of his sign. To stop a word and hear it right, he lists it as itself.
+pub data Barber { name: Text, mishearings: List<Mishearing> }
 
 // Any other word goes straight past him.
-pub fn Barber.catches(self, told: Word) -> Bool {
-  @mishearings.any(it => it.told == told) or @also_catches.has(told)
-}
+pub fn Barber.catches(self, told: Word) -> Bool { @mishearings.any(it => it.told == told) }
 
 // A word that isn't on a barber's sign is one that he hears correctly.
 pub fn Barber.hear(self, told: Word) -> Word {

@@ -5,10 +5,10 @@ test "a barber mishears the words on his sign, and repeats any other" {
   expect barber.hear(:coat) == :coat
 }
 
-test "a barber catches the words on his sign and those that he also catches, and no others" {
+test "a barber catches the words on his sign, even one that he hears right, and no others" {
   wen = Barber("Old Wen", [(:goat, :boat), (:boat, :coat)])
   expect Word.all.filter(it => wen.catches(it)) == [:goat, :boat]
-  nosy = Barber { ..wen, also_catches: [:hat] }
+  nosy = Barber("Nosy Wen", [(:goat, :boat), (:boat, :coat), (:hat, :hat)])
   expect Word.all.filter(it => nosy.catches(it)) == [:goat, :boat, :hat]
 }
 
