@@ -22,7 +22,7 @@ pub fn start_game() -> BrowserTab {
   tab
 }
 
-fn open_on_phone(width: Int, height: Int) -> BrowserTab {
+pub fn open_on_phone(width: Int, height: Int) -> BrowserTab {
   tab = open_blank_tab()
   tab.add_touch_screen()
   tab.resize(width, height)
