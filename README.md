@@ -57,6 +57,9 @@ The brief left these open:
   does. Either way your journey is as it was, though pausing lets go of any keys that were held.
   From the title or a parade, no street is marked, and each begins afresh.
 - Every street is open from the first. Your parades are kept in the browser, in an album.
+- A tap presses a button once, whatever other fingers are down. A finger presses nothing if it
+  scrolls, pinches, strays over 15 pixels or slides off the button, and nor does a thumb that's
+  lifted from an arrow.
 
 The gossip is a sheet with a map and a chain:
 
@@ -203,6 +206,8 @@ Twice-Told Tam's basin, and then misses the whistler in it by an eighth of a til
 - The page is played to all ten parades, using all nine streets. Each one's figure, the word on its
   banner, its stamp and the saved album are read back. The rest of the canvas is checked at a few
   pixels, and otherwise by eye.
+- Each kind of button is tapped with a thumb down, and Mute with four fingers coming and going at
+  random. Touch is emulated, and nobody has tried a real phone.
 - The page's keys, touch, focus, pausing, captions and tally, and that no card hides its parade.
 - That pausing and then going on keeps your journey, and which street says "You are here".
 - In nine windows, from 320×568 and 568×320 up, the notice and the advice are whole, and the street
@@ -215,7 +220,8 @@ It's in site/src. rules/ has the game in whole numbers, with no vars or views, a
 the place to start. paint/ has the brush and all that it paints, so there are no pictures or fonts
 to load. outing.stet keeps your journey apart from a demonstration, game.stet has the page's state,
 and stage.stet its frame loop. controls.stet keeps each press until a tick has had it. gossip.stet
-is the sheet, and street_map.stet its map.
+is the sheet, and street_map.stet its map. Use button.stet's `Button` for any new button, since a
+plain one ignores a second finger.
 
 The streets are text files in rules/plans, whose symbols are in rules/street.stet. If a change to a
 plan or a gait breaks a recorded route, this finds a new one:

@@ -1,5 +1,6 @@
 // The bars above and below the street.
 import icons { Icon }
+import ./button { Button }
 import ./captions { advice, gossip }
 import ./game
 import ./speaker
@@ -46,7 +47,7 @@ pub view TopBar() {
 // A tool never takes the focus from a pointer, and hands it back to the street after a key, so that
 // Space leaps and doesn't press it again.
 view Tool(label: Str, shortcut: Str? = none, on.use, children: view(), ...button) {
-  <button
+  <Button
     class="ghost"
     aria-label={label}
     data-tip={label}
@@ -54,7 +55,7 @@ view Tool(label: Str, shortcut: Str? = none, on.use, children: view(), ...button
     aria-keyshortcuts={shortcut}
     ...
     on.mousedown={event.prevent_default()}
-    on.click={
+    on.press={
       Window.focus("stage")
       on.use()
     }
@@ -62,7 +63,7 @@ view Tool(label: Str, shortcut: Str? = none, on.use, children: view(), ...button
     children()
     <span>{label}</span>
     if shortcut is some(letter) { <kbd>{letter}</kbd> }
-  </button>
+  </Button>
 }
 
 pub view Caption() {

@@ -1,4 +1,5 @@
 // The cards that lie over a parade: one to welcome the player, and one after each street.
+import ./button { Button }
 import ./captions { couplet }
 import ./game
 import ./rules/town { levels }
@@ -16,10 +17,10 @@ pub view Welcome() {
       <strong>"Can you arrive as a goat?"</strong>
     </p>
     <footer>
-      <button class="primary" autofocus on.click={game.begin(@next)}>
+      <Button class="primary" autofocus on.press={game.begin(@next)}>
         if @next == 0 { "Slip out" } else { "On to {levels[@next].name}" }
-      </button>
-      <button on.click={game.open_directory()}>"Streets"</button>
+      </Button>
+      <Button on.press={game.open_directory()}>"Streets"</Button>
     </footer>
   </section>
 }
@@ -43,17 +44,17 @@ pub view Verdict() {
     <p class="verse">{couplet(game.word).0} <br/> " {couplet(game.word).1}"</p>
     <p class="chain">{game.current.trip.chain().map(word => word.name).join(" → ")}</p>
     <footer>
-      <button on.click={game.begin(@index)}>
+      <Button on.press={game.begin(@index)}>
         if @is_true { "Play again" } else { "Try for the goat" }
-      </button>
-      <button aria-keyshortcuts="G" on.click={game.open_gossip()}>"Gossip"</button>
-      <button on.click={game.open_directory()}>"Streets"</button>
+      </Button>
+      <Button aria-keyshortcuts="G" on.press={game.open_gossip()}>"Gossip"</Button>
+      <Button on.press={game.open_directory()}>"Streets"</Button>
       if @index + 1 < levels.size {
-        <button class="primary" autofocus on.click={game.begin(@index + 1)}>"Next street"</button>
+        <Button class="primary" autofocus on.press={game.begin(@index + 1)}>"Next street"</Button>
       } else if @unfinished != @index and not @is_town_true {
-        <button class="primary" autofocus on.click={game.begin(@unfinished)}>
+        <Button class="primary" autofocus on.press={game.begin(@unfinished)}>
           "Back to {levels[@unfinished].name}"
-        </button>
+        </Button>
       }
     </footer>
   </section>

@@ -1,6 +1,7 @@
 // The list of streets, with the parades that each has had.
 import browser
 import widgets/dialog
+import ./button { Button }
 import ./controls { is_mute_key }
 import ./game
 import ./paint/figures { paint_stamp }
@@ -29,7 +30,7 @@ pub view Directory() {
         <Tally/>
         <p>"Each ? is a parade still to find."</p>
       </hgroup>
-      <button type="button" on.click={game.unpause()}>"Close"</button>
+      <Button on.press={game.unpause()}>"Close"</Button>
     </header>
     <div class="streets">
       for index in 0..levels.size { <StreetButton index={index}/> }
@@ -45,7 +46,7 @@ view Tally() {
 }
 
 view StreetButton(index: Int) {
-  <button type="button" class="plain street" on.click={game.pick_street(index)}>
+  <Button class="plain street" on.press={game.pick_street(index)}>
     <strong>"{index + 1}. {levels[index].name}"</strong>
     if game.is_in_street(index) { <span class="here seal">"You are here"</span> }
     <span class="stamps">
@@ -66,5 +67,5 @@ view StreetButton(index: Int) {
       }
     </span>
     <small>{levels[index].motto}</small>
-  </button>
+  </Button>
 }

@@ -1,6 +1,7 @@
 // The sheet about the player's own journey, from which they can go back.
 import browser
 import widgets/dialog
+import ./button { Button }
 import ./captions { chain_lines }
 import ./controls { is_gossip_key, is_mute_key }
 import ./game
@@ -31,7 +32,7 @@ pub view Gossip() {
         <h2>"The gossip"</h2>
         <p>"Pick a line to go back to it."</p>
       </hgroup>
-      <button type="button" on.click={game.unpause()}>"Close"</button>
+      <Button on.press={game.unpause()}>"Close"</Button>
     </header>
     <StreetMap own={game.visit.own}/>
     <Chain/>
@@ -45,10 +46,10 @@ view Chain() {
   <ol class="lines" aria-label="The chain" on.mount={await show_latest(element)}>
     for line, text in @lines key line {
       <li>
-        <button type="button" class="plain" on.click={game.pick_line(line)}>
+        <Button class="plain" on.press={game.pick_line(line)}>
           <span>{text}</span>
           if @marked == line { " " <strong class="seal">"Goat lost here"</strong> }
-        </button>
+        </Button>
       </li>
     }
   </ol>
