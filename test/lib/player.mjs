@@ -1,0 +1,152 @@
+// Plays the built site in Chromium, for what a page test can't do to a browser. The game's clock
+// moves only when `pass` is called, so a recorded route plays exactly.
+import { spawn } from "node:child_process"
+import { once } from "node:events"
+import { mkdtemp, readFile, rm } from "node:fs/promises"
+import { createServer } from "node:http"
+import { tmpdir } from "node:os"
+import { join } from "node:path"
+
+const whisperTicks = 80
+
+async function serveSite() {
+  const server = createServer(async (request, response) => {
+    const path = request.url === "/" ? "/index.html" : request.url
+    const body = await readFile(join(process.env.SITE, path)).catch(() => null)
+    const type = { html: "text/html", js: "text/javascript", css: "text/css" }[path.split(".").pop()]
+    response.writeHead(body ? 200 : 404, { "content-type": type ?? "text/plain" }).end(body)
+  })
+
+  await once(server.listen(0, "127.0.0.1"), "listening")
+  return server
+}
+
+// Returns a function that sends a DevTools command, and waits for its result.
+function connect(chromium) {
+  const waiting = new Map()
+  let lastId = 0, unread = ""
+  chromium.stdio[4].setEncoding("utf8").on("data", text => {
+    const messages = (unread + text).split("\0")
+    unread = messages.pop()
+    for (const message of messages.map(JSON.parse)) waiting.get(message.id)?.(message)
+  })
+
+  return async (method, params = {}, sessionId) => {
+    const id = ++lastId
+    chromium.stdio[3].write(JSON.stringify({ id, method, params, sessionId }) + "\0")
+    const { result, error } = await new Promise(resolve => waiting.set(id, resolve))
+    waiting.delete(id)
+    if (error) throw new Error(`${method}: ${error.message}`)
+    return result
+  }
+}
+
+// This runs in the page, before the game. A frame of no ticks paints, and moves nothing.
+function takeOverFrames() {
+  let waiting = [], now = 0
+  window.requestAnimationFrame = callback => waiting.push(callback)
+  window.passTicks = async ticks => {
+    do {
+      const step = Math.min(ticks, 5)
+      ticks -= step
+      now += step * 1000 / 60
+      for (const callback of waiting.splice(0)) callback(now)
+      await new Promise(resolve => setTimeout(resolve))
+    } while (ticks > 0)
+  }
+}
+
+class Player {
+  constructor(send) { this.send = send }
+
+  // Calls a function in the page.
+  async ask(question, ...values) {
+    const expression = `(${question})(...${JSON.stringify(values)})`
+    const { result, exceptionDetails } =
+      await this.send("Runtime.evaluate", { expression, awaitPromise: true, returnByValue: true })
+    if (exceptionDetails) throw new Error(result.description)
+    return result.value
+  }
+
+  pass(ticks) { return this.ask(ticks => passTicks(ticks), ticks) }
+
+  texts(selector) {
+    return this.ask(it => [...document.querySelectorAll(it)].map(each => each.textContent), selector)
+  }
+
+  async resize(width, height) {
+    const device = { width, height, deviceScaleFactor: 1, mobile: false }
+    await this.send("Emulation.setDeviceMetricsOverride", device)
+    await this.pass(0)
+  }
+
+  async press(label) {
+    await this.ask(label => [...document.querySelectorAll("button")].findLast(button => {
+      return (button.ariaLabel ?? button.textContent).startsWith(label)
+    }).click(), label)
+    await this.pass(0)
+  }
+
+  // Half a tick keeps each later frame well clear of the ticks.
+  async begin(street) {
+    await this.press("Streets")
+    await this.press(street)
+    await this.pass(0.5)
+  }
+
+  async hold(code, isDown) {
+    if (this[code] === isDown) return
+    this[code] = isDown
+    await this.send("Input.dispatchKeyEvent", { type: isDown ? "keyDown" : "keyUp", code, key: code })
+  }
+
+  // Each leg is a route, as in route.stet, that ends in a chair. This waits out the whisper there.
+  async follow(...legs) {
+    for (const run of legs.flatMap(leg => `${leg} n${whisperTicks}`.split(" "))) {
+      await this.hold("ArrowLeft", "lL".includes(run[0]))
+      await this.hold("ArrowRight", "rR".includes(run[0]))
+      await this.hold("ArrowUp", "LNR".includes(run[0]))
+      await this.pass(Number(run.slice(1)))
+    }
+  }
+}
+
+// Opens the game with its decorations standing still, in a browser that lasts while `play` runs.
+export async function withGame(flags, play) {
+  const server = await serveSite()
+  const profile = await mkdtemp(join(tmpdir(), "mayor-"))
+  const chromium = spawn(process.env.CHROME_PATH ?? "chromium", [
+    "--headless", "--remote-debugging-pipe", `--user-data-dir=${profile}`, ...flags,
+    ...(process.getuid() === 0 ? ["--no-sandbox"] : []),
+  ], { stdio: ["ignore", "ignore", "ignore", "pipe", "pipe"] })
+
+  const send = connect(chromium)
+  try {
+    const { targetId } = await send("Target.createTarget", { url: "about:blank" })
+    const { sessionId } = await send("Target.attachToTarget", { targetId, flatten: true })
+    const player = new Player((method, params) => send(method, params, sessionId))
+    await player.send("Page.enable")
+    await player.send("Page.addScriptToEvaluateOnNewDocument", { source: `(${takeOverFrames})()` })
+    await player.send("Emulation.setEmulatedMedia", {
+      features: [{ name: "prefers-reduced-motion", value: "reduce" }],
+    })
+
+    await player.send("Page.navigate", { url: `http://127.0.0.1:${server.address().port}/` })
+    await until("the title shows", async () => (await player.texts("button")).length > 0)
+    await player.pass(0)
+    await play(player, send)
+  } finally {
+    send("Browser.close")
+    await once(chromium, "exit")
+    server.close()
+    await rm(profile, { recursive: true, force: true, maxRetries: 5 })
+  }
+}
+
+export async function until(what, isSo) {
+  const deadline = Date.now() + 60_000
+  while (!await isSo()) {
+    if (Date.now() > deadline) throw new Error(`a minute wasn't enough to see that ${what}`)
+    await new Promise(resolve => setTimeout(resolve, 200))
+  }
+}
