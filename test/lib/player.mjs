@@ -41,11 +41,18 @@ function connect(chromium) {
   }
 }
 
-// This runs in the page, before the game. A frame of no ticks paints, and moves nothing.
+// This runs in the page, before the game. Painting is slow, so the stage gets none while ticks pass.
+// A frame of no ticks paints it, and moves nothing.
 function takeOverFrames() {
   let waiting = [], now = 0
   window.requestAnimationFrame = callback => waiting.push(callback)
   window.passTicks = async ticks => {
+    const pen = document.querySelector(".stage").getContext("2d")
+    for (const name of ["fill", "fillRect", "drawImage"]) {
+      if (ticks > 0) pen[name] = () => {}
+      else delete pen[name]
+    }
+
     do {
       const step = Math.min(ticks, 5)
       ticks -= step
