@@ -7,9 +7,9 @@ families of rhymes, and a parade for each of the ten words.
 
 It's written in Stet, whose pages are experimental. It has been tried only in Chromium.
 
-    stet run --watch    # serves the game, and prints its address
-    stet test           # needs Node 22.15 or later, and Chromium
-    stet release        # writes the site to site/dist
+    stet run --watch      # serves the game, and prints its address
+    stet test --scripts   # needs Node 22.15 or later, and Chromium
+    stet release          # writes the site to site/dist
 
 ## Playing
 
@@ -60,6 +60,8 @@ The brief left these open:
 - A tap presses a button once, whatever other fingers are down. A finger presses nothing if it
   scrolls, pinches, strays over 15 pixels or slides off the button, and nor does a thumb that's
   lifted from an arrow.
+- If the browser's graphics are reset, all that's painted returns by itself once they're back. The
+  game goes on meanwhile, and your journey, a pause and the album stay as they were.
 
 The gossip is a sheet with a map and a chain:
 
@@ -212,6 +214,8 @@ Twice-Told Tam's basin, and then misses the whistler in it by an eighth of a til
 - That pausing and then going on keeps your journey, and which street says "You are here".
 - In nine windows, from 320×568 and 568×320 up, the notice and the advice are whole, and the street
   doesn't move. The notice is in the caption's live region, but nobody has tried a screen reader.
+- Chromium's GPU process is ended on every screen and sheet, and the window has to come back to the
+  same picture. That GPU is drawn in software, and nobody has tried a real graphics card.
 - Muting stops the sound, with a stand-in for Web Audio. Nobody has listened to the sound.
 
 ## The code
@@ -221,7 +225,8 @@ the place to start. paint/ has the brush and all that it paints, so there are no
 to load. outing.stet keeps your journey apart from a demonstration, game.stet has the page's state,
 and stage.stet its frame loop. controls.stet keeps each press until a tick has had it. gossip.stet
 is the sheet, and street_map.stet its map. Use button.stet's `Button` for any new button, since a
-plain one ignores a second finger.
+plain one ignores a second finger, and paint any new canvas through `keep_painted`. The scripts in
+test/ drive Chromium themselves, for what a page test can't do to a browser.
 
 The streets are text files in rules/plans, whose symbols are in rules/street.stet. If a change to a
 plan or a gait breaks a recorded route, this finds a new one:

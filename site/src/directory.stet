@@ -59,7 +59,7 @@ view StreetButton(index: Int) {
             height="120"
             role="img"
             aria-label={word.name}
-            on.mount={paint_stamp(element, word)}
+            on.mount={await paint_stamp(element, word)}
           ></canvas>
         } else if levels[index].endings.has(word) {
           <span class="stamp" class.truth={word == truth}>"?"</span>

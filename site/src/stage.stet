@@ -29,6 +29,11 @@ fn Sheets.new(level_index: Int, pixels_per_unit: F64) -> Sheets {
   Sheets { level_index, pixels_per_unit, sky: Backdrop(hour, pixels_per_unit), street }
 }
 
+fn Sheets.are_ready_for(self, level_index: Int, pixels_per_unit: F64) -> Bool {
+  (@level_index, @pixels_per_unit) == (level_index, pixels_per_unit)
+    and not (@sky.needs_painting() or @street.needs_painting())
+}
+
 // Matches the canvas's pixels to its size on the screen, and returns the pixels in a unit.
 fn fit(canvas: HTMLCanvasElement) -> F64 {
   shown_height = max(F64(canvas.client_height), 1.0)
@@ -51,7 +56,7 @@ fn animate(canvas: HTMLCanvasElement) {
     game.pass_time(min(now - last_frame, longest_frame_ms) / 1000.0, view_width)
     last_frame = now
 
-    if (sheets.level_index, sheets.pixels_per_unit) != (game.current.level_index, pixels_per_unit) {
+    if not sheets.are_ready_for(game.current.level_index, pixels_per_unit) {
       sheets = Sheets(game.current.level_index, pixels_per_unit)
     }
 

@@ -1,10 +1,9 @@
-// The gossip's map. It's drawn while the street is paused, so it's painted only once.
+// The gossip's map. It's drawn while the street is paused, so it needs no frames.
 import browser
 import ./labels { labels_for }
-import ./paint/brush { Brush }
 import ./paint/figures { paint_stamp }
 import ./paint/miniature { middle_of_secret, paint_miniature }
-import ./paint/sheet { cell_size, on_page, page_height }
+import ./paint/sheet { cell_size, keep_painted, on_page, page_height }
 import ./paint/shops { lit_word }
 import ./play { Play }
 import ./rules/street { row_count }
@@ -34,7 +33,7 @@ pub view StreetMap(own: Play) {
         height={row_count * pixels_per_tile}
         role="img"
         aria-label="{own.level().name}, where you are {own.trip.word.phrase}"
-        on.mount={paint_map(element, own)}
+        on.mount={await paint_map(element, own)}
       ></canvas>
       <span
         class="me seal"
@@ -74,16 +73,17 @@ view Sign(barber: Barber, lit: Word?) {
         width="48"
         height="48"
         aria-hidden="true"
-        on.mount={paint_stamp(element, line.heard)}
+        on.mount={await paint_stamp(element, line.heard)}
       ></canvas>
     </p>
   }
 }
 
 fn paint_map(canvas: HTMLCanvasElement, own: Play) {
-  tip = Brush { pen: canvas.get_context("2d") else return }
-  tip.pen.scale(pixels_per_unit, pixels_per_unit)
-  paint_miniature(tip, own.level().street, own.level().family, own.trip)
+  await keep_painted(canvas, tip => {
+    tip.pen.scale(pixels_per_unit, pixels_per_unit)
+    paint_miniature(tip, own.level().street, own.level().family, own.trip)
+  })
 }
 
 // Puts a share of the way along the street in the middle of the frame, once the sheet has a size.

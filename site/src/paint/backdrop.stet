@@ -24,6 +24,8 @@ pub fn Backdrop.new(hour: Hour, pixels_per_unit: F64) -> Backdrop {
   }
 }
 
+pub fn Backdrop.needs_painting(self) -> Bool { @sky.needs_painting() or @shops.needs_painting() }
+
 pub fn Backdrop.paint(
   self,
   tip: Brush,

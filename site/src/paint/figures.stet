@@ -4,6 +4,7 @@ import browser
 import ../rules/words { Word }
 import ./brush { Brush, Placing, wave }
 import ./colors { gold, ink, paper, vermilion }
+import ./sheet { keep_painted }
 
 // `stride` swings between -1 and 1 as the figure walks.
 pub data Pose { seconds: F64 = 0.0, stride: F64 = 0.0, is_flying: Bool = false }
@@ -25,10 +26,9 @@ pub fn paint_figure(tip: Brush, word: Word, pose: Pose) {
 
 // Fills a square canvas with a word's figure.
 pub fn paint_stamp(canvas: HTMLCanvasElement, word: Word) {
-  tip = Brush { pen: canvas.get_context("2d") else return }
-  tip.place(Placing { size: F64(canvas.width) / 120.0 }, () => {
+  await keep_painted(canvas, tip => tip.place(Placing { size: F64(canvas.width) / 120.0 }, () => {
     tip.place(Placing { x: 58, y: 102, size: 0.8 }, () => paint_figure(tip, word, Pose {}))
-  })
+  }))
 }
 
 fn ribbon(tip: Brush, x: F64, y: F64, pose: Pose) {

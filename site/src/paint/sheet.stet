@@ -1,7 +1,7 @@
 // Whatever doesn't move is painted once, on a sheet, which is then copied to each frame.
 import browser
 import ../rules/street { Spot, row_count, tile_size }
-import ./brush { Brush, Point }
+import ./brush { Brush, Placing, Point }
 
 // Paintings have their own units, in which a tile is 50 wide on every screen.
 pub const cell_size = 50.0
@@ -11,7 +11,20 @@ pub fn on_page(distance: Int) -> F64 { F64(distance) * cell_size / F64(tile_size
 
 pub fn point_of(spot: Spot) -> Point { (on_page(spot.x), on_page(spot.y)) }
 
-pub type Sheet { canvas: HTMLCanvasElement, width: F64, pixels_per_unit: F64 }
+// A browser whose graphics are reset gives each canvas back blank, with its pen as new. So a canvas
+// in the page is painted through this, which goes on for as long as it's there.
+pub fn keep_painted(canvas: HTMLCanvasElement, paint: fn(Brush)) {
+  tip = Brush { pen: canvas.get_context("2d") else return }
+  loop {
+    tip.place(Placing {}, () => paint(tip))
+    _ = await canvas.next_contextrestored()
+  }
+}
+
+// A sheet has no task to hear of a reset, so its pen is left with a setting that a new one lacks.
+const painted_mark = 1.0
+
+pub type Sheet { pen: CanvasRenderingContext2D, width: F64, pixels_per_unit: F64 }
 
 pub fn Sheet.new(width: F64, pixels_per_unit: F64, paint: fn(Brush)) -> Sheet {
   pixels_wide = (width * pixels_per_unit).to_int_clamped(low: 1)
@@ -21,13 +34,19 @@ pub fn Sheet.new(width: F64, pixels_per_unit: F64, paint: fn(Brush)) -> Sheet {
   pen = canvas.get_context("2d") else panic("a new canvas has a 2D context")
   pen.scale(pixels_per_unit, pixels_per_unit)
   paint(Brush { pen })
-  Sheet { canvas, width: F64(pixels_wide) / pixels_per_unit, pixels_per_unit }
+  pen.line_dash_offset = painted_mark
+  Sheet { pen, width: F64(pixels_wide) / pixels_per_unit, pixels_per_unit }
+}
+
+// Whether a reset has wiped it, and the browser is ready to paint again.
+pub fn Sheet.needs_painting(self) -> Bool {
+  @pen.line_dash_offset != painted_mark and not (@pen.is_context_lost() catch _ { false })
 }
 
 // Sheets are laid on whole pixels, where they stay sharp and meet without a seam.
 pub fn Sheet.lay(self, tip: Brush, x: F64) {
   left = (x * @pixels_per_unit).round() / @pixels_per_unit
-  tip.pen.draw_image(@canvas, left, 0, @width, page_height)
+  tip.pen.draw_image(@pen.canvas, left, 0, @width, page_height)
 }
 
 pub fn Sheet.repeat(self, tip: Brush, scrolled: F64, view_width: F64) {
