@@ -63,6 +63,14 @@ function takeOverFrames() {
   }
 }
 
+// This is put in the page too. It's true if nothing cuts off or covers any side of an element.
+function isInView(element) {
+  const { left, top, right, bottom } = element.getBoundingClientRect()
+  const [x, y] = [(left + right) / 2, (top + bottom) / 2]
+  return [[left + 1.5, y], [right - 1.5, y], [x, top + 1.5], [x, bottom - 1.5]]
+    .every(point => element.contains(document.elementFromPoint(...point)))
+}
+
 class Player {
   constructor(send) { this.send = send }
 
@@ -92,6 +100,9 @@ class Player {
       return (button.ariaLabel ?? button.textContent).startsWith(label)
     }).click(), label)
     await this.pass(0)
+
+    // A sheet slides into place.
+    await this.ask(() => document.getAnimations().forEach(animation => animation.finish()))
   }
 
   // Half a tick keeps each later frame well clear of the ticks.
@@ -133,7 +144,10 @@ export async function withGame(flags, play) {
     const { sessionId } = await send("Target.attachToTarget", { targetId, flatten: true })
     const player = new Player((method, params) => send(method, params, sessionId))
     await player.send("Page.enable")
-    await player.send("Page.addScriptToEvaluateOnNewDocument", { source: `(${takeOverFrames})()` })
+    await player.send("Page.addScriptToEvaluateOnNewDocument", {
+      source: `(${takeOverFrames})(); ${isInView}`,
+    })
+
     await player.send("Emulation.setEmulatedMedia", {
       features: [{ name: "prefers-reduced-motion", value: "reduce" }],
     })
