@@ -1,7 +1,7 @@
 #!/usr/bin/env node
 // Changes the browser's font size, and measures the bar and the gossip.
 import assert from "node:assert/strict"
-import { withGame } from "./lib/player.mjs"
+import { goRound, withGame } from "./lib/player.mjs"
 
 // This and the next run in the page, and list what's wrong.
 function faultsOfBar() {
@@ -69,4 +69,59 @@ await withGame([], async player => {
     await player.press("Streets")
     await player.press("1. Lather Lane")
   }
+
+  const faults = []
+  const note = (where, found) => faults.push(...found.map(fault => `${where.join(" ")}: ${fault}`))
+  const fontSizes = Array.from({ length: 16 }, (_, step) => 9 + step)
+
+  // This street has the longest name, and "Unmute" is the longer label. The bar is at its tightest
+  // where it begins to show more, so this finds each width at which a tool grows.
+  await player.begin("7. Paper Screen Court")
+  await player.press("Mute")
+  for (const fontSize of fontSizes) {
+    async function toolAt(width) {
+      await setUp(fontSize, width, 1200)
+      note([fontSize, width, 1200], await player.ask(faultsOfBar))
+      return player.ask(() => document.querySelector(".bar button").offsetWidth)
+    }
+
+    async function narrowDown(low, lowTool, high, highTool) {
+      if (lowTool === highTool || high - low === 1) return
+      const middle = Math.floor((low + high) / 2), middleTool = await toolAt(middle)
+      await narrowDown(low, lowTool, middle, middleTool)
+      await narrowDown(middle, middleTool, high, highTool)
+    }
+
+    await narrowDown(1024, await toolAt(1024), 2880, await toolAt(2880))
+  }
+
+  // Small windows are drawn more often, since that's where the room runs out.
+  let seed = 1
+  const draw = (low, high) => {
+    seed = seed * 48271 % 2147483647
+    return low + Math.floor((seed / 2147483647) ** 3 * (high - low + 1))
+  }
+
+  async function tryWindows() {
+    const drawn = Array.from({ length: 30 }, () => [24 - draw(0, 15), draw(1024, 2560), draw(600, 1440)])
+    for (const where of [...fontSizes.slice(7).map(it => [it, 1024, 600]), ...drawn]) {
+      await setUp(...where)
+      note(where, await player.ask(faultsOfBar))
+      await player.press("Gossip")
+      note(where, await player.ask(faultsOfGossip))
+      await player.press("Close")
+    }
+  }
+
+  // One chain is too long to show at once, and the other ends in a long line with a mark.
+  await player.press("Streets")
+  await player.press("1. Lather Lane")
+  await goRound(player, 6)
+  await tryWindows()
+  await player.begin("3. Whistlers' Yard")
+  await player.follow("r40", "R90 L20 N25 R105 l4", "r147")
+  assert.equal((await player.texts(".lost")).length, 1)
+  await player.send("Emulation.setTouchEmulationEnabled", { enabled: true })
+  await tryWindows()
+  assert.deepEqual(faults, [])
 })

@@ -92,7 +92,6 @@ class Player {
   async resize(width, height) {
     const device = { width, height, deviceScaleFactor: 1, mobile: false }
     await this.send("Emulation.setDeviceMetricsOverride", device)
-    await this.pass(0)
   }
 
   async press(label) {
@@ -170,4 +169,12 @@ export async function until(what, isSo) {
     if (Date.now() > deadline) throw new Error(`a minute wasn't enough to see that ${what}`)
     await new Promise(resolve => setTimeout(resolve, 200))
   }
+}
+
+// Begins Paper Screen Court, and sits with Nye, and then with Hob and Pao for this many more rounds.
+export async function goRound(player, moreRounds) {
+  const toPao = "r25 L5 r40 R95 l2"
+  await player.begin("7. Paper Screen Court")
+  await player.follow("r30 l2", "R90 r5 R25 r35 R55 r5 R80 r5", toPao)
+  for (let round = 0; round < moreRounds; round++) await player.follow("l110 n15 l1", toPao)
 }
