@@ -72,6 +72,9 @@ The gossip is a sheet with a map and a chain:
   in the street. It scrolls, and opens with you in view. It shows no route and no lost cause.
 - The names and signs are written above and below the painting, at the end of a dotted line, so that
   a phone can show them and they hide nothing. A screen reader gets them from left to right.
+- With a font size up to 24, in a window from 1024×600 up, it opens with Close and the latest line
+  whole and in view, and the rest can be scrolled to. The bar then has the street's whole name, and
+  all eight tools. Large text gets the layout of a smaller window.
 - The chain has a line for the start, and one for each sitting whose whisper has ended. The first
   that put the goat out of reach is marked "Goat lost here", and stays marked at the parade.
 
@@ -205,6 +208,8 @@ Twice-Told Tam's basin, and then misses the whistler in it by an eighth of a til
 - Going past a barber is played on the page in four streets, with the caption, the chain, R and U.
 - The eight tools fit in fourteen windows. That the arrow and the flag look unlike was judged by
   eye.
+- At font sizes from 9 to 24, the bar is measured wherever it's tightest, and the gossip in 78 pairs
+  of size and window. That's with one typeface, and another may be wider.
 - The page is played to all ten parades, using all nine streets. Each one's figure, the word on its
   banner, its stamp and the saved album are read back. The rest of the canvas is checked at a few
   pixels, and otherwise by eye.

@@ -307,21 +307,22 @@ canvas.stamp.truth { background: #f8dc9a }
   .caption { padding-inline: 10rem 5.5rem }
 }
 
-/* These go by the bar, since in a low window it's narrower than the window. */
-@container (min-width: 1027px) and (max-width: 1380px) {
+/* These go by the bar, since in a low window it's narrower than the window. Large text needs more
+   room, so a size is given in rem too. Small text doesn't need less, since some of it is in px. */
+@container (width > max(1026px, 64.125rem)) and (max-width: max(1380px, 86.25rem)) {
   .bar button { padding-inline: 0.45rem; font-size: 0.88rem }
 }
 
-@container (max-width: 1180px) {
+@container (max-width: max(1180px, 73.75rem)) {
   .bar kbd { display: none }
 }
 
-@container (max-width: 1026px) {
+@container (max-width: max(1026px, 64.125rem)) {
   .bar button { padding-inline: 0.7rem }
   .bar button > span { display: none }
 }
 
-@media (max-width: 1050px) {
+@media (max-width: max(1050px, 65.625rem)) {
   .advice { font-size: 1rem }
   .gossip, .lost { font-size: 0.9rem }
 }
@@ -354,7 +355,7 @@ canvas.stamp.truth { background: #f8dc9a }
   .verse br { display: none }
 }
 
-@media (max-width: 700px), (max-height: 560px) {
+@media (max-width: max(700px, 43.75rem)), (max-height: max(560px, 35rem)) {
   .bar h1 { font-size: 1rem }
 
   .gossip-sheet {
@@ -373,8 +374,8 @@ canvas.stamp.truth { background: #f8dc9a }
   .gossip-sheet header p { margin: 0; font-size: 0.8rem; line-height: 1.1 }
 }
 
-/* A phone on its side has room for the chain only beside the map. */
-@media (max-height: 560px) and (orientation: landscape) {
+/* A phone on its side, or large text in a low window, has room for the chain only beside the map. */
+@media (max-height: max(560px, 35rem)) and (orientation: landscape) {
   .gossip-sheet { grid-template: "map header" auto "map lines" minmax(0, 1fr) / minmax(0, 1fr) 14.5rem }
   .map { display: grid; align-items: safe center }
 }
