@@ -29,6 +29,22 @@ pub table couplet(word: Word) -> (Str, Str) {
   :post  => ("Ten years' complaints, a mighty host,", "at last catch up with him by post.")
 }
 
+// The words that a parade's card lists. A none stands for those that are left out.
+pub fn chain_on_card(chain: [Word]) -> List<Word?> {
+  // However long the chain, the card doesn't grow over the parade.
+  claim result.size <= 14
+
+  claim if chain.size <= 14 {
+    result.size == chain.size and every at, word in chain { result[at] == word }
+  } else {
+    result.size == 13 and result[6] is none and every at in 0..6 {
+      result[at] == chain[at] and result[12 - at] == chain[chain.size - 1 - at]
+    }
+  }
+
+  chain.map(word => some(word))
+}
+
 // The latest news of a journey, once there is any.
 pub fn gossip(trip: Journey, lane: Street) -> Text? {
   if trip.phase is :fallen(_) {

@@ -1,6 +1,6 @@
 // The cards that lie over a parade: one to welcome the player, and one after each street.
 import ./button { Button }
-import ./captions { couplet }
+import ./captions { chain_on_card, couplet }
 import ./game
 import ./rules/town { levels }
 import ./rules/words { truth }
@@ -42,7 +42,9 @@ pub view Verdict() {
       }
     </h1>
     <p class="verse">{couplet(game.word).0} <br/> " {couplet(game.word).1}"</p>
-    <p class="chain">{game.current.trip.chain().map(word => word.name).join(" → ")}</p>
+    <p class="chain">
+      {chain_on_card(game.current.trip.chain()).map(word => word?.name else "…").join(" → ")}
+    </p>
     <footer>
       <Button on.press={game.begin(@index)}>
         if @is_true { "Play again" } else { "Try for the goat" }
