@@ -60,6 +60,8 @@ The brief left these open:
 - A tap presses a button once, whatever other fingers are down. A finger presses nothing if it
   scrolls, pinches, strays over 15 pixels or slides off the button, and nor does a thumb that's
   lifted from an arrow.
+- A parade's card shows a chain of up to 14 words whole. Of a longer one it shows the first six and
+  the last six, with " → … → " between them. The gossip keeps every line.
 - If the browser's graphics are reset, all that's painted returns by itself once they're back. The
   game goes on meanwhile, and your journey, a pause and the album stay as they were.
 
@@ -170,9 +172,12 @@ the list is right.
   belongs to the first that's a lost cause. After going back, the notice shows just if that line was
   kept.
 
+**Proved of a parade's card:** of the chain that it's given, it lists all if that's 14 words or fewer,
+and otherwise the first six, a gap and the last six.
+
 None of these proofs covers the controls or what the page shows. So it's only tested that each key
 and button does the right thing, that U does nothing while you're paused, and that the page draws
-the notice, the chain's lines and its mark.
+the notice, the card's words, the chain's lines and its mark.
 
 **"Out of reach" rests on two searches, and isn't proved.** The gate runs both on every street, and
 fails unless each gives exactly the listed lost causes. So it fails if a change to a plan, a sign or
@@ -216,6 +221,7 @@ Twice-Told Tam's basin, and then misses the whistler in it by an eighth of a til
 - Each kind of button is tapped with a thumb down, and Mute with four fingers coming and going at
   random. Touch is emulated, and nobody has tried a real phone.
 - The page's keys, touch, focus, pausing, captions and tally, and that no card hides its parade.
+- With chains of 14, 15 and 95 words, the parade and the card's buttons show in the smallest windows.
 - That pausing and then going on keeps your journey, and which street says "You are here".
 - In nine windows, from 320×568 and 568×320 up, the notice and the advice are whole, and the street
   doesn't move. The notice is in the caption's live region, but nobody has tried a screen reader.

@@ -29,6 +29,9 @@ pub table couplet(word: Word) -> (Str, Str) {
   :post  => ("Ten years' complaints, a mighty host,", "at last catch up with him by post.")
 }
 
+const longest_whole_chain = 14
+const words_at_each_end = 6
+
 // The words that a parade's card lists. A none stands for those that are left out.
 pub fn chain_on_card(chain: [Word]) -> List<Word?> {
   // However long the chain, the card doesn't grow over the parade.
@@ -42,7 +45,9 @@ pub fn chain_on_card(chain: [Word]) -> List<Word?> {
     }
   }
 
-  chain.map(word => some(word))
+  words = chain.map(word => some(word))
+  if words.size <= longest_whole_chain { return words }
+  words[..words_at_each_end] + [none] + words[words.size - words_at_each_end..]
 }
 
 // The latest news of a journey, once there is any.

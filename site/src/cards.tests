@@ -35,7 +35,7 @@ test "the title's card and its parade both show, in any window" {
   expect_card_to_fit_every_window(open_game())
 }
 
-test "so do the parade and the card of the longest chain of words" {
+test "so do the parade and the card of the street with the most words" {
   set_time_limit(5m)
   tab = start_street(8, 520, 440)
   play_route(tab, levels[8].true_route, levels[8].street)
