@@ -97,11 +97,16 @@ A street is painted by these rules:
   stays inside it, and windows keep off roof tiles and edges. Under a low ceiling, a sign and its
   name hang on the face of that wall.
 
-The album has two limits:
+## Limits
 
+- The smallest windows are 320×568 and 568×320.
 - A browser that's killed may lose the last minute's parade.
-- No version has other words. If a later one adds a word and is then rolled back, an album with that
-  word shows as empty, though its text is set aside as "album.unread".
+- An album that can't be read, for any reason, shows as empty. Its text is set aside as
+  "album.unread".
+- G, L, R, U and M go by the letter, and not by their place on the keyboard.
+- A thumb holds its arrow until it's lifted, even if it slides to another.
+- A key that's down as you leave the page may still be held when you come Back.
+- In a dark high-contrast theme the stamps are hard to see.
 
 ## The rules, and how they're kept
 
