@@ -101,7 +101,7 @@ A street is painted by these rules:
 
 - The smallest windows are 320×568 and 568×320.
 - A browser that's killed may lose the last minute's parade.
-- An album that can't be read, for any reason, shows as empty. Its text is set aside as
+- An album that can't be read, for any reason, shows as empty. Damaged text is set aside as
   "album.unread".
 - G, L, R, U and M go by the letter, and not by their place on the keyboard.
 - A thumb holds its arrow until it's lifted, even if it slides to another.
@@ -177,8 +177,8 @@ the list is right.
   belongs to the first that's a lost cause. After going back, the notice shows just if that line was
   kept.
 
-**Proved of a parade's card:** of the chain that it's given, it lists all if that's 14 words or fewer,
-and otherwise the first six, a gap and the last six.
+**Proved of a parade's card:** of the chain that it's given, it lists all if that's 14 words or
+fewer, and otherwise the first six, a gap and the last six.
 
 None of these proofs covers the controls or what the page shows. So it's only tested that each key
 and button does the right thing, that U does nothing while you're paused, and that the page draws
@@ -226,7 +226,7 @@ Twice-Told Tam's basin, and then misses the whistler in it by an eighth of a til
 - Each kind of button is tapped with a thumb down, and Mute with four fingers coming and going at
   random. Touch is emulated, and nobody has tried a real phone.
 - The page's keys, touch, focus, pausing, captions and tally, and that no card hides its parade.
-- With chains of 14, 15 and 95 words, the parade and the card's buttons show in the smallest windows.
+- In the smallest windows, the parade and the card's buttons show for chains of 14, 15 and 95 words.
 - That pausing and then going on keeps your journey, and which street says "You are here".
 - In nine windows, from 320×568 and 568×320 up, the notice and the advice are whole, and the street
   doesn't move. The notice is in the caption's live region, but nobody has tried a screen reader.

@@ -39,7 +39,8 @@ await withGame(flags, async (player, browser) => {
   // Picking a line cuts the view to that chair, so it always gives the same picture.
   async function returnToOldWen() {
     await player.press("Gossip")
-    assert.deepEqual(await player.texts(".lines button"), ["The start: goat", "Old Wen: goat → boat"])
+    const lines = await player.texts(".lines button")
+    assert.deepEqual(lines, ["The start: goat", "Old Wen: goat → boat"])
     await player.press("Old Wen")
   }
 
@@ -58,7 +59,7 @@ await withGame(flags, async (player, browser) => {
   await player.press("Close")
   await resetGraphics()
   await player.press("Gossip")
-  await until("a map that's opened during a reset is painted", async () => await picture() === gossip)
+  await until("a map opened in mid-reset is painted", async () => await picture() === gossip)
   await player.press("Close")
 
   await player.pass(0.5)

@@ -3,9 +3,10 @@
 import assert from "node:assert/strict"
 import { goRound, withGame } from "./lib/player.mjs"
 
-// This and the next run in the page, and list what's wrong.
+// This function and the next run in the page, and list what's wrong.
 function faultsOfBar() {
-  const name = document.querySelector(".bar h1"), tools = [...document.querySelectorAll(".bar button")]
+  const name = document.querySelector(".bar h1")
+  const tools = [...document.querySelectorAll(".bar button")]
   const letters = document.createRange()
   letters.selectNodeContents(name)
   const lines = new Set([...letters.getClientRects()].map(box => box.top))
@@ -30,7 +31,8 @@ function faultsOfGossip() {
       part.scrollIntoView({ block, inline })
       const box = part.getBoundingClientRect()
       const x = inline === "start" ? box.left + 2 : box.right - 2
-      return part.contains(document.elementFromPoint(x, block === "start" ? box.top + 2 : box.bottom - 2))
+      const y = block === "start" ? box.top + 2 : box.bottom - 2
+      return part.contains(document.elementFromPoint(x, y))
     })
   })
 
@@ -41,7 +43,7 @@ function faultsOfGossip() {
     lines.some(it => it.scrollWidth > it.clientWidth) && "a line is cut off",
     !lines.every(canScrollTo) && "a line can't be reached",
     ![...document.querySelectorAll(".strip li")].every(canScrollTo) && "a sign can't be reached",
-    !canScrollToEachCornerOf(document.querySelector(".strip")) && "some of the map can't be reached",
+    !canScrollToEachCornerOf(document.querySelector(".strip")) && "the map can't all be reached",
   ].filter(Boolean)
 }
 
@@ -49,7 +51,8 @@ await withGame([], async player => {
   async function setUp(fontSize, width, height) {
     await player.send("Page.setFontSizes", { fontSizes: { standard: fontSize } })
     await player.resize(width, height)
-    assert.equal(await player.ask(() => getComputedStyle(document.documentElement).fontSize), `${fontSize}px`)
+    const actual = await player.ask(() => getComputedStyle(document.documentElement).fontSize)
+    assert.equal(actual, `${fontSize}px`)
   }
 
   for (const width of [1280, 1024]) {
@@ -103,7 +106,10 @@ await withGame([], async player => {
   }
 
   async function tryWindows() {
-    const drawn = Array.from({ length: 30 }, () => [24 - draw(0, 15), draw(1024, 2560), draw(600, 1440)])
+    const drawn = Array.from({ length: 30 }, () => {
+      return [24 - draw(0, 15), draw(1024, 2560), draw(600, 1440)]
+    })
+
     for (const where of [...fontSizes.slice(7).map(it => [it, 1024, 600]), ...drawn]) {
       await setUp(...where)
       note(where, await player.ask(faultsOfBar))

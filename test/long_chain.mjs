@@ -4,7 +4,8 @@ import assert from "node:assert/strict"
 import { goRound, withGame } from "./lib/player.mjs"
 
 const byShen = ["R140 l5", "r95 l1"]
-const shortened = "goat → ghost → toast → ghost → toast → ghost → … → ghost → toast → ghost → toast → ghost → goat"
+const shortened =
+  "goat → ghost → toast → ghost → toast → ghost → … → ghost → toast → ghost → toast → ghost → goat"
 
 // This runs in the page. The road is 530 of the painting's 800 units from its top.
 function faultsOfCard() {
@@ -28,7 +29,7 @@ await withGame([], async player => {
       assert.deepEqual(await player.texts(".chain"), [chain])
       await player.press("Gossip")
       assert.equal((await player.texts(".lines button")).length, lineCount)
-      assert.ok(await player.ask(() => isInView(document.querySelector(".lines li:last-child button"))))
+      assert.ok(await player.ask(() => isInView(document.querySelector(".lines li:last-child"))))
       await player.press("Close")
     }
   }

@@ -8,13 +8,14 @@ import { tmpdir } from "node:os"
 import { join } from "node:path"
 
 const whisperTicks = 80
+const contentTypes = { html: "text/html", js: "text/javascript", css: "text/css" }
 
 async function serveSite() {
   const server = createServer(async (request, response) => {
     const path = request.url === "/" ? "/index.html" : request.url
     const body = await readFile(join(process.env.SITE, path)).catch(() => null)
-    const type = { html: "text/html", js: "text/javascript", css: "text/css" }[path.split(".").pop()]
-    response.writeHead(body ? 200 : 404, { "content-type": type ?? "text/plain" }).end(body)
+    const type = contentTypes[path.split(".").pop()] ?? "text/plain"
+    response.writeHead(body ? 200 : 404, { "content-type": type }).end(body)
   })
 
   await once(server.listen(0, "127.0.0.1"), "listening")
@@ -41,8 +42,8 @@ function connect(chromium) {
   }
 }
 
-// This runs in the page, before the game. Painting is slow, so the stage gets none while ticks pass.
-// A frame of no ticks paints it, and moves nothing.
+// This runs in the page, before the game. Painting is slow, so the stage gets none while ticks
+// pass. A frame of no ticks paints it, and moves nothing.
 function takeOverFrames() {
   let waiting = [], now = 0
   window.requestAnimationFrame = callback => waiting.push(callback)
@@ -86,7 +87,7 @@ class Player {
   pass(ticks) { return this.ask(ticks => passTicks(ticks), ticks) }
 
   texts(selector) {
-    return this.ask(it => [...document.querySelectorAll(it)].map(each => each.textContent), selector)
+    return this.ask(css => [...document.querySelectorAll(css)].map(it => it.textContent), selector)
   }
 
   async resize(width, height) {
@@ -114,7 +115,8 @@ class Player {
   async hold(code, isDown) {
     if (this[code] === isDown) return
     this[code] = isDown
-    await this.send("Input.dispatchKeyEvent", { type: isDown ? "keyDown" : "keyUp", code, key: code })
+    const type = isDown ? "keyDown" : "keyUp"
+    await this.send("Input.dispatchKeyEvent", { type, code, key: code })
   }
 
   // Each leg is a route, as in route.stet, that ends in a chair. This waits out the whisper there.
@@ -171,7 +173,7 @@ export async function until(what, isSo) {
   }
 }
 
-// Begins Paper Screen Court, and sits with Nye, and then with Hob and Pao for this many more rounds.
+// Begins Paper Screen Court, sits with Nye, Hob and Pao, and then goes round Hob and Pao again.
 export async function goRound(player, moreRounds) {
   const toPao = "r25 L5 r40 R95 l2"
   await player.begin("7. Paper Screen Court")
