@@ -61,6 +61,9 @@ function takeOverFrames() {
       for (const callback of waiting.splice(0)) callback(now)
       await new Promise(resolve => setTimeout(resolve))
     } while (ticks > 0)
+
+    // These go by the real clock, and nothing should be measured in mid-slide.
+    for (const animation of document.getAnimations()) animation.finish()
   }
 }
 
@@ -100,9 +103,6 @@ class Player {
       return (button.ariaLabel ?? button.textContent).startsWith(label)
     }).click(), label)
     await this.pass(0)
-
-    // A sheet slides into place.
-    await this.ask(() => document.getAnimations().forEach(animation => animation.finish()))
   }
 
   // Half a tick keeps each later frame well clear of the ticks.
