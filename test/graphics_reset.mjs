@@ -10,10 +10,31 @@ const flags = [
   "--ignore-gpu-blocklist", "--enable-gpu-rasterization", "--disable-gpu-process-crash-limit",
 ]
 
+// The GPU doesn't always round a soft edge's color the same way, out of 255.
+const rounding = 2
+
+// This runs in the page, which can read a PNG.
+async function greatestDifference(...pictures) {
+  const [one, other] = await Promise.all(pictures.map(async png => {
+    const bytes = Uint8Array.from(atob(png), it => it.charCodeAt())
+    const image = await createImageBitmap(new Blob([bytes]))
+    const { width, height } = image
+    const pen = new OffscreenCanvas(width, height).getContext("2d", { willReadFrequently: true })
+    pen.drawImage(image, 0, 0)
+    return pen.getImageData(0, 0, width, height).data
+  }))
+
+  return one.reduce((most, value, at) => Math.max(most, Math.abs(value - other[at])), 0)
+}
+
 await withGame(flags, async (player, browser) => {
   async function picture() {
     await player.pass(0)
     return (await player.send("Page.captureScreenshot")).data
+  }
+
+  async function shows(earlier) {
+    return await player.ask(greatestDifference, earlier, await picture()) <= rounding
   }
 
   async function resetGraphics() {
@@ -29,7 +50,7 @@ await withGame(flags, async (player, browser) => {
   async function expectToComeBack(scene) {
     const before = await picture()
     await resetGraphics()
-    await until(`${scene} comes back`, async () => await picture() === before)
+    await until(`${scene} comes back`, () => shows(before))
     return before
   }
 
@@ -52,14 +73,14 @@ await withGame(flags, async (player, browser) => {
   await player.pass(30)
   await player.hold("ArrowRight", false)
   await returnToOldWen()
-  assert.ok(await picture() === street, "moving leaves no trail")
+  assert.ok(await shows(street), "moving leaves no trail")
 
   await player.press("Gossip")
   const gossip = await expectToComeBack("the gossip")
   await player.press("Close")
   await resetGraphics()
   await player.press("Gossip")
-  await until("a map opened in mid-reset is painted", async () => await picture() === gossip)
+  await until("a map opened in mid-reset is painted", () => shows(gossip))
   await player.press("Close")
 
   await player.pass(0.5)
