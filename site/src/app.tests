@@ -1,9 +1,11 @@
 import json
 import test_tabs { BrowserTab, becomes_true, css, wait }
 import ./player {
-  has_ink_at, is_goat_at_start, run_to_first_chair, run_to_parade, start_game, wait_for,
+  has_ink_at, is_goat_at_start, run_to_first_chair, run_to_parade, start_game, street_button,
+  wait_for,
 }
-import ./rules/album { Album, Parade }
+import ./rules/album { Parade }
+import ./rules/oast_levels { paper_screen_court }
 import ./rules/town { levels }
 
 with test_tabs
@@ -164,7 +166,7 @@ test "clicking about at random breaks nothing" {
 test "the secret is painted as what the barber heard" {
   tab = start_game()
   tab.click("Streets")
-  tab.click(css(".street:nth-child(7)"))
+  tab.click(street_button(paper_screen_court))
   tab.key_down("right")
   wait_for(tab, "You are a ghost.")
   tab.key_up("right")

@@ -1,20 +1,23 @@
 // The notice that the goat is out of reach.
 import test_tabs { BrowserTab, css, role, wait }
-import ./player { notice, play_route, start_street, wait_for }
+import ./player { notice, play_route, start_street, street_button, wait_for }
+import ./rules/at_levels { belfry_arcade, hatters_cross }
+import ./rules/level { Level }
+import ./rules/oast_levels { paper_screen_court }
+import ./rules/oat_levels { lather_lane, two_basin_row, whistlers_yard }
 import ./rules/route { Route }
-import ./rules/town { levels }
 
 with test_tabs
 
 // Each route ends as its last whisper begins, but for the coat's that ends just past Dan's chair.
-table Way        | street: Int | route: Str {
-  coat_at_anselm | 1           | "r70 l2 r135 N5 R160 L10 R60 l1"
-  coat_past_dan  | 1           | "r70 l2 r135 N5 R160 L10 R60 l1 r130 l106"
-  note_at_ko     | 2           | "r40 R90 L20 N25 R105 l4 r147"
-  boat_at_sid    | 2           | "r40 N20 R180 l3"
-  coat_at_sid    | 2           | "r40 R90 L20 N25 R105 l34 n30 r40 l1"
-  hat_at_milo    | 4           | "R15 r65 l1 r145 l2 r35 R70 r5 R65 r5 L5"
-  cat_at_felix   | 5           | "r150 l1 r25 R20 r55 N5 L10 l10 R5 L55 l3"
+table Way        | level: Level   | route: Str {
+  coat_at_anselm | two_basin_row  | "r70 l2 r135 N5 R160 L10 R60 l1"
+  coat_past_dan  | two_basin_row  | "r70 l2 r135 N5 R160 L10 R60 l1 r130 l106"
+  note_at_ko     | whistlers_yard | "r40 R90 L20 N25 R105 l4 r147"
+  boat_at_sid    | whistlers_yard | "r40 N20 R180 l3"
+  coat_at_sid    | whistlers_yard | "r40 R90 L20 N25 R105 l34 n30 r40 l1"
+  hat_at_milo    | belfry_arcade  | "R15 r65 l1 r145 l2 r35 R70 r5 R65 r5 L5"
+  cat_at_felix   | hatters_cross  | "r150 l1 r25 R20 r55 N5 L10 l10 R5 L55 l3"
 }
 
 // Leaves no key held, and expects no notice on the way.
@@ -22,13 +25,13 @@ fn follow(tab: BrowserTab, way: Way) {
   always(
     () => not tab.is_visible(notice),
     () => {
-      play_route(tab, Route.parse("{way.route} n1"), levels[way.street].street)
+      play_route(tab, Route.parse("{way.route} n1"), way.level.street)
     },
   )
 }
 
 fn start_whisper(way: Way, has_touch: Bool = false) -> BrowserTab {
-  tab = start_street(way.street, 390, 600, has_touch: has_touch)
+  tab = start_street(way.level, 390, 600, has_touch: has_touch)
   follow(tab, way)
   tab
 }
@@ -65,7 +68,7 @@ test "the notice comes as Mad Milo's whisper ends, and stays until the hat reach
   wait_for(tab, "Not quite the truth")
   expect tab.texts(css(".chain")) == ["goat → boat → bat → hat"] and not tab.is_visible(notice)
   tab.click("Streets")
-  expect tab.name_of(css(".street:nth-child(5) canvas")) == "hat"
+  expect tab.name_of(street_button(belfry_arcade, part: "canvas")) == "hat"
 }
 
 test "the notice outlasts looking ahead and pausing, and hides only while you're being shown" {
@@ -78,7 +81,7 @@ test "the notice outlasts looking ahead and pausing, and hides only while you're
       tab.press("l")
       expect tab.is_visible("Looking ahead.")
       tab.press("up")
-      for way_back in [role(:button, name: "Close"), css(".street:nth-child(5)")] {
+      for way_back in [role(:button, name: "Close"), street_button(belfry_arcade)] {
         tab.press("escape")
         wait(300ms)
         tab.click(way_back)
@@ -102,7 +105,7 @@ test "the notice outlasts looking ahead and pausing, and hides only while you're
   )
 
   tab.press("escape")
-  tab.click(css(".street:nth-child(6)"))
+  tab.click(street_button(hatters_cross))
   expect tab.is_visible("You are a goat.") and not tab.is_visible(notice)
 }
 
@@ -164,7 +167,7 @@ test "in any window the notice and the advice are whole, cover only earth, and m
 
 test "in any window the longest street name is whole, and the eight tools fit beside or under it" {
   set_time_limit(120s)
-  tab = start_street(6, 390, 600, has_touch: each(true, false))
+  tab = start_street(paper_screen_court, 390, 600, has_touch: each(true, false))
   for (width, height) in windows
       + [(521, 900), (1060, 800), (1210, 800), (1410, 800), (1280, 400)] {
     tab.resize(width, height)
@@ -180,7 +183,7 @@ test "in any window the longest street name is whole, and the eight tools fit be
 test "on the smallest phone, Take back is a curling arrow and Start over is a flag" {
   set_time_limit(120s)
   (width, height) = each((320, 568), (568, 320))
-  tab = start_street(0, width, height, has_touch: true)
+  tab = start_street(lather_lane, width, height, has_touch: true)
   for (tool, first_stroke) in [("Take back", "M9 14 4 9l5-5"), ("Start over", "M4 22V4")] {
     icon = css(".bar [aria-label='{tool}'] path")
     expect tab.attribute(icon, "d") is some(strokes) and strokes.starts_with(first_stroke)

@@ -1,7 +1,11 @@
 // Tapping buttons while other fingers are down.
 import random
 import test_tabs { BrowserTab, css, wait }
-import ./player { chain, follow, open_on_phone, start_on_phone, start_street, wait_for }
+import ./player {
+  chain, follow, open_on_phone, start_on_phone, start_street, street_button, wait_for,
+}
+import ./rules/oast_levels { paper_screen_court }
+import ./rules/oat_levels { lather_lane, two_basin_row }
 
 with test_tabs
 
@@ -20,8 +24,8 @@ fn tap(tab: BrowserTab, target: Str) {
 
 // A coat in Tall Osric's chair, with three lines in its chain.
 fn start_after_osric() -> BrowserTab {
-  tab = start_street(0, 844, 390, has_touch: true)
-  follow(tab, 0, "R35 r5 R10 r15 R110 l1 r145 l2")
+  tab = start_street(lather_lane, 844, 390, has_touch: true)
+  follow(tab, lather_lane, "R35 r5 R10 r15 R110 l1 r145 l2")
   wait(1500ms)
   tab
 }
@@ -65,7 +69,7 @@ fn tour(tab: BrowserTab, steps: [(Str, Str)]) {
 }
 
 fn arrive_as_ghost(tab: BrowserTab) {
-  follow(tab, 6, "r30 l2 R90 r5 R55 r5 R65 r5 R70 r30 R60 r5 R70 r100 R180 l3")
+  follow(tab, paper_screen_court, "r30 l2 R90 r5 R55 r5 R65 r5 R70 r30 R60 r5 R70 r100 R180 l3")
   tab.key_up("left")
   wait_for(tab, "Next street")
 }
@@ -98,8 +102,8 @@ test "every button of the title, the bar, both sheets and the card takes a tap w
   tap(tab, "Mute")
   expect tab.is_visible("Unmute")
   tour(tab, [("Streets", "1. Lather Lane You are a goat. The barbers' quarter")])
-  tab.focus(css(".street:nth-child(7)"))
-  tour(tab, [(css(".street:nth-child(7)"), "7. Paper Screen Court You are a goat.")])
+  tab.focus(street_button(paper_screen_court))
+  tour(tab, [(street_button(paper_screen_court), "7. Paper Screen Court You are a goat.")])
 
   arrive_as_ghost(tab)
   expect tab.count(css("button")) == 4
@@ -163,7 +167,7 @@ test "a finger that scrolls, or slides a little way off, presses nothing" {
 
   // The finger never leaves this button, which is tall.
   tap(tab, "Streets")
-  second = css(".street:nth-child(2)")
+  second = street_button(two_basin_row)
   tab.finger_down(second, 30.0, 80.0, finger: forefinger)
   tab.finger_move(second, 30.0, 20.0, finger: forefinger)
   tab.finger_up(finger: forefinger)
@@ -173,9 +177,9 @@ test "a finger that scrolls, or slides a little way off, presses nothing" {
 test "a finger that stays still in a pinch presses nothing" {
   tab = start_on_phone(844, 390)
   tab.tap("Streets")
-  land(tab, css(".street:nth-child(2)"), thumb)
-  land(tab, css(".street:nth-child(1)"), forefinger)
-  tab.finger_move(css(".street:nth-child(1)"), 5.0, 5.0, finger: forefinger)
+  land(tab, street_button(two_basin_row), thumb)
+  land(tab, street_button(lather_lane), forefinger)
+  tab.finger_move(street_button(lather_lane), 5.0, 5.0, finger: forefinger)
   tab.finger_up(finger: thumb)
   tab.finger_up(finger: forefinger)
   expect tab.is_visible("The barbers' quarter")

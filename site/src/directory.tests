@@ -1,5 +1,8 @@
 import test_tabs { BrowserTab, TestColor, css, wait }
-import ./player { is_goat_at_start, open_game, run_to_first_chair, run_to_parade, start_game }
+import ./player {
+  is_goat_at_start, open_game, run_to_first_chair, run_to_parade, start_game, street_button,
+}
+import ./rules/oat_levels { lather_lane, two_basin_row, whistlers_yard }
 
 with test_tabs
 
@@ -12,9 +15,9 @@ test "a parade is stamped in the directory, and is still there after a reload" {
   tab.click("Streets")
   expect tab.texts(css(".tally"))
     == ["Truth restored in 0 of 9 streets. The mayor has led 1 of 10 things."]
-  expect tab.name_of(css(".street:first-child canvas")) == "note"
-  expect tab.texts(css(".street:first-child span.stamp")) == ["?"]
-  tab.click(css(".street:nth-child(3)"))
+  expect tab.name_of(street_button(lather_lane, part: "canvas")) == "note"
+  expect tab.texts(street_button(lather_lane, part: "span.stamp")) == ["?"]
+  tab.click(street_button(whistlers_yard))
   expect tab.texts(css("h1")) == ["3. Whistlers' Yard"] and tab.count(css("dialog")) == 0
 }
 
@@ -39,7 +42,7 @@ test "a save that can't be read is a fresh start" {
 test "Space leaps as soon as a street has been picked" {
   tab = if each(true, false) { open_game() } else { start_game() }
   tab.click("Streets")
-  tab.click(css(".street:first-child"))
+  tab.click(street_button(lather_lane))
   wait(500ms)
   expect is_goat_at_start(tab)
   tab.key_down("space")
@@ -72,11 +75,9 @@ test "the directory says what its question marks mean" {
   expect tab.has_text(css("dialog"), "parade still to find")
 }
 
-fn marked_streets(tab: BrowserTab) -> List<Int> {
-  [1, 2, 3, 4, 5, 6, 7, 8, 9].filter(number => tab.has_text(street(number), "You are here"))
+fn marked_streets(tab: BrowserTab) -> List<Text> {
+  levels.filter(it => tab.has_text(street_button(it), "You are here")).map(it => it.name)
 }
-
-fn street(number: Int) -> Text { css(".street:nth-child({number})") }
 
 // A line across the stage, at the height of a boat in Lather Lane's first basin.
 fn colors_over_basin(tab: BrowserTab) -> List<TestColor> {
@@ -97,8 +98,8 @@ test "picking your own street goes back to the same boat, and picking another le
   before = colors_over_basin(tab)
 
   tab.press("escape")
-  expect marked_streets(tab) == [1]
-  tab.click(street(1))
+  expect marked_streets(tab) == ["Lather Lane"]
+  tab.click(street_button(lather_lane))
   expect tab.count(css("dialog")) == 0 and tab.is_focused(css(".stage"))
   wait(200ms)
   expect tab.is_visible("You are a boat.") and colors_over_basin(tab) == before
@@ -108,10 +109,10 @@ test "picking your own street goes back to the same boat, and picking another le
   expect colors_over_basin(tab) != before
 
   tab.press("escape")
-  tab.click(street(2))
+  tab.click(street_button(two_basin_row))
   tab.press("escape")
-  expect marked_streets(tab) == [2]
-  tab.click(street(1))
+  expect marked_streets(tab) == ["Two Basin Row"]
+  tab.click(street_button(lather_lane))
   wait(500ms)
   expect tab.is_visible("You are a goat.") and is_goat_at_start(tab)
 }
@@ -121,8 +122,8 @@ test "Close and your own street both go back to a fall, to looking ahead or to b
   tab.click(each("Last chair", "Look ahead", "Show me"))
   before = tab.texts(css(".caption"))
   tab.click("Streets")
-  expect marked_streets(tab) == [1]
-  tab.press_in(if each(true, false) { street(1) } else { "Close" }, "enter")
+  expect marked_streets(tab) == ["Lather Lane"]
+  tab.press_in(if each(true, false) { street_button(lather_lane) } else { "Close" }, "enter")
   expect tab.count(css("dialog")) == 0 and tab.is_focused(css(".stage"))
   expect tab.texts(css(".caption")) == before
 }
@@ -134,7 +135,7 @@ test "from the title or a parade no street is marked, and the same one begins af
   if is_at_parade { run_to_parade(tab) }
   tab.click("Streets")
   expect marked_streets(tab) == []
-  tab.click(street(1))
+  tab.click(street_button(lather_lane))
   wait(500ms)
   expect tab.is_visible("You are a goat.") and is_goat_at_start(tab)
 }

@@ -3,10 +3,10 @@ import json
 import test_tabs { BrowserTab, TestColor, css, wait }
 import ./player {
   caption, chain, follow, is_goat_at_start, notice, open_game, start_street, start_whisper,
-  wait_for,
+  street_button, wait_for,
 }
-import ./rules/album { Album, Parade }
-import ./rules/town { levels }
+import ./rules/at_levels { belfry_arcade, hatters_cross }
+import ./rules/oat_levels { lather_lane, whistlers_yard }
 import ./rules/words { Word }
 
 with test_tabs
@@ -51,7 +51,7 @@ test "in Whistlers' Yard, one U keeps the notice and a second clears it, until S
     notice,
   ]
 
-  tab = start_whisper(2, "r40 N20 R180 l3 r145 l2")
+  tab = start_whisper(whistlers_yard, "r40 N20 R180 l3 r145 l2")
   wait(1500ms)
   expect chain(tab) == lines
   tab.press("u")
@@ -61,7 +61,7 @@ test "in Whistlers' Yard, one U keeps the notice and a second clears it, until S
   tab.press("u")
   expect caption(tab) == ["You are a note.", "Humming Hal whispers: “the mayor has a note.”"]
   expect chain(tab) == lines[..2]
-  follow(tab, 2, "N20 R180 l3", after: [0])
+  follow(tab, whistlers_yard, "N20 R180 l3", after: [0])
   wait(1200ms)
   expect caption(tab) == boat_from_sid[..2]
   wait(200ms)
@@ -70,7 +70,7 @@ test "in Whistlers' Yard, one U keeps the notice and a second clears it, until S
 
 test "Felix's whisper is taken back before it loses the goat, and Chu still won't listen twice" {
   set_time_limit(5m)
-  tab = start_whisper(5, to_felix)
+  tab = start_whisper(hatters_cross, to_felix)
   hat_from_chu: List<Text> = ["You are a hat.", "Crossroads Chu whispers: “the mayor has a hat.”"]
   always(
     () => not tab.is_visible(notice),
@@ -90,14 +90,14 @@ test "Felix's whisper is taken back before it loses the goat, and Chu still won'
       tab.press("r")
       wait(2s)
       expect caption(tab) == hat_from_chu
-      follow(tab, 5, "L14 l10 L50 l4 N5 L50 l5 R5 L10 l3", after: [0, 1, 2])
+      follow(tab, hatters_cross, "L14 l10 L50 l4 N5 L50 l5 R5 L10 l3", after: [0, 1, 2])
       wait_for(tab, "Crossroads Chu whispers: “the mayor has a bat.”")
     },
   )
 }
 
 test "U does nothing before the first chair" {
-  tab = start_street(0, 390, 600)
+  tab = start_street(lather_lane, 390, 600)
   tab.key_down("right")
   wait(300ms)
   tab.key_up("right")
@@ -108,7 +108,7 @@ test "U does nothing before the first chair" {
 
 test "a U that's held takes back one sitting, and one in mid-fall can be run from at once" {
   set_time_limit(5m)
-  tab = start_whisper(0, to_osric)
+  tab = start_whisper(lather_lane, to_osric)
   wait(1500ms)
   tab.key_down("u")
   for _ in 0..20 {
@@ -123,7 +123,7 @@ test "a U that's held takes back one sitting, and one in mid-fall can be run fro
   expect tab.is_visible("Dropped! Back to Old Wen's chair.")
   tab.press("u")
   wait(100ms)
-  expect caption(tab) == ["You are a goat.", levels[0].motto] and is_goat_at_start(tab)
+  expect caption(tab) == ["You are a goat.", lather_lane.motto] and is_goat_at_start(tab)
   expect chain(tab) == ["The start: goat"]
   tab.key_down("right")
   wait(300ms)
@@ -132,7 +132,7 @@ test "a U that's held takes back one sitting, and one in mid-fall can be run fro
 
 test "Take back only ends Show me or looking ahead, and U does nothing in the list of streets" {
   set_time_limit(5m)
-  tab = start_whisper(4, to_milo)
+  tab = start_whisper(belfry_arcade, to_milo)
   wait_for(tab, notice)
   for tool in ["Show me", "Look ahead"] {
     for is_by_key in [true, false] {
@@ -154,7 +154,10 @@ test "Take back only ends Show me or looking ahead, and U does nothing in the li
 test "in Whistlers' Yard, each of Tam's two lines goes back to the word that left him then" {
   set_time_limit(5m)
   (line, phrase) = each((2, "a boat"), (4, "a note"))
-  tab = start_whisper(2, "r40 R90 L20 N25 R105 l34 n30 r40 l26 L25 N20 R10 l5 r15 n15 r30 l50 r60")
+  tab = start_whisper(
+    whistlers_yard,
+    "r40 R90 L20 N25 R105 l34 n30 r40 l26 L25 N20 R10 l5 r15 n15 r30 l50 r60",
+  )
   wait_for(tab, notice)
   lines: List<Text> = [
     "The start: goat", "Humming Hal: goat → note", "Twice-Told Tam: note → boat",
@@ -184,7 +187,7 @@ test "in Whistlers' Yard, each of Tam's two lines goes back to the word that lef
 
 test "going back from a parade keeps it, and the next card leaves out what was taken back" {
   set_time_limit(5m)
-  tab = start_whisper(0, "{to_osric} R210 l1 R250 r5")
+  tab = start_whisper(lather_lane, "{to_osric} R210 l1 R250 r5")
   wait_for(tab, "Not quite the truth")
   tab.key_up("right")
   tab.press("u")
@@ -201,23 +204,23 @@ test "going back from a parade keeps it, and the next card leaves out what was t
   tab.press("g")
   tab.click("Uncle Bo: coat → note")
   tab.click("Streets")
-  expect tab.has_text(css(".street:first-child"), "You are here")
+  expect tab.has_text(street_button(lather_lane), "You are here")
   expect tab.count(css("canvas.stamp")) == 1 and tab.name_of(css("canvas.stamp")) == "note"
   tab.click("Close")
 
-  follow(tab, 0, "N5 R160 l2 R85 l4", after: [0, 1, 2])
+  follow(tab, lather_lane, "N5 R160 l2 R85 l4", after: [0, 1, 2])
   wait_for(tab, "Truth restored")
   expect tab.texts(css(".chain")) == ["goat → boat → coat → note → goat"]
   tab.reload()
   both = [Word.note, :goat].map(it => Parade { street: "Lather Lane", word: it })
   expect tab.stored(:local, "album") == json.encode(Album { parades: both })
   tab.click("Streets")
-  expect tab.count(css(".street:first-child canvas")) == 2
+  expect tab.count(street_button(lather_lane, part: "canvas")) == 2
 }
 
 test "the gossip is about your own journey while you're being shown, and takes no U" {
   set_time_limit(5m)
-  tab = start_whisper(4, to_milo)
+  tab = start_whisper(belfry_arcade, to_milo)
   wait_for(tab, notice)
   tab.click("Show me")
   wait_for(tab, "Rainspout Ren whispers: “the mayor has a boat.”")
@@ -239,7 +242,7 @@ test "the gossip is about your own journey while you're being shown, and takes n
 }
 
 test "a leap waits in mid-air for the gossip, and goes on however the sheet is closed" {
-  tab = start_street(0, 390, 600)
+  tab = start_street(lather_lane, 390, 600)
   wait(200ms)
   tab.key_down("up")
   wait(200ms)
@@ -259,7 +262,7 @@ test "a leap waits in mid-air for the gossip, and goes on however the sheet is c
 
 test "a line can be picked by keys alone, and picking the start is Start over" {
   set_time_limit(120s)
-  tab = start_whisper(0, to_osric)
+  tab = start_whisper(lather_lane, to_osric)
   tab.press("g")
   for _ in 0..3 {
     if not tab.is_focused("The start: goat") { tab.press("tab") }
@@ -267,7 +270,7 @@ test "a line can be picked by keys alone, and picking the start is Start over" {
 
   tab.press(each("enter", "space"))
   wait(200ms)
-  expect caption(tab) == ["You are a goat.", levels[0].motto] and is_goat_at_start(tab)
+  expect caption(tab) == ["You are a goat.", lather_lane.motto] and is_goat_at_start(tab)
   tab.key_down("space")
   wait(300ms)
   expect not is_goat_at_start(tab)

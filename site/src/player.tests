@@ -1,6 +1,7 @@
 // Helpers that play the page as a person would.
 import test_tabs { BrowserTab, becomes_true, css, open_blank_tab, open_tab, wait }
 import ./rules/journey { Journey, put_in_chair }
+import ./rules/level { Level }
 import ./rules/motion { Keys }
 import ./rules/route { Route }
 import ./rules/street { Street }
@@ -71,14 +72,22 @@ pub fn run_to_parade(tab: BrowserTab) {
   tab.key_up("right")
 }
 
+// A street's button in the directory, or something inside it.
+pub fn street_button(level: Level, part: Str = "") -> Text {
+  index = levels.find_where(it => it.name == level.name) else panic("it's in the town")
+  css(".street:nth-child({index + 1}) {part}".trim())
+}
+
+pub fn each_level() -> Level { levels[each(0..levels.size)] }
+
 // Opens a street with its decorations standing still, and stops before its first tick.
-pub fn start_street(index: Int, width: Int, height: Int, has_touch: Bool = false) -> BrowserTab {
+pub fn start_street(level: Level, width: Int, height: Int, has_touch: Bool = false) -> BrowserTab {
   tab = if has_touch { open_on_phone(width, height) } else { open_game() }
   tab.set_reduced_motion(true)
   tab.resize(width, height)
   tab.click("Streets")
   wait(1s)
-  tab.click(css(".street:nth-child({index + 1})"))
+  tab.click(street_button(level))
   tab
 }
 
@@ -140,13 +149,13 @@ fn change_keys(tab: BrowserTab, from: Keys, to: Keys, by_touch: Bool) {
 }
 
 // Each route is from the explorer, and ends as its last whisper begins. No key is left held.
-pub fn follow(tab: BrowserTab, street: Int, route: Str, after: [Int] = []) {
-  play_route(tab, Route.parse("{route} n1"), levels[street].street, after: after)
+pub fn follow(tab: BrowserTab, level: Level, route: Str, after: [Int] = []) {
+  play_route(tab, Route.parse("{route} n1"), level.street, after: after)
 }
 
-pub fn start_whisper(street: Int, route: Str) -> BrowserTab {
-  tab = start_street(street, 390, 600)
-  follow(tab, street, route)
+pub fn start_whisper(level: Level, route: Str) -> BrowserTab {
+  tab = start_street(level, 390, 600)
+  follow(tab, level, route)
   tab
 }
 

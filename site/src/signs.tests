@@ -1,10 +1,11 @@
 // Reads the barbers' signs off the canvas, as a player would.
 import test_tabs { BrowserTab, css, wait }
 import ./paint/lettering { first_touches, width_of }
-import ./player { caption, chain, follow, start_street, start_whisper, wait_for }
+import ./player { caption, chain, each_level, follow, start_street, start_whisper, wait_for }
 import ./reader { Canvas, Place, color_at, read_figure, read_name, within }
+import ./rules/at_levels { hatters_cross }
+import ./rules/oast_levels { dead_letter_close }
 import ./rules/street { Chair, Street }
-import ./rules/town { levels }
 import ./rules/words { Word }
 
 with test_tabs
@@ -66,9 +67,9 @@ fn has_mirror(stage: Canvas, chair: Chair, scrolled: F64) -> Bool {
 
 test "each barber has a mirror, his name, and a sign that shows what he does with each word" {
   set_time_limit(5m)
-  street = each(0..levels.size)
-  lane = levels[street].street
-  tab = start_street(street, 1500, 1300)
+  level = each_level()
+  lane = level.street
+  tab = start_street(level, 1500, 1300)
   wait(500ms)
   tab.press("l")
   stage = Canvas(tab, css(".stage"), 800.0)
@@ -97,8 +98,8 @@ test "each barber has a mirror, his name, and a sign that shows what he does wit
 
 test "a line is lit for the word that you are now, over any barber who would listen" {
   set_time_limit(120s)
-  lane = levels[7].street
-  tab = start_street(7, 1800, 1300)
+  lane = dead_letter_close.street
+  tab = start_street(dead_letter_close, 1800, 1300)
   tab.key_down("right")
   wait_for(tab, "You are a ghost.")
   tab.key_up("right")
@@ -112,10 +113,10 @@ test "a line is lit for the word that you are now, over any barber who would lis
 
 test "a highlight stays off its sign's rod and off what's beyond it" {
   set_time_limit(120s)
-  tab = start_street(7, 1800, 1300)
+  tab = start_street(dead_letter_close, 1800, 1300)
   wait(200ms)
   stage = Canvas(tab, css(".stage"), 800.0)
-  sign = place_of_sign(levels[7].street, 0, 0.0)
+  sign = place_of_sign(dead_letter_close.street, 0, 0.0)
   rod = color_at(stage, sign, -112, -26)
   expect color_at(stage, sign, 60, -38).b < 190
   for y in [-36.0, -33.0, -30.0, -27.0, -24.0, -21.0, -18.0] {
@@ -134,7 +135,7 @@ fn signs_of_tabby_and_chu(tab: BrowserTab) -> List<Text> {
   wait(200ms)
   stage = Canvas(tab, css(".stage"), 800.0)
   painted = [1, 2].map(
-    index => read_sign(stage, levels[5].street, index, 0.0)
+    index => read_sign(stage, hatters_cross.street, index, 0.0)
       .map(line => {
         expect line.told.size == 1 and line.heard.size == 1 and line.figure == line.heard[0]
         "{line.told[0].name} → {line.heard[0].name}{if line.is_lit { " (lit)" } else { "" }}"
@@ -151,7 +152,7 @@ fn signs_of_tabby_and_chu(tab: BrowserTab) -> List<Text> {
 
 test "Tabby Tse's sign tells a hat that he'll stop it, and that's the way to the goat" {
   set_time_limit(5m)
-  tab = start_whisper(5, "r150 l1 r25 R20 r55")
+  tab = start_whisper(hatters_cross, "r150 l1 r25 R20 r55")
   wait(1500ms)
   expect caption(tab) == ["You are a hat.", "Crossroads Chu whispers: “the mayor has a hat.”"]
   expect signs_of_tabby_and_chu(tab) == [
@@ -161,7 +162,7 @@ test "Tabby Tse's sign tells a hat that he'll stop it, and that's the way to the
     "Crossroads Chu cat → hat hat → bat",
   ]
 
-  follow(tab, 5, "L15 l10 L50 l4", after: [0, 1, 2])
+  follow(tab, hatters_cross, "L15 l10 L50 l4", after: [0, 1, 2])
   wait(1500ms)
   expect caption(tab) == ["You are a hat.", "Tabby Tse hears it right: “the mayor has a hat.”"]
   expect chain(tab) == [
@@ -176,8 +177,11 @@ test "Tabby Tse's sign tells a hat that he'll stop it, and that's the way to the
     "Crossroads Chu cat → hat hat → bat (lit)",
   ]
 
-  follow(tab, 5, "N5 L50 l5 R5 L10 l3 r30 R75 r5 R25 r30 R20 r30 R15 r5 r95 R60 r4", after: [
-    0, 1, 2, 1,
-  ])
+  follow(
+    tab,
+    hatters_cross,
+    "N5 L50 l5 R5 L10 l3 r30 R75 r5 R25 r30 R20 r30 R15 r5 r95 R60 r4",
+    after: [0, 1, 2, 1],
+  )
   wait_for(tab, "Truth restored")
 }

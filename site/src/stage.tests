@@ -2,11 +2,14 @@
 import test_tabs { TestColor, css, wait }
 import ./player { start_street }
 import ./reader { Canvas, Place, color_at }
+import ./rules/at_levels { hatters_cross }
+import ./rules/level { Level }
+import ./rules/oast_levels { dead_letter_close }
 
 with test_tabs
 
-fn stage_of(street: Int) -> Canvas {
-  tab = start_street(street, 1600, 700)
+fn stage_of(level: Level) -> Canvas {
+  tab = start_street(level, 1600, 700)
   wait(200ms)
   Canvas(tab, css(".stage"), 800.0)
 }
@@ -23,18 +26,19 @@ fn hue_of(color: TestColor) -> Str {
 
 test "each family of rhymes has its own walls" {
   set_time_limit(120s)
-  street = each(0..levels.size)
-  stage = stage_of(street)
+  index = each(0..levels.size)
+  stage = stage_of(levels[index])
   for y in [10.0, 20.0, 30.0] {
-    expect hue_of(color_in(stage, 2, 15, 25, y)) == ["red", "green", "plum"][street / 3]
+    expect hue_of(color_in(stage, 2, 15, 25, y)) == ["red", "green", "plum"][index / 3]
   }
 }
 
 test "no window is where the thin walls of Dead Letter Close meet, and a thick wall has them" {
-  (street, column, row) = each((7, 23, 0), (7, 23, 6), (7, 23, 14), (7, 39, 14), (5, 1, 8))
-  stage = stage_of(street)
+  (is_thick, column, row) =
+    each((false, 23, 0), (false, 23, 6), (false, 23, 14), (false, 39, 14), (true, 1, 8))
+  stage = stage_of(if is_thick { hatters_cross } else { dead_letter_close })
 
   // A window has a dark bar down its middle.
   has_bar = [26.0, 30.0, 34.0].all(y => color_in(stage, column, row, 25, y).g < 80)
-  expect has_bar == (street == 5)
+  expect has_bar == is_thick
 }

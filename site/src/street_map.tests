@@ -1,9 +1,11 @@
 import test_tabs { BoundingBox, BrowserTab, becomes_true, css, role, wait }
-import ./player { notice, play_route, start_street, start_whisper, wait_for }
+import ./player { each_level, notice, play_route, start_street, start_whisper, wait_for }
 import ./reader { Canvas, Place, color_at, read_figure }
+import ./rules/at_levels { belfry_arcade }
+import ./rules/oast_levels { mayors_mile }
+import ./rules/oat_levels { two_basin_row, whistlers_yard }
 import ./rules/route { Route }
 import ./rules/street { Spot, Street, Tile }
-import ./rules/town { levels }
 
 with test_tabs
 
@@ -32,7 +34,7 @@ fn is_in_view(tab: BrowserTab, target: Str) -> Bool {
 }
 
 test "the map of Two Basin Row has each name and sign, lit for a goat, and warns of nothing" {
-  tab = start_street(1, 1280, 800)
+  tab = start_street(two_basin_row, 1280, 800)
   _ = open_map(tab)
   expect tab.texts(css(".lines button")) == ["The start: goat"]
   expect tab.texts(css(".strip li")) == [
@@ -47,7 +49,7 @@ test "the map of Two Basin Row has each name and sign, lit for a goat, and warns
 
 test "the map shows your own hat in Milo's chair, and not the boat that you were being shown" {
   set_time_limit(5m)
-  tab = start_whisper(4, "R15 r65 l1 r145 l2 r35 R70 r5 R65 r5 L5")
+  tab = start_whisper(belfry_arcade, "R15 r65 l1 r145 l2 r35 R70 r5 R65 r5 L5")
 
   // Milo's line stays lit while he whispers, as it does in the street.
   _ = open_map(tab)
@@ -58,7 +60,7 @@ test "the map shows your own hat in Milo's chair, and not the boat that you were
   wait_for(tab, "Rainspout Ren whispers: “the mayor has a boat.”")
   wait(1500ms)
   map = open_map(tab)
-  expect figure_at(map, levels[4].street.chairs[2].spot) == Word.hat
+  expect figure_at(map, belfry_arcade.street.chairs[2].spot) == Word.hat
   expect tab.count(css(".lit")) == 0 and is_in_view(tab, css(".me"))
 }
 
@@ -81,9 +83,9 @@ fn last_spot_of(tile: Tile, lane: Street) -> Spot? {
 
 test "each street's map has every kind of tile, and a whole label by each chair, on any screen" {
   set_time_limit(120s)
-  street = each(0..levels.size)
-  lane = levels[street].street
-  tab = start_street(street, 568, 320)
+  level = each_level()
+  lane = level.street
+  tab = start_street(level, 568, 320)
   map = open_map(tab)
   expect figure_at(map, lane.start) == Word.goat and is_in_view(tab, css(".me"))
   for tile in Tile.all {
@@ -115,7 +117,7 @@ test "each street's map has every kind of tile, and a whole label by each chair,
 }
 
 test "the arrow keys scroll the map, but not one that was down already" {
-  tab = start_street(8, 390, 600)
+  tab = start_street(mayors_mile, 390, 600)
   tab.key_down("right")
   tab.click("Gossip")
   for _ in 0..10 { tab.key_repeat("right") }
@@ -143,8 +145,8 @@ const past_butter_bao = "r30 l2 R80 L15 N5 R115 l2 R5 r190 l10 r35 R85 l4 N5 L55
 test "The Mayor's Mile is gone back in and then finished by touch alone, on the smallest phone" {
   set_time_limit(5m)
   (width, height) = each((320, 568), (568, 320))
-  lane = levels[8].street
-  tab = start_street(8, width, height, has_touch: true)
+  lane = mayors_mile.street
+  tab = start_street(mayors_mile, width, height, has_touch: true)
   play_route(tab, Route.parse(past_butter_bao), lane, by_touch: true)
   tab.tap("Gossip")
   wait(200ms)
@@ -167,8 +169,8 @@ test "The Mayor's Mile is gone back in and then finished by touch alone, on the 
 test "Whistlers' Yard is lost and then won back by touch alone, on the smallest phone" {
   set_time_limit(5m)
   (width, height) = each((320, 568), (568, 320))
-  lane = levels[2].street
-  tab = start_street(2, width, height, has_touch: true)
+  lane = whistlers_yard.street
+  tab = start_street(whistlers_yard, width, height, has_touch: true)
   play_route(tab, Route.parse("r40 R90 L20 N25 R105 l4 r147 n1"), lane, by_touch: true)
   wait_for(tab, notice)
   tab.tap("Gossip")
@@ -186,9 +188,9 @@ test "Whistlers' Yard is lost and then won back by touch alone, on the smallest 
 
 test "a street's barbers are painted in robes that can be told apart" {
   set_time_limit(120s)
-  street = each(0..levels.size)
-  map = open_map(start_street(street, 1280, 800))
-  robes = levels[street].street.chairs.map(it => color_at(map, place_of(it.spot), 62, -24))
+  level = each_level()
+  map = open_map(start_street(level, 1280, 800))
+  robes = level.street.chairs.map(it => color_at(map, place_of(it.spot), 62, -24))
   for robe in robes {
     expect robes.count(
       it => (it.r - robe.r).abs() + (it.g - robe.g).abs() + (it.b - robe.b).abs() < 50
@@ -197,7 +199,7 @@ test "a street's barbers are painted in robes that can be told apart" {
 }
 
 test "a leap in Two Basin Row is in the same place after a wait on the gossip, and then goes on" {
-  tab = start_street(1, 1280, 800)
+  tab = start_street(two_basin_row, 1280, 800)
   wait(200ms)
   _ = open_map(tab)
   on_the_ground = tab.attribute(css(".me"), "style")
