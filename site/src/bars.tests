@@ -1,44 +1,21 @@
 // The notice that the goat is out of reach.
 import test_tabs { BrowserTab, css, role, wait }
-import ./player { notice, play_route, start_street, street_button, wait_for }
+import ./player { notice, play_to, start_street, street_button, wait_for }
+import ./routes { Leg }
 import ./rules/at_levels { belfry_arcade, hatters_cross }
-import ./rules/level { Level }
 import ./rules/oast_levels { paper_screen_court }
 import ./rules/oat_levels { lather_lane, two_basin_row, whistlers_yard }
-import ./rules/route { Route }
 
 with test_tabs
 
-// Each route ends as its last whisper begins, but for the coat's that ends just past Dan's chair.
-table Way        | level: Level   | route: Str {
-  coat_at_anselm | two_basin_row  | "r70 l2 r135 N5 R160 L10 R60 l1"
-  coat_past_dan  | two_basin_row  | "r70 l2 r135 N5 R160 L10 R60 l1 r130 l106"
-  note_at_ko     | whistlers_yard | "r40 R90 L20 N25 R105 l4 r147"
-  boat_at_sid    | whistlers_yard | "r40 N20 R180 l3"
-  coat_at_sid    | whistlers_yard | "r40 R90 L20 N25 R105 l34 n30 r40 l1"
-  hat_at_milo    | belfry_arcade  | "R15 r65 l1 r145 l2 r35 R70 r5 R65 r5 L5"
-  cat_at_felix   | hatters_cross  | "r150 l1 r25 R20 r55 N5 L10 l10 R5 L55 l3"
-}
-
-// Leaves no key held, and expects no notice on the way.
-fn follow(tab: BrowserTab, way: Way) {
-  always(
-    () => not tab.is_visible(notice),
-    () => {
-      play_route(tab, Route.parse("{way.route} n1"), way.level.street)
-    },
-  )
-}
-
-fn start_whisper(way: Way, has_touch: Bool = false) -> BrowserTab {
-  tab = start_street(way.level, 390, 600, has_touch: has_touch)
-  follow(tab, way)
-  tab
+fn expect_no_notice_on_way_to(tab: BrowserTab, leg: Leg) {
+  always(() => not tab.is_visible(notice), () => play_to(tab, leg))
 }
 
 test "the notice comes as Mad Milo's whisper ends, and stays until the hat reaches the mayor" {
   set_time_limit(5m)
-  tab = start_whisper(:hat_at_milo)
+  tab = start_street(belfry_arcade, 390, 600)
+  expect_no_notice_on_way_to(tab, :hat_at_milo)
   wait(1200ms)
   expect tab.is_visible("Mad Milo whispers: “the mayor has a hat.”") and not tab.is_visible(notice)
   wait(200ms)
@@ -73,7 +50,8 @@ test "the notice comes as Mad Milo's whisper ends, and stays until the hat reach
 
 test "the notice outlasts looking ahead and pausing, and hides only while you're being shown" {
   set_time_limit(5m)
-  tab = start_whisper(:hat_at_milo)
+  tab = start_street(belfry_arcade, 390, 600)
+  expect_no_notice_on_way_to(tab, :hat_at_milo)
   wait_for(tab, notice)
   always(
     () => tab.is_visible(notice),
@@ -111,11 +89,12 @@ test "the notice outlasts looking ahead and pausing, and hides only while you're
 
 test "Start over clears the boat's notice at Cellar Sid, whose coat then gets none" {
   set_time_limit(5m)
-  tab = start_whisper(:boat_at_sid)
+  tab = start_street(whistlers_yard, 390, 600)
+  expect_no_notice_on_way_to(tab, :boat_at_sid)
   wait_for(tab, notice)
   expect tab.is_visible("Cellar Sid whispers: “the mayor has a boat.”")
   tab.click("Start over")
-  follow(tab, :coat_at_sid)
+  expect_no_notice_on_way_to(tab, :coat_at_sid)
   wait(2s)
   expect tab.is_visible("Cellar Sid whispers: “the mayor has a coat.”")
     and not tab.is_visible(notice)
@@ -123,7 +102,8 @@ test "Start over clears the boat's notice at Cellar Sid, whose coat then gets no
 
 test "a coat that can glide back to Gatekeeper Fu gets no notice, nor does one that needs R first" {
   set_time_limit(5m)
-  tab = start_whisper(each(Way.coat_at_anselm, Way.coat_past_dan))
+  tab = start_street(two_basin_row, 390, 600)
+  expect_no_notice_on_way_to(tab, each(Leg.coat_at_anselm, Leg.coat_past_dan))
   wait(2s)
   expect tab.is_visible("Little Anselm whispers: “the mayor has a coat.”")
   expect not tab.is_visible(notice)
@@ -137,9 +117,10 @@ const windows: List<(Int, Int)> = [
 // The note has the longest gossip, and the cat the longest advice.
 test "in any window the notice and the advice are whole, cover only earth, and move no street" {
   set_time_limit(5m)
-  (way, has_touch) =
-    each((Way.note_at_ko, true), (Way.cat_at_felix, true), (Way.cat_at_felix, false))
-  tab = start_whisper(way, has_touch: has_touch)
+  (leg, has_touch) =
+    each((Leg.note_at_ko_from_tam, true), (Leg.cat_at_felix, true), (Leg.cat_at_felix, false))
+  tab = start_street(leg.level(), 390, 600, has_touch: has_touch)
+  expect_no_notice_on_way_to(tab, leg)
   stages = windows.map(((width, height)) => {
     tab.resize(width, height)
     tab.bounding_box(css(".stage"))

@@ -2,7 +2,7 @@
 import random
 import test_tabs { BrowserTab, css, wait }
 import ./player {
-  chain, follow, open_on_phone, start_on_phone, start_street, street_button, wait_for,
+  chain, open_on_phone, play_to, start_on_phone, start_street, street_button, wait_for,
 }
 import ./rules/oast_levels { paper_screen_court }
 import ./rules/oat_levels { lather_lane, two_basin_row }
@@ -25,7 +25,7 @@ fn tap(tab: BrowserTab, target: Str) {
 // A coat in Tall Osric's chair, with three lines in its chain.
 fn start_after_osric() -> BrowserTab {
   tab = start_street(lather_lane, 844, 390, has_touch: true)
-  follow(tab, lather_lane, "R35 r5 R10 r15 R110 l1 r145 l2")
+  play_to(tab, :coat_at_osric)
   wait(1500ms)
   tab
 }
@@ -69,7 +69,7 @@ fn tour(tab: BrowserTab, steps: [(Str, Str)]) {
 }
 
 fn arrive_as_ghost(tab: BrowserTab) {
-  follow(tab, paper_screen_court, "r30 l2 R90 r5 R55 r5 R65 r5 R70 r30 R60 r5 R70 r100 R180 l3")
+  play_to(tab, :ghost_through_paper_screen_court)
   tab.key_up("left")
   wait_for(tab, "Next street")
 }

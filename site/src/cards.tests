@@ -1,5 +1,7 @@
 import test_tabs { BrowserTab, css }
-import ./player { open_game, play_route, run_to_parade, start_on_phone, start_street, wait_for }
+import ./player {
+  open_game, play_true_route, run_to_parade, start_on_phone, start_street, wait_for,
+}
 import ./rules/oast_levels { mayors_mile }
 
 with test_tabs
@@ -38,7 +40,7 @@ test "the title's card and its parade both show, in any window" {
 test "so do the parade and the card of the street with the most words" {
   set_time_limit(5m)
   tab = start_street(mayors_mile, 520, 440)
-  play_route(tab, mayors_mile.true_route, mayors_mile.street)
+  play_true_route(tab, mayors_mile)
   wait_for(tab, "Truth restored")
   expect_card_to_fit_every_window(tab)
 }

@@ -2,18 +2,13 @@
 import json
 import test_tabs { BrowserTab, TestColor, css, wait }
 import ./player {
-  caption, chain, follow, is_goat_at_start, notice, open_game, start_street, start_whisper,
+  caption, chain, is_goat_at_start, notice, open_game, play_to, start_and_play_to, start_street,
   street_button, wait_for,
 }
-import ./rules/at_levels { belfry_arcade, hatters_cross }
-import ./rules/oat_levels { lather_lane, whistlers_yard }
+import ./rules/oat_levels { lather_lane }
 import ./rules/words { Word }
 
 with test_tabs
-
-const to_osric = "R35 r5 R10 r15 R110 l1 r145 l2"
-const to_milo = "R15 r65 l1 r145 l2 r35 R70 r5 R65 r5 L5"
-const to_felix = "r150 l1 r25 R20 r55 N5 L10 l10 R5 L55 l3"
 
 const to_milo_lines: List<Text> = [
   "The start: goat",
@@ -51,7 +46,7 @@ test "in Whistlers' Yard, one U keeps the notice and a second clears it, until S
     notice,
   ]
 
-  tab = start_whisper(whistlers_yard, "r40 N20 R180 l3 r145 l2")
+  tab = start_and_play_to(:note_at_ko_from_sid)
   wait(1500ms)
   expect chain(tab) == lines
   tab.press("u")
@@ -61,7 +56,7 @@ test "in Whistlers' Yard, one U keeps the notice and a second clears it, until S
   tab.press("u")
   expect caption(tab) == ["You are a note.", "Humming Hal whispers: “the mayor has a note.”"]
   expect chain(tab) == lines[..2]
-  follow(tab, whistlers_yard, "N20 R180 l3", after: [0])
+  play_to(tab, :boat_at_sid, from: :note_at_hal)
   wait(1200ms)
   expect caption(tab) == boat_from_sid[..2]
   wait(200ms)
@@ -70,7 +65,7 @@ test "in Whistlers' Yard, one U keeps the notice and a second clears it, until S
 
 test "Felix's whisper is taken back before it loses the goat, and Chu still won't listen twice" {
   set_time_limit(5m)
-  tab = start_whisper(hatters_cross, to_felix)
+  tab = start_and_play_to(:cat_at_felix)
   hat_from_chu: List<Text> = ["You are a hat.", "Crossroads Chu whispers: “the mayor has a hat.”"]
   always(
     () => not tab.is_visible(notice),
@@ -90,7 +85,7 @@ test "Felix's whisper is taken back before it loses the goat, and Chu still won'
       tab.press("r")
       wait(2s)
       expect caption(tab) == hat_from_chu
-      follow(tab, hatters_cross, "L14 l10 L50 l4 N5 L50 l5 R5 L10 l3", after: [0, 1, 2])
+      play_to(tab, :bat_at_chu, from: :hat_at_chu)
       wait_for(tab, "Crossroads Chu whispers: “the mayor has a bat.”")
     },
   )
@@ -108,7 +103,7 @@ test "U does nothing before the first chair" {
 
 test "a U that's held takes back one sitting, and one in mid-fall can be run from at once" {
   set_time_limit(5m)
-  tab = start_whisper(lather_lane, to_osric)
+  tab = start_and_play_to(:coat_at_osric)
   wait(1500ms)
   tab.key_down("u")
   for _ in 0..20 {
@@ -132,7 +127,7 @@ test "a U that's held takes back one sitting, and one in mid-fall can be run fro
 
 test "Take back only ends Show me or looking ahead, and U does nothing in the list of streets" {
   set_time_limit(5m)
-  tab = start_whisper(belfry_arcade, to_milo)
+  tab = start_and_play_to(:hat_at_milo)
   wait_for(tab, notice)
   for tool in ["Show me", "Look ahead"] {
     for is_by_key in [true, false] {
@@ -154,10 +149,7 @@ test "Take back only ends Show me or looking ahead, and U does nothing in the li
 test "in Whistlers' Yard, each of Tam's two lines goes back to the word that left him then" {
   set_time_limit(5m)
   (line, phrase) = each((2, "a boat"), (4, "a note"))
-  tab = start_whisper(
-    whistlers_yard,
-    "r40 R90 L20 N25 R105 l34 n30 r40 l26 L25 N20 R10 l5 r15 n15 r30 l50 r60",
-  )
+  tab = start_and_play_to(:boat_at_sid_again)
   wait_for(tab, notice)
   lines: List<Text> = [
     "The start: goat", "Humming Hal: goat → note", "Twice-Told Tam: note → boat",
@@ -187,7 +179,7 @@ test "in Whistlers' Yard, each of Tam's two lines goes back to the word that lef
 
 test "going back from a parade keeps it, and the next card leaves out what was taken back" {
   set_time_limit(5m)
-  tab = start_whisper(lather_lane, "{to_osric} R210 l1 R250 r5")
+  tab = start_and_play_to(:note_through_lather_lane)
   wait_for(tab, "Not quite the truth")
   tab.key_up("right")
   tab.press("u")
@@ -208,7 +200,7 @@ test "going back from a parade keeps it, and the next card leaves out what was t
   expect tab.count(css("canvas.stamp")) == 1 and tab.name_of(css("canvas.stamp")) == "note"
   tab.click("Close")
 
-  follow(tab, lather_lane, "N5 R160 l2 R85 l4", after: [0, 1, 2])
+  play_to(tab, :goat_through_lather_lane, from: :note_at_bo)
   wait_for(tab, "Truth restored")
   expect tab.texts(css(".chain")) == ["goat → boat → coat → note → goat"]
   tab.reload()
@@ -220,7 +212,7 @@ test "going back from a parade keeps it, and the next card leaves out what was t
 
 test "the gossip is about your own journey while you're being shown, and takes no U" {
   set_time_limit(5m)
-  tab = start_whisper(belfry_arcade, to_milo)
+  tab = start_and_play_to(:hat_at_milo)
   wait_for(tab, notice)
   tab.click("Show me")
   wait_for(tab, "Rainspout Ren whispers: “the mayor has a boat.”")
@@ -262,7 +254,7 @@ test "a leap waits in mid-air for the gossip, and goes on however the sheet is c
 
 test "a line can be picked by keys alone, and picking the start is Start over" {
   set_time_limit(120s)
-  tab = start_whisper(lather_lane, to_osric)
+  tab = start_and_play_to(:coat_at_osric)
   tab.press("g")
   for _ in 0..3 {
     if not tab.is_focused("The start: goat") { tab.press("tab") }

@@ -1,27 +1,25 @@
 // Going past a barber whose sign doesn't list your word, played on the page.
 import test_tabs { BrowserTab, css, wait }
-import ./player { caption, chain, follow, notice, start_street, start_whisper, wait_for }
-import ./rules/at_levels { belfry_arcade, hatters_cross, striped_pole_alley }
+import ./player { caption, chain, notice, play_to, start_and_play_to, start_street, wait_for }
+import ./routes { Leg }
 import ./rules/journey { Journey, is_caught_by }
-import ./rules/level { Level }
-import ./rules/oast_levels { mayors_mile }
-import ./rules/oat_levels { two_basin_row, whistlers_yard }
+import ./rules/oat_levels { two_basin_row }
 import ./rules/route { Route }
 
 with test_tabs
 
 // Plays a route that has to go into this barber's chair after its last whisper.
-fn start_past(barber: Str, level: Level, route: Str) -> BrowserTab {
-  lane = level.street
+fn start_past(barber: Str, leg: Leg) -> BrowserTab {
+  lane = leg.level().street
   chair = lane.chairs.first_where(it => it.barber.name == barber) else panic("he's there")
-  var trip = Journey(lane), recording = Route.parse(route), was_in_chair = false
+  var trip = Journey(lane), recording = Route.parse(leg.keys_from(none)), was_in_chair = false
   while not recording.is_over() and trip.phase != :arrived {
     _ = recording.play(edit trip, lane)
     was_in_chair = trip.phase == :loose and (was_in_chair or is_caught_by(trip.body, chair.spot))
   }
 
   expect was_in_chair
-  start_whisper(level, route)
+  start_and_play_to(leg)
 }
 
 // The map marks where you are, as a share of the street's length and height.
@@ -34,8 +32,7 @@ fn place(tab: BrowserTab) -> Text {
 
 test "a ghost that drops through Butter Bao's chair keeps the goat, and R returns it to Mo" {
   set_time_limit(5m)
-  to_mo = "r30 l2 R80 L15 N5 R115 l2 R5 r190 l10 r35 R85 l4 N5 L55 R30 r5 N4 r35 R5 r40 R5 r35 R15 r109 l2 r25 R25 l2 R35 r5 L70 l5"
-  tab = start_past("Butter Bao", mayors_mile, "{to_mo} r50 l35 n40 l20")
+  tab = start_past("Butter Bao", :ghost_past_bao)
   wait(1500ms)
   expect caption(tab) == ["You are a ghost.", "Midnight Mo whispers: “the mayor has a ghost.”"]
   lines = chain(tab)
@@ -45,12 +42,10 @@ test "a ghost that drops through Butter Bao's chair keeps the goat, and R return
   tab.press("r")
   expect caption(tab) == ["You are a ghost.", "Dropped! Back to Midnight Mo's chair."]
   wait(1s)
-  follow(tab, mayors_mile, "r110 l1 R5 r20 l23", after: [0, 1, 2, 3, 4, 5, 6, 7, 8])
+  play_to(tab, :goat_through_mayors_mile, from: :ghost_at_mo)
   wait_for(tab, "Truth restored")
   expect chain(tab) == lines + ["Last Word Lao: ghost → goat"]
 }
-
-const note_past_dan = "r70 l2 r135 N5 R175 L15 N25 r105"
 
 const note_from_fu: List<Text> = [
   "You are a note.",
@@ -59,7 +54,7 @@ const note_from_fu: List<Text> = [
 
 test "a note goes through Dry Dock Dan's chair to the mayor, and its gossip leaves Dan out" {
   set_time_limit(5m)
-  tab = start_past("Dry Dock Dan", two_basin_row, note_past_dan)
+  tab = start_past("Dry Dock Dan", :note_past_dan)
   wait(1500ms)
   expect caption(tab) == note_from_fu
   tab.key_down("right")
@@ -71,7 +66,7 @@ test "a note goes through Dry Dock Dan's chair to the mayor, and its gossip leav
 
 test "R just past Dry Dock Dan returns a note to Gatekeeper Fu's chair" {
   set_time_limit(5m)
-  tab = start_past("Dry Dock Dan", two_basin_row, note_past_dan)
+  tab = start_past("Dry Dock Dan", :note_past_dan)
   tab.press("r")
   expect caption(tab) == ["You are a note.", "Dropped! Back to Gatekeeper Fu's chair."]
   wait(1s)
@@ -82,7 +77,7 @@ test "R just past Dry Dock Dan returns a note to Gatekeeper Fu's chair" {
 
 test "a coat can stand in Soapy Lun's chair, which leaves nothing to take back" {
   set_time_limit(5m)
-  tab = start_past("Soapy Lun", two_basin_row, "R110 l2 l70 n60 r20 n40")
+  tab = start_past("Soapy Lun", :coat_past_lun)
   coat_from_joe: List<Text> = ["You are a coat.", "Attic Joe whispers: “the mayor has a coat.”"]
   always(() => caption(tab) == coat_from_joe, () => wait(4s))
 
@@ -98,7 +93,7 @@ test "a coat can stand in Soapy Lun's chair, which leaves nothing to take back" 
 
 test "a hat keeps its notice through Rainspout Ren's chair, and one U lets him catch the bat" {
   set_time_limit(5m)
-  tab = start_past("Rainspout Ren", belfry_arcade, "R15 r65 l1 r145 l2 r35 R70 r5 R65 r5 L5 N5 L45")
+  tab = start_past("Rainspout Ren", :hat_past_ren)
   wait(1500ms)
   expect caption(tab) == ["You are a hat.", "Mad Milo whispers: “the mayor has a hat.”", notice]
   expect chain(tab) == [
@@ -110,15 +105,14 @@ test "a hat keeps its notice through Rainspout Ren's chair, and one U lets him c
 
   tab.press("u")
   expect caption(tab) == ["You are a bat.", "Sexton Gao whispers: “the mayor has a bat.”"]
-  follow(tab, belfry_arcade, "r35 R70 r5 R75 r5 R10 r35 R15 l3", after: [0, 1])
+  play_to(tab, :boat_at_ren, from: :bat_at_gao)
   wait(1500ms)
   expect caption(tab) == ["You are a boat.", "Rainspout Ren whispers: “the mayor has a boat.”"]
 }
 
 test "a coat that glides back through Cousin Oleg's chair and falls can still bring the goat" {
   set_time_limit(5m)
-  to_lim = "r30 l2 R120 l1 r25 R135 l3 N5 L10 l10 R5 L45 l5 R5 L55 R10 l5 R50 r20 l4"
-  tab = start_past("Cousin Oleg", striped_pole_alley, "{to_lim} l95")
+  tab = start_past("Cousin Oleg", :coat_past_oleg)
   wait(1500ms)
   expect caption(tab) == ["You are a coat.", "Lofty Lim whispers: “the mayor has a coat.”"]
   lines = chain(tab)
@@ -129,14 +123,14 @@ test "a coat that glides back through Cousin Oleg's chair and falls can still br
   tab.key_up("left")
   wait(1s)
   expect caption(tab) == ["You are a coat.", "Lofty Lim whispers: “the mayor has a coat.”"]
-  follow(tab, striped_pole_alley, "r105 l21 N10 r35 l4", after: [0, 1, 2, 3, 4])
+  play_to(tab, :goat_through_striped_pole_alley, from: :coat_at_lim)
   wait_for(tab, "Truth restored")
   expect chain(tab) == lines + ["Plain Pieter: coat → goat"]
 }
 
 test "Cellar Sid still catches a note, and the notice comes as his whisper ends" {
   set_time_limit(5m)
-  tab = start_whisper(whistlers_yard, "r40 N20 R180 l3")
+  tab = start_and_play_to(:boat_at_sid)
   boat_from_sid: List<Text> = ["You are a boat.", "Cellar Sid whispers: “the mayor has a boat.”"]
   wait(1200ms)
   expect caption(tab) == boat_from_sid
@@ -146,7 +140,7 @@ test "Cellar Sid still catches a note, and the notice comes as his whisper ends"
 
 test "Tabby Tse still stops a hat, so that Crossroads Chu will listen again" {
   set_time_limit(5m)
-  tab = start_whisper(hatters_cross, "r150 l1 r25 R20 r55 L15 l10 L50 l4")
+  tab = start_and_play_to(:hat_at_tabby)
   wait(1500ms)
   expect caption(tab) == ["You are a hat.", "Tabby Tse hears it right: “the mayor has a hat.”"]
   expect chain(tab)[3..] == ["Crossroads Chu: cat → hat", "Tabby Tse: hat, heard right"]

@@ -1,6 +1,7 @@
 // Helpers that play the page as a person would.
 import test_tabs { BrowserTab, becomes_true, css, open_blank_tab, open_tab, wait }
-import ./rules/journey { Journey, put_in_chair }
+import ./routes { Leg }
+import ./rules/journey { Journey }
 import ./rules/level { Level }
 import ./rules/motion { Keys }
 import ./rules/route { Route }
@@ -91,17 +92,33 @@ pub fn start_street(level: Level, width: Int, height: Int, has_touch: Bool = fal
   tab
 }
 
-// Plays a route, changing keys or fingers between just the right two ticks. It begins at the start,
-// or just after going back to the last of the chairs in `after`.
-pub fn play_route(
+// Plays to the end of a leg, from the start or from the chair that an earlier leg ends in. That
+// leaves no key held, unless it ends with the mayor.
+pub fn play_to(tab: BrowserTab, leg: Leg, from: Leg? = none, by_touch: Bool = false) {
+  lane = leg.level().street
+  trip = from?.journey() else Journey(lane)
+  play_route(tab, Route.parse("{leg.keys_from(from)} n1"), trip, lane, by_touch)
+}
+
+pub fn start_and_play_to(leg: Leg) -> BrowserTab {
+  tab = start_street(leg.level(), 390, 600)
+  play_to(tab, leg)
+  tab
+}
+
+pub fn play_true_route(tab: BrowserTab, level: Level) {
+  play_route(tab, level.true_route, Journey(level.street), level.street, false)
+}
+
+// Changes keys or fingers between just the right two ticks. `trip` is the page's journey so far.
+fn play_route(
   tab: BrowserTab,
   take recording: Route,
+  take trip: Journey,
   lane: Street,
-  after: [Int] = [],
-  by_touch: Bool = false,
+  by_touch: Bool,
 ) {
-  var trip = Journey(lane), held = Keys {}, ticks = 0, elapsed_ms = 0
-  for chair in after { trip = put_in_chair(trip, lane, chair) }
+  var held = Keys {}, ticks = 0, elapsed_ms = 0
   while trip.phase != :loose { _ = trip.step(lane, Keys {}) }
   while trip.phase != :arrived and not recording.is_over() {
     if recording.keys() != held {
@@ -146,17 +163,6 @@ fn change_keys(tab: BrowserTab, from: Keys, to: Keys, by_touch: Bool) {
       (true, false) => tab.finger_up(finger: finger)
     }
   }
-}
-
-// Each route is from the explorer, and ends as its last whisper begins. No key is left held.
-pub fn follow(tab: BrowserTab, level: Level, route: Str, after: [Int] = []) {
-  play_route(tab, Route.parse("{route} n1"), level.street, after: after)
-}
-
-pub fn start_whisper(level: Level, route: Str) -> BrowserTab {
-  tab = start_street(level, 390, 600)
-  follow(tab, level, route)
-  tab
 }
 
 pub fn caption(tab: BrowserTab) -> List<Text> { tab.texts(css(".advice strong, .gossip, .lost")) }

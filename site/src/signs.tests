@@ -1,7 +1,7 @@
 // Reads the barbers' signs off the canvas, as a player would.
 import test_tabs { BrowserTab, css, wait }
 import ./paint/lettering { first_touches, width_of }
-import ./player { caption, chain, each_level, follow, start_street, start_whisper, wait_for }
+import ./player { caption, chain, each_level, play_to, start_and_play_to, start_street, wait_for }
 import ./reader { Canvas, Place, color_at, read_figure, read_name, within }
 import ./rules/at_levels { hatters_cross }
 import ./rules/oast_levels { dead_letter_close }
@@ -152,7 +152,7 @@ fn signs_of_tabby_and_chu(tab: BrowserTab) -> List<Text> {
 
 test "Tabby Tse's sign tells a hat that he'll stop it, and that's the way to the goat" {
   set_time_limit(5m)
-  tab = start_whisper(hatters_cross, "r150 l1 r25 R20 r55")
+  tab = start_and_play_to(:hat_at_chu)
   wait(1500ms)
   expect caption(tab) == ["You are a hat.", "Crossroads Chu whispers: “the mayor has a hat.”"]
   expect signs_of_tabby_and_chu(tab) == [
@@ -162,7 +162,7 @@ test "Tabby Tse's sign tells a hat that he'll stop it, and that's the way to the
     "Crossroads Chu cat → hat hat → bat",
   ]
 
-  follow(tab, hatters_cross, "L15 l10 L50 l4", after: [0, 1, 2])
+  play_to(tab, :hat_at_tabby, from: :hat_at_chu)
   wait(1500ms)
   expect caption(tab) == ["You are a hat.", "Tabby Tse hears it right: “the mayor has a hat.”"]
   expect chain(tab) == [
@@ -177,11 +177,6 @@ test "Tabby Tse's sign tells a hat that he'll stop it, and that's the way to the
     "Crossroads Chu cat → hat hat → bat (lit)",
   ]
 
-  follow(
-    tab,
-    hatters_cross,
-    "N5 L50 l5 R5 L10 l3 r30 R75 r5 R25 r30 R20 r30 R15 r5 r95 R60 r4",
-    after: [0, 1, 2, 1],
-  )
+  play_to(tab, :goat_through_hatters_cross, from: :hat_at_tabby)
   wait_for(tab, "Truth restored")
 }

@@ -1,10 +1,9 @@
 import test_tabs { BoundingBox, BrowserTab, becomes_true, css, role, wait }
-import ./player { each_level, notice, play_route, start_street, start_whisper, wait_for }
+import ./player { each_level, notice, play_to, start_and_play_to, start_street, wait_for }
 import ./reader { Canvas, Place, color_at, read_figure }
 import ./rules/at_levels { belfry_arcade }
 import ./rules/oast_levels { mayors_mile }
 import ./rules/oat_levels { two_basin_row, whistlers_yard }
-import ./rules/route { Route }
 import ./rules/street { Spot, Street, Tile }
 
 with test_tabs
@@ -49,7 +48,7 @@ test "the map of Two Basin Row has each name and sign, lit for a goat, and warns
 
 test "the map shows your own hat in Milo's chair, and not the boat that you were being shown" {
   set_time_limit(5m)
-  tab = start_whisper(belfry_arcade, "R15 r65 l1 r145 l2 r35 R70 r5 R65 r5 L5")
+  tab = start_and_play_to(:hat_at_milo)
 
   // Milo's line stays lit while he whispers, as it does in the street.
   _ = open_map(tab)
@@ -140,14 +139,11 @@ fn expect_chain_to_fit(tab: BrowserTab, width: Int, height: Int) {
   }
 }
 
-const past_butter_bao = "r30 l2 R80 L15 N5 R115 l2 R5 r190 l10 r35 R85 l4 N5 L55 R30 r5 N4 r35 R5 r40 R5 r35 R15 r109 l2 r25 R25 l2 R35 r5 L70 l5 r50 l35 n40 l20 n1"
-
 test "The Mayor's Mile is gone back in and then finished by touch alone, on the smallest phone" {
   set_time_limit(5m)
   (width, height) = each((320, 568), (568, 320))
-  lane = mayors_mile.street
   tab = start_street(mayors_mile, width, height, has_touch: true)
-  play_route(tab, Route.parse(past_butter_bao), lane, by_touch: true)
+  play_to(tab, :ghost_past_bao, by_touch: true)
   tab.tap("Gossip")
   wait(200ms)
   lines = tab.texts(css(".lines button"))
@@ -158,8 +154,7 @@ test "The Mayor's Mile is gone back in and then finished by touch alone, on the 
 
   tab.tap("Midnight Mo: toast → ghost")
   expect tab.is_visible("You are a ghost.") and not tab.is_visible(notice)
-  nine = [0, 1, 2, 3, 4, 5, 6, 7, 8]
-  play_route(tab, Route.parse("r110 l1 R5 r20 l23"), lane, after: nine, by_touch: true)
+  play_to(tab, :goat_through_mayors_mile, from: :ghost_at_mo, by_touch: true)
   wait_for(tab, "Truth restored")
   tab.cancel_touch()
   tab.tap("Gossip")
@@ -169,9 +164,8 @@ test "The Mayor's Mile is gone back in and then finished by touch alone, on the 
 test "Whistlers' Yard is lost and then won back by touch alone, on the smallest phone" {
   set_time_limit(5m)
   (width, height) = each((320, 568), (568, 320))
-  lane = whistlers_yard.street
   tab = start_street(whistlers_yard, width, height, has_touch: true)
-  play_route(tab, Route.parse("r40 R90 L20 N25 R105 l4 r147 n1"), lane, by_touch: true)
+  play_to(tab, :note_at_ko_from_tam, by_touch: true)
   wait_for(tab, notice)
   tab.tap("Gossip")
   wait(200ms)
@@ -181,8 +175,7 @@ test "Whistlers' Yard is lost and then won back by touch alone, on the smallest 
 
   tab.tap("Twice-Told Tam: note → boat")
   expect tab.is_visible("You are a boat.") and not tab.is_visible(notice)
-  way_on = Route.parse("l30 n30 r40 l26 L25 N20 R10 l5 r15 n15 r130 l10 n25 r155 l4")
-  play_route(tab, way_on, lane, after: [0, 1], by_touch: true)
+  play_to(tab, :goat_through_whistlers_yard, from: :boat_at_tam, by_touch: true)
   wait_for(tab, "Truth restored")
 }
 
