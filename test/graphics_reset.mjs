@@ -66,7 +66,7 @@ await withGame(flags, async (player, browser) => {
   }
 
   await player.begin("1. Lather Lane")
-  await player.follow("R35 r5 R10 r15 R110 l1")
+  await player.playLegs("boat_at_wen")
   await returnToOldWen()
   const street = await expectToComeBack("the street")
   await player.hold("ArrowRight", true)
@@ -84,7 +84,7 @@ await withGame(flags, async (player, browser) => {
   await player.press("Close")
 
   await player.pass(0.5)
-  await player.follow("r145 l2", "R210 l1", "R250 r5")
+  await player.playLegs("coat_at_osric", "note_at_bo", "note_through_lather_lane")
   assert.deepEqual(await player.texts(".chain"), ["goat → boat → coat → note"])
   await expectToComeBack("the parade")
   await player.press("Streets")

@@ -58,7 +58,7 @@ await withGame([], async player => {
   for (const width of [1280, 1024]) {
     await setUp(24, width, 600)
     await player.begin("3. Whistlers' Yard")
-    await player.follow("r40", "R90 L20 N25 R105 l4")
+    await player.playLegs("note_at_hal", "boat_at_tam")
     assert.deepEqual(await player.texts(".bar h1"), ["3. Whistlers' Yard"])
     const faults = await player.ask(faultsOfBar)
     await player.press("Gossip")
@@ -125,7 +125,7 @@ await withGame([], async player => {
   await goRound(player, 6)
   await tryWindows()
   await player.begin("3. Whistlers' Yard")
-  await player.follow("r40", "R90 L20 N25 R105 l4", "r147")
+  await player.playLegs("note_at_hal", "boat_at_tam", "note_at_ko_from_tam")
   assert.equal((await player.texts(".lost")).length, 1)
   await player.send("Emulation.setTouchEmulationEnabled", { enabled: true })
   await tryWindows()

@@ -3,7 +3,8 @@
 import assert from "node:assert/strict"
 import { goRound, withGame } from "./lib/player.mjs"
 
-const byShen = ["R140 l5", "r95 l1"]
+const asGoat = ["goat_at_shen", "goat_through_paper_screen_court"]
+const asGhost = ["ghost_through_paper_screen_court"]
 const shortened =
   "goat → ghost → toast → ghost → toast → ghost → … → ghost → toast → ghost → toast → ghost → goat"
 
@@ -22,7 +23,7 @@ function faultsOfCard() {
 await withGame([], async player => {
   async function expectCard(moreRounds, wayOut, chain, lineCount) {
     await goRound(player, moreRounds)
-    await player.follow(...wayOut)
+    await player.playLegs(...wayOut)
     for (const [width, height] of [[320, 568], [568, 320]]) {
       await player.resize(width, height)
       assert.deepEqual(await player.ask(faultsOfCard), [])
@@ -35,7 +36,7 @@ await withGame([], async player => {
   }
 
   await player.resize(320, 568)
-  await expectCard(45, byShen, shortened, 95)
-  await expectCard(5, byShen, shortened, 15)
-  await expectCard(5, ["r90 R185 l3"], "goat → ghost" + " → toast → ghost".repeat(6), 14)
+  await expectCard(45, asGoat, shortened, 95)
+  await expectCard(5, asGoat, shortened, 15)
+  await expectCard(5, asGhost, "goat → ghost" + " → toast → ghost".repeat(6), 14)
 })

@@ -53,19 +53,8 @@ test "a demonstration arrives, earns nothing and ends by itself" {
 }
 
 test "an arrival earns one parade, even with a demonstration in the pause that follows" {
-  var visit = Outing(1), parades = List<Parade>()
-  to_the_mayor = [
-    (Press.leap_right, 104), (:right, 144), (:still, 16), (:right, 24), (:left, 7), (:right, 176),
-    (:left, 5), (:right, 56),
-  ]
-
-  for (press, ticks) in to_the_mayor {
-    for _ in 0..ticks {
-      parades.append(run(edit visit, press, 1))
-      while visit.own.trip.phase is :seated(_) { parades.append(run(edit visit, press, 1)) }
-    }
-  }
-
+  var visit = Outing(1)
+  parades = follow_true_route(edit visit, own => own.trip.phase == :arrived)
   expect parades == [Parade { street: "Two Basin Row", word: :goat }] and not visit.own.is_over()
   visit.toggle_demonstration()
   expect run(edit visit, :still, 2000) == [] and visit.own.is_over()
@@ -137,11 +126,11 @@ fn tick_and_remember(edit visit: Outing, keys: Keys, route: Route, edit snapshot
   }
 }
 
-fn follow_true_route(edit visit: Outing) -> List<Parade> {
+fn follow_true_route(edit visit: Outing, is_done: fn(Play) -> Bool) -> List<Parade> {
   var route = copy visit.own.level().true_route
   var guide = copy visit.own.trip
   var parades = List<Parade>()
-  while not visit.own.is_over() {
+  while not is_done(visit.own) {
     var holds = holding(route.keys())
     _ = route.play(edit guide, visit.own.level().street)
     if visit.pass_time(frame, edit holds, 1000.0).parade is some(parade) { parades.push(parade) }
@@ -152,7 +141,7 @@ fn follow_true_route(edit visit: Outing) -> List<Parade> {
 
 test "an arrival can't be taken back, but any line can be picked, which earns nothing" {
   var visit = Outing(each(0..levels.size))
-  expect follow_true_route(edit visit).size == 1
+  expect follow_true_route(edit visit, own => own.is_over()).size == 1
   arrival = copy visit.own.trip
   visit.take_back()
   expect visit.own.trip == arrival
@@ -163,5 +152,5 @@ test "an arrival can't be taken back, but any line can be picked, which earns no
   }
 
   visit.go_back(0)
-  expect follow_true_route(edit visit).size == 1
+  expect follow_true_route(edit visit, own => own.is_over()).size == 1
 }

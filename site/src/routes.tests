@@ -1,4 +1,4 @@
-// Every recorded route that a test plays.
+// Every recorded route that a test plays. The scripts in test/ read their keys from this table too.
 import ./rules/at_levels { belfry_arcade, hatters_cross, striped_pole_alley }
 import ./rules/journey { Journey, whisper_ticks }
 import ./rules/level { Level }
@@ -73,6 +73,9 @@ pub table Leg                      | origin: Origin             | keys: Str {
   toast_at_hob                     | :after(:ghost_at_nye)      | "R90 r5 R25 r35 R55 r5 R80 r5"
   ghost_at_pao                     | :after(:toast_at_hob)      | "r25 L5 r40 R95 l2"
   ghost_through_paper_screen_court | :after(:ghost_at_pao)      | "r90 R185 l3"
+  toast_at_hob_again               | :after(:ghost_at_pao)      | "l110 n15 l1"
+  goat_at_shen                     | :after(:ghost_at_pao)      | "R140 l5"
+  goat_through_paper_screen_court  | :after(:goat_at_shen)      | "r95 l1"
 
   ghost_at_kwan                    | :start(dead_letter_close)  | "r30 l2"
   post_at_ip                       | :after(:ghost_at_kwan)     | "r85 l4"

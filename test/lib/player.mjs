@@ -9,6 +9,14 @@ import { join } from "node:path"
 
 const whisperTicks = 80
 const contentTypes = { html: "text/html", js: "text/javascript", css: "text/css" }
+const routes = await readFile(new URL("../../site/src/routes.tests", import.meta.url), "utf8")
+
+// A leg's keys are in the last column of its row in routes.tests.
+function keysOf(leg) {
+  const row = routes.match(new RegExp(`^ +${leg} +\\|.*"(.+)"$`, "m"))
+  if (!row) throw new Error(`routes.tests has no leg named ${leg}`)
+  return row[1]
+}
 
 async function serveSite() {
   const server = createServer(async (request, response) => {
@@ -119,9 +127,9 @@ class Player {
     await this.send("Input.dispatchKeyEvent", { type, code, key: code })
   }
 
-  // Each leg is a route, as in route.stet, that ends in a chair. This waits out the whisper there.
-  async follow(...legs) {
-    for (const run of legs.flatMap(leg => `${leg} n${whisperTicks}`.split(" "))) {
+  // Plays these legs in turn. Each has to end in a chair, where this waits out the whisper.
+  async playLegs(...legs) {
+    for (const run of legs.flatMap(leg => `${keysOf(leg)} n${whisperTicks}`.split(" "))) {
       await this.hold("ArrowLeft", "lL".includes(run[0]))
       await this.hold("ArrowRight", "rR".includes(run[0]))
       await this.hold("ArrowUp", "LNR".includes(run[0]))
@@ -175,8 +183,9 @@ export async function until(what, isSo) {
 
 // Begins Paper Screen Court, sits with Nye, Hob and Pao, and then goes round Hob and Pao again.
 export async function goRound(player, moreRounds) {
-  const toPao = "r25 L5 r40 R95 l2"
   await player.begin("7. Paper Screen Court")
-  await player.follow("r30 l2", "R90 r5 R25 r35 R55 r5 R80 r5", toPao)
-  for (let round = 0; round < moreRounds; round++) await player.follow("l110 n15 l1", toPao)
+  await player.playLegs("ghost_at_nye", "toast_at_hob", "ghost_at_pao")
+  for (let round = 0; round < moreRounds; round++) {
+    await player.playLegs("toast_at_hob_again", "ghost_at_pao")
+  }
 }
