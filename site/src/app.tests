@@ -1,8 +1,8 @@
 import json
 import test_tabs { BrowserTab, becomes_true, css, wait }
 import ./player {
-  has_ink_at, is_goat_at_start, run_to_first_chair, run_to_parade, start_game, street_button,
-  wait_for,
+  has_ink_at, is_goat_at_start, is_goat_at_wall, run_to_first_chair, run_to_parade, start_game,
+  street_button, wait_for,
 }
 import ./rules/album { Parade }
 import ./rules/oast_levels { paper_screen_court }
@@ -17,10 +17,10 @@ fn is_goat_on_parade(tab: BrowserTab) -> Bool {
 
 test "the goat is painted at the start, and runs to the wall while a key is held" {
   tab = start_game()
-  expect has_ink_at(tab, 120.0, 673.0) and not has_ink_at(tab, 480.0, 673.0)
+  expect is_goat_at_start(tab) and not is_goat_at_wall(tab)
   tab.key_down("right")
   wait(2s)
-  expect has_ink_at(tab, 480.0, 673.0) and not has_ink_at(tab, 120.0, 673.0)
+  expect is_goat_at_wall(tab) and not is_goat_at_start(tab)
 }
 
 test "the sign over the first barber is lit for a goat" {
@@ -117,7 +117,7 @@ test "the goat is where it was left, after any mix of looking ahead and being sh
     wait(1s)
   }
 
-  expect tab.is_visible("You are a goat.") and has_ink_at(tab, 480.0, 673.0)
+  expect tab.is_visible("You are a goat.") and is_goat_at_wall(tab)
 }
 
 test "muting lasts until the next visit" {

@@ -1,6 +1,6 @@
 // The notice that the goat is out of reach.
 import test_tabs { BrowserTab, css, role, wait }
-import ./player { notice, play_to, start_street, street_button, wait_for }
+import ./player { notice, play_to, start_street, street_button, usual_windows, wait_for }
 import ./routes { Leg }
 import ./rules/at_levels { belfry_arcade, hatters_cross }
 import ./rules/oast_levels { paper_screen_court }
@@ -109,11 +109,6 @@ test "a coat that can glide back to Gatekeeper Fu gets no notice, nor does one t
   expect not tab.is_visible(notice)
 }
 
-const windows: List<(Int, Int)> = [
-  (320, 568), (360, 640), (390, 800), (768, 1024), (568, 320), (667, 375), (844, 390), (1024, 768),
-  (1280, 800),
-]
-
 // The note has the longest gossip, and the cat the longest advice.
 test "in any window the notice and the advice are whole, cover only earth, and move no street" {
   set_time_limit(5m)
@@ -121,7 +116,7 @@ test "in any window the notice and the advice are whole, cover only earth, and m
     each((Leg.note_at_ko_from_tam, true), (Leg.cat_at_felix, true), (Leg.cat_at_felix, false))
   tab = start_street(leg.level(), 390, 600, has_touch: has_touch)
   expect_no_notice_on_way_to(tab, leg)
-  stages = windows.map(((width, height)) => {
+  stages = usual_windows.map(((width, height)) => {
     tab.resize(width, height)
     tab.bounding_box(css(".stage"))
   })
@@ -129,7 +124,7 @@ test "in any window the notice and the advice are whole, cover only earth, and m
   expect not tab.is_visible(notice)
   wait_for(tab, notice)
   expect tab.is_visible("Leap") == has_touch
-  for index, (width, height) in windows {
+  for index, (width, height) in usual_windows {
     tab.resize(width, height)
     stage = tab.bounding_box(css(".stage"))
     expect stage == stages[index]
@@ -149,7 +144,7 @@ test "in any window the notice and the advice are whole, cover only earth, and m
 test "in any window the longest street name is whole, and the eight tools fit beside or under it" {
   set_time_limit(120s)
   tab = start_street(paper_screen_court, 390, 600, has_touch: each(true, false))
-  for (width, height) in windows
+  for (width, height) in usual_windows
       + [(521, 900), (1060, 800), (1210, 800), (1410, 800), (1280, 400)] {
     tab.resize(width, height)
     (bar, tools) = (tab.bounding_box(css(".bar")), tab.bounding_boxes(css(".bar button")))

@@ -1,6 +1,7 @@
-import test_tabs { BrowserTab, TestColor, css, wait }
+import test_tabs { BrowserTab, css, wait }
 import ./player {
-  is_goat_at_start, open_game, run_to_first_chair, run_to_parade, start_game, street_button,
+  colors_across, is_goat_at_start, open_game, run_to_first_chair, run_to_parade, start_game,
+  street_button,
 }
 import ./rules/oat_levels { lather_lane, two_basin_row, whistlers_yard }
 
@@ -79,13 +80,8 @@ fn marked_streets(tab: BrowserTab) -> List<Text> {
   levels.filter(it => tab.has_text(street_button(it), "You are here")).map(it => it.name)
 }
 
-// A line across the stage, at the height of a boat in Lather Lane's first basin.
-fn colors_over_basin(tab: BrowserTab) -> List<TestColor> {
-  stage = tab.bounding_box(css(".stage"))
-  List.filled_by(80, step => {
-    tab.color_at(css(".stage"), stage.width * F64(step) / 80.0, stage.height * 340.0 / 800.0)
-  })
-}
+// A boat in Lather Lane's first basin is this many rows down.
+const over_basin = 6.8
 
 test "picking your own street goes back to the same boat, and picking another leaves it" {
   set_time_limit(120s)
@@ -95,18 +91,18 @@ test "picking your own street goes back to the same boat, and picking another le
   wait(1800ms)
   tab.key_up("right")
   wait(4s)
-  before = colors_over_basin(tab)
+  before = colors_across(tab, over_basin)
 
   tab.press("escape")
   expect marked_streets(tab) == ["Lather Lane"]
   tab.click(street_button(lather_lane))
   expect tab.count(css("dialog")) == 0 and tab.is_focused(css(".stage"))
   wait(200ms)
-  expect tab.is_visible("You are a boat.") and colors_over_basin(tab) == before
+  expect tab.is_visible("You are a boat.") and colors_across(tab, over_basin) == before
   tab.key_down("right")
   wait(300ms)
   tab.key_up("right")
-  expect colors_over_basin(tab) != before
+  expect colors_across(tab, over_basin) != before
 
   tab.press("escape")
   tab.click(street_button(two_basin_row))

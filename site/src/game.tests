@@ -2,34 +2,19 @@
 import json
 import test_tabs { BrowserTab, TestColor, css, wait }
 import ./player {
-  caption, chain, is_goat_at_start, notice, open_game, play_to, start_and_play_to, start_street,
-  street_button, wait_for,
+  caption, caption_at_milo, chain, chain_at_milo, chain_on_sheet, colors_across, is_goat_at_start,
+  notice, open_game, play_to, start_and_play_to, start_street, street_button, wait_for,
 }
 import ./rules/oat_levels { lather_lane }
 import ./rules/words { Word }
 
 with test_tabs
 
-const to_milo_lines: List<Text> = [
-  "The start: goat",
-  "Captain Suds: goat → boat",
-  "Sexton Gao: boat → bat",
-  "Mad Milo: bat → hat Goat lost here",
-]
-
 // A line across the stage, through whatever stands in this row, once the view has come to rest.
 fn view_along(tab: BrowserTab, row: Int) -> List<TestColor> {
   wait(4s)
-  stage = tab.bounding_box(css(".stage"))
-  y = stage.height * (F64(row) + 0.6) / 16.0
-  List.filled_by(60, step => tab.color_at(css(".stage"), stage.width * F64(step) / 60.0, y))
+  colors_across(tab, F64(row) + 0.6)
 }
-
-const hat_from_milo: List<Text> = [
-  "You are a hat.",
-  "Mad Milo whispers: “the mayor has a hat.”",
-  notice,
-]
 
 test "in Whistlers' Yard, one U keeps the notice and a second clears it, until Sid whispers again" {
   set_time_limit(5m)
@@ -134,14 +119,14 @@ test "Take back only ends Show me or looking ahead, and U does nothing in the li
       tab.click(tool)
       wait(200ms)
       if is_by_key { tab.press("u") } else { tab.click("Take back") }
-      expect caption(tab) == hat_from_milo and chain(tab) == to_milo_lines
+      expect caption(tab) == caption_at_milo and chain(tab) == chain_at_milo
     }
   }
 
   tab.press("escape")
   tab.press("u")
   tab.press("escape")
-  expect caption(tab) == hat_from_milo
+  expect caption(tab) == caption_at_milo
   tab.click("Take back")
   expect tab.is_visible("You are a bat.")
 }
@@ -184,7 +169,7 @@ test "going back from a parade keeps it, and the next card leaves out what was t
   tab.key_up("right")
   tab.press("u")
   tab.click("Gossip")
-  expect tab.texts(css(".lines button")) == [
+  expect chain_on_sheet(tab) == [
     "The start: goat",
     "Old Wen: goat → boat",
     "Tall Osric: boat → coat",
@@ -225,12 +210,12 @@ test "the gossip is about your own journey while you're being shown, and takes n
     tab.press("tab")
   }
 
-  expect tab.texts(css(".lines button")) == to_milo_lines
+  expect chain_on_sheet(tab) == chain_at_milo
   tab.press("escape")
-  expect tab.count(css("dialog")) == 0 and caption(tab) == hat_from_milo
+  expect tab.count(css("dialog")) == 0 and caption(tab) == caption_at_milo
 
   tab.press("l")
-  expect chain(tab) == to_milo_lines and caption(tab) == hat_from_milo
+  expect chain(tab) == chain_at_milo and caption(tab) == caption_at_milo
 }
 
 test "a leap waits in mid-air for the gossip, and goes on however the sheet is closed" {

@@ -55,7 +55,7 @@ test "the mayor leads each word's own figure, and the album gains just that para
 
   // The canvas takes a frame to fill the room that the bars had.
   wait(200ms)
-  stage = Canvas(tab, css(".stage"), 800.0)
+  stage = Canvas.of_stage(tab)
   guest = Place { x: stage.width / 2.0 - 60.0, y: 530.0 - height_of(word), size: 2.1 }
   expect read_figure(stage, guest) == word
   expect read_name(stage, last_word_of_banner(stage, word)) == [word]

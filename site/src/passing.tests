@@ -1,6 +1,9 @@
 // Going past a barber whose sign doesn't list your word, played on the page.
 import test_tabs { BrowserTab, css, wait }
-import ./player { caption, chain, notice, play_to, start_and_play_to, start_street, wait_for }
+import ./player {
+  caption, caption_at_milo, chain, chain_at_milo, mark_on_map, notice, play_to, start_and_play_to,
+  start_street, wait_for,
+}
 import ./routes { Leg }
 import ./rules/journey { Journey, is_caught_by }
 import ./rules/oat_levels { two_basin_row }
@@ -22,10 +25,10 @@ fn start_past(barber: Str, leg: Leg) -> BrowserTab {
   start_and_play_to(leg)
 }
 
-// The map marks where you are, as a share of the street's length and height.
+// Opens the gossip, reads the map's mark and closes it again.
 fn place(tab: BrowserTab) -> Text {
   tab.press("g")
-  style = tab.attribute(css(".me"), "style") else panic("you're on the map")
+  style = mark_on_map(tab)
   tab.click("Close")
   style
 }
@@ -95,13 +98,8 @@ test "a hat keeps its notice through Rainspout Ren's chair, and one U lets him c
   set_time_limit(5m)
   tab = start_past("Rainspout Ren", :hat_past_ren)
   wait(1500ms)
-  expect caption(tab) == ["You are a hat.", "Mad Milo whispers: “the mayor has a hat.”", notice]
-  expect chain(tab) == [
-    "The start: goat",
-    "Captain Suds: goat → boat",
-    "Sexton Gao: boat → bat",
-    "Mad Milo: bat → hat Goat lost here",
-  ]
+  expect caption(tab) == caption_at_milo
+  expect chain(tab) == chain_at_milo
 
   tab.press("u")
   expect caption(tab) == ["You are a bat.", "Sexton Gao whispers: “the mayor has a bat.”"]

@@ -1,5 +1,6 @@
 // Helpers that play the page as a person would.
-import test_tabs { BrowserTab, becomes_true, css, open_blank_tab, open_tab, wait }
+import test_tabs { BrowserTab, TestColor, becomes_true, css, open_blank_tab, open_tab, wait }
+import ./reader { Canvas, is_inside }
 import ./routes { Leg }
 import ./rules/journey { Journey }
 import ./rules/level { Level }
@@ -48,6 +49,16 @@ pub fn has_ink_at(tab: BrowserTab, x: F64, y: F64) -> Bool {
 }
 
 pub fn is_goat_at_start(tab: BrowserTab) -> Bool { has_ink_at(tab, 120.0, 673.0) }
+
+// The wall is the first thing that stops a goat in Lather Lane.
+pub fn is_goat_at_wall(tab: BrowserTab) -> Bool { has_ink_at(tab, 480.0, 673.0) }
+
+// A line across the stage, this many rows of tiles from its top.
+pub fn colors_across(tab: BrowserTab, rows_down: F64) -> List<TestColor> {
+  stage = tab.bounding_box(css(".stage"))
+  y = stage.height * rows_down / 16.0
+  List.filled_by(80, step => tab.color_at(css(".stage"), stage.width * F64(step) / 80.0, y))
+}
 
 pub fn wait_for(tab: BrowserTab, text: Str) { expect becomes_true(20s, () => tab.is_visible(text)) }
 
@@ -167,10 +178,46 @@ fn change_keys(tab: BrowserTab, from: Keys, to: Keys, by_touch: Bool) {
 
 pub fn caption(tab: BrowserTab) -> List<Text> { tab.texts(css(".advice strong, .gossip, .lost")) }
 
+pub fn chain_on_sheet(tab: BrowserTab) -> List<Text> { tab.texts(css(".lines button")) }
+
 // Opens the gossip, reads its chain and closes it again.
 pub fn chain(tab: BrowserTab) -> List<Text> {
   tab.press("g")
-  lines = tab.texts(css(".lines button"))
+  lines = chain_on_sheet(tab)
   tab.click("Close")
   lines
 }
+
+// The caption and the chain once `hat_at_milo` has lost the goat.
+pub const caption_at_milo: List<Text> = [
+  "You are a hat.",
+  "Mad Milo whispers: “the mayor has a hat.”",
+  notice,
+]
+
+pub const chain_at_milo: List<Text> = [
+  "The start: goat",
+  "Captain Suds: goat → boat",
+  "Sexton Gao: boat → bat",
+  "Mad Milo: bat → hat Goat lost here",
+]
+
+pub fn open_map(tab: BrowserTab) -> Canvas {
+  tab.press("g")
+  wait(200ms)
+  Canvas(tab, css(".strip > canvas"), 800.0)
+}
+
+// The map marks where you are, as a share of the street's length and height.
+pub fn mark_on_map(tab: BrowserTab) -> Text {
+  tab.attribute(css(".me"), "style") else panic("you're on the map")
+}
+
+pub fn is_mark_in_view(tab: BrowserTab) -> Bool {
+  is_inside(tab.bounding_box(css(".me")), tab.bounding_box(css(".map")))
+}
+
+pub const usual_windows: List<(Int, Int)> = [
+  (320, 568), (360, 640), (390, 800), (768, 1024), (568, 320), (667, 375), (844, 390), (1024, 768),
+  (1280, 800),
+]

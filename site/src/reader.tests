@@ -1,5 +1,6 @@
-// Reads back what's painted on a canvas. It shares no code with the painting.
-import test_tabs { BrowserTab, TestColor }
+// Reads back what's painted on a canvas, and measures boxes. It shares no code with the painting.
+import test_tabs { BoundingBox, BrowserTab, TestColor, css }
+import ./rules/street { Spot }
 import ./rules/words { Word }
 
 // A canvas in the page, measured in the painting's units. Its border is in pixels.
@@ -17,8 +18,14 @@ pub fn Canvas.new(tab: BrowserTab, target: Str, height: F64, border: F64 = 0.0) 
   }
 }
 
+pub fn Canvas.of_stage(tab: BrowserTab) -> Canvas { Canvas(tab, css(".stage"), 800.0) }
+
 // Where a painted thing has its origin, and how it's scaled. `turn` is a slight sway, in radians.
 pub data Place { x: F64, y: F64, size: F64, turn: F64 = 0.0 }
+
+pub fn place_of(spot: Spot) -> Place {
+  Place { x: F64(spot.x) / 20.0, y: F64(spot.y) / 20.0, size: 1 }
+}
 
 // A place that's given in the units of another.
 pub fn within(outer: Place, x: F64, y: F64, size: F64 = 1.0) -> Place {
@@ -114,4 +121,15 @@ fn is_written(sheet: Canvas, place: Place, word: Word) -> Bool {
   }
 
   true
+}
+
+// This allows a pixel for rounding.
+pub fn is_inside(inner: BoundingBox, outer: BoundingBox) -> Bool {
+  (right, bottom) = (outer.x + outer.width + 1.0, outer.y + outer.height + 1.0)
+  outer.x - 1.0 <= inner.x <= right - inner.width
+    and outer.y - 1.0 <= inner.y <= bottom - inner.height
+}
+
+pub fn box_of_window(width: Int, height: Int) -> BoundingBox {
+  BoundingBox { x: 0, y: 0, width: F64(width), height: F64(height) }
 }

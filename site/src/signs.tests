@@ -2,7 +2,7 @@
 import test_tabs { BrowserTab, css, wait }
 import ./paint/lettering { first_touches, width_of }
 import ./player { caption, chain, each_level, play_to, start_and_play_to, start_street, wait_for }
-import ./reader { Canvas, Place, color_at, read_figure, read_name, within }
+import ./reader { Canvas, Place, color_at, place_of, read_figure, read_name, within }
 import ./rules/at_levels { hatters_cross }
 import ./rules/oast_levels { dead_letter_close }
 import ./rules/street { Chair, Street }
@@ -24,8 +24,8 @@ table height_of_sign(name: Str) -> F64 {
 fn place_of_sign(lane: Street, index: Int, scrolled: F64) -> Place {
   chair = lane.chairs[index]
   Place {
-    x: F64(chair.spot.x) / 20.0 - scrolled,
-    y: F64(chair.spot.y) / 20.0 - height_of_sign(chair.barber.name),
+    x: place_of(chair.spot).x - scrolled,
+    y: place_of(chair.spot).y - height_of_sign(chair.barber.name),
     size: 1,
     turn: F64(index + 1).sin_full_range() * 0.012,
   }
@@ -60,7 +60,7 @@ fn read_name_board(stage: Canvas, lane: Street, index: Int, scrolled: F64) -> Li
 
 // The glass is pale blue. Honest Pim's shop is turned about, to fit his shelf.
 fn has_mirror(stage: Canvas, chair: Chair, scrolled: F64) -> Bool {
-  floor = Place { x: F64(chair.spot.x) / 20.0 - scrolled, y: F64(chair.spot.y) / 20.0, size: 1 }
+  floor = Place { x: place_of(chair.spot).x - scrolled, y: place_of(chair.spot).y, size: 1 }
   glass = color_at(stage, floor, if chair.barber.name == "Honest Pim" { 122.0 } else { -72.0 }, -78)
   glass.b > 220 and glass.b > glass.r + 30
 }
@@ -72,12 +72,12 @@ test "each barber has a mirror, his name, and a sign that shows what he does wit
   tab = start_street(level, 1500, 1300)
   wait(500ms)
   tab.press("l")
-  stage = Canvas(tab, css(".stage"), 800.0)
+  stage = Canvas.of_stage(tab)
   last_view = F64(lane.column_count) * 50.0 - stage.width
   var scrolled = 0.0
   for index in List.filled_by(lane.chairs.size, it => it).sorted_by(it => lane.chairs[it].spot.x) {
     chair = lane.chairs[index]
-    while scrolled + stage.width < F64(chair.spot.x) / 20.0 + 130.0 {
+    while scrolled + stage.width < place_of(chair.spot).x + 130.0 {
       expect scrolled < last_view
       tab.key_down("right")
       wait(500ms)
@@ -103,7 +103,7 @@ test "a line is lit for the word that you are now, over any barber who would lis
   tab.key_down("right")
   wait_for(tab, "You are a ghost.")
   tab.key_up("right")
-  stage = Canvas(tab, css(".stage"), 800.0)
+  stage = Canvas.of_stage(tab)
 
   // Candle Kwan's line stays lit while he whispers, and Postmaster Ip's is for a ghost.
   expect [0, 1].map(index => read_sign(stage, lane, index, 0.0)[0].is_lit) == [true, true]
@@ -115,7 +115,7 @@ test "a highlight stays off its sign's rod and off what's beyond it" {
   set_time_limit(120s)
   tab = start_street(dead_letter_close, 1800, 1300)
   wait(200ms)
-  stage = Canvas(tab, css(".stage"), 800.0)
+  stage = Canvas.of_stage(tab)
   sign = place_of_sign(dead_letter_close.street, 0, 0.0)
   rod = color_at(stage, sign, -112, -26)
   expect color_at(stage, sign, 60, -38).b < 190
@@ -133,7 +133,7 @@ fn signs_of_tabby_and_chu(tab: BrowserTab) -> List<Text> {
   tab.key_up("left")
   tab.resize(2400, 1200)
   wait(200ms)
-  stage = Canvas(tab, css(".stage"), 800.0)
+  stage = Canvas.of_stage(tab)
   painted = [1, 2].map(
     index => read_sign(stage, hatters_cross.street, index, 0.0)
       .map(line => {

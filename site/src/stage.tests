@@ -1,5 +1,5 @@
 // Reads the scenery off the canvas.
-import test_tabs { TestColor, css, wait }
+import test_tabs { TestColor, wait }
 import ./player { start_street }
 import ./reader { Canvas, Place, color_at }
 import ./rules/at_levels { hatters_cross }
@@ -11,7 +11,7 @@ with test_tabs
 fn stage_of(level: Level) -> Canvas {
   tab = start_street(level, 1600, 700)
   wait(200ms)
-  Canvas(tab, css(".stage"), 800.0)
+  Canvas.of_stage(tab)
 }
 
 fn color_in(stage: Canvas, column: Int, row: Int, x: F64, y: F64) -> TestColor {

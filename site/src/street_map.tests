@@ -1,6 +1,9 @@
 import test_tabs { BoundingBox, BrowserTab, becomes_true, css, role, wait }
-import ./player { each_level, notice, play_to, start_and_play_to, start_street, wait_for }
-import ./reader { Canvas, Place, color_at, read_figure }
+import ./player {
+  chain_on_sheet, each_level, is_mark_in_view, mark_on_map, notice, open_map, play_to,
+  start_and_play_to, start_street, wait_for,
+}
+import ./reader { Canvas, Place, box_of_window, color_at, is_inside, place_of, read_figure }
 import ./rules/at_levels { belfry_arcade }
 import ./rules/oast_levels { mayors_mile }
 import ./rules/oat_levels { two_basin_row, whistlers_yard }
@@ -8,34 +11,14 @@ import ./rules/street { Spot, Street, Tile }
 
 with test_tabs
 
-fn open_map(tab: BrowserTab) -> Canvas {
-  tab.press("g")
-  wait(200ms)
-  Canvas(tab, css(".strip > canvas"), 800.0)
-}
-
-fn place_of(spot: Spot) -> Place {
-  Place { x: F64(spot.x) / 20.0, y: F64(spot.y) / 20.0, size: 1 }
-}
-
 fn figure_at(map: Canvas, spot: Spot) -> Word? {
   read_figure(map, Place { x: place_of(spot).x, y: place_of(spot).y + 2.0, size: 0.56 })
-}
-
-fn is_inside(inner: BoundingBox, outer: BoundingBox) -> Bool {
-  (right, bottom) = (outer.x + outer.width + 1.0, outer.y + outer.height + 1.0)
-  outer.x - 1.0 <= inner.x <= right - inner.width
-    and outer.y - 1.0 <= inner.y <= bottom - inner.height
-}
-
-fn is_in_view(tab: BrowserTab, target: Str) -> Bool {
-  is_inside(tab.bounding_box(target), tab.bounding_box(css(".map")))
 }
 
 test "the map of Two Basin Row has each name and sign, lit for a goat, and warns of nothing" {
   tab = start_street(two_basin_row, 1280, 800)
   _ = open_map(tab)
-  expect tab.texts(css(".lines button")) == ["The start: goat"]
+  expect chain_on_sheet(tab) == ["The start: goat"]
   expect tab.texts(css(".strip li")) == [
     "Soapy Lun goat → boat (lit)", "Attic Joe goat → coat (lit)",
     "Gatekeeper Fu boat → note coat → boat", "Little Anselm note → coat",
@@ -60,7 +43,7 @@ test "the map shows your own hat in Milo's chair, and not the boat that you were
   wait(1500ms)
   map = open_map(tab)
   expect figure_at(map, belfry_arcade.street.chairs[2].spot) == Word.hat
-  expect tab.count(css(".lit")) == 0 and is_in_view(tab, css(".me"))
+  expect tab.count(css(".lit")) == 0 and is_mark_in_view(tab)
 }
 
 // How many of some points across a tile aren't sky.
@@ -86,7 +69,7 @@ test "each street's map has every kind of tile, and a whole label by each chair,
   lane = level.street
   tab = start_street(level, 568, 320)
   map = open_map(tab)
-  expect figure_at(map, lane.start) == Word.goat and is_in_view(tab, css(".me"))
+  expect figure_at(map, lane.start) == Word.goat and is_mark_in_view(tab)
   for tile in Tile.all {
     if last_spot_of(tile, lane) is some(spot) {
       expect (paint_in(map, spot) == 0) == (tile == :air)
@@ -100,7 +83,7 @@ test "each street's map has every kind of tile, and a whole label by each chair,
 
   for (width, height) in [(320, 568), (568, 320), (844, 390), (768, 1024), (1920, 1080)] {
     tab.resize(width, height)
-    window_box = BoundingBox { x: 0, y: 0, width: F64(width), height: F64(height) }
+    window_box = box_of_window(width, height)
     (frame, painting) = (tab.bounding_box(css(".map")), tab.bounding_box(css(".strip > canvas")))
     (names, boxes) = (tab.texts(css(".strip strong")), tab.bounding_boxes(css(".strip li")))
     expect is_inside(frame, window_box) and is_inside(tab.bounding_box("Close"), window_box)
@@ -122,15 +105,15 @@ test "the arrow keys scroll the map, but not one that was down already" {
   for _ in 0..10 { tab.key_repeat("right") }
   tab.key_up("right")
   wait(1s)
-  expect is_in_view(tab, css(".me"))
+  expect is_mark_in_view(tab)
   for _ in 0..10 { tab.press("right") }
-  expect becomes_true(5s, () => not is_in_view(tab, css(".me")))
+  expect becomes_true(5s, () => not is_mark_in_view(tab))
 }
 
 // The latest line is in view, and every line is whole and large enough to tap.
 fn expect_chain_to_fit(tab: BrowserTab, width: Int, height: Int) {
-  (lines, list) = (tab.texts(css(".lines button")), tab.bounding_box(css(".lines")))
-  expect is_inside(list, BoundingBox { x: 0, y: 0, width: F64(width), height: F64(height) })
+  (lines, list) = (chain_on_sheet(tab), tab.bounding_box(css(".lines")))
+  expect is_inside(list, box_of_window(width, height))
   expect is_inside(tab.bounding_box(lines[lines.size - 1]), list)
   for line in lines {
     tab.focus(line)
@@ -146,9 +129,9 @@ test "The Mayor's Mile is gone back in and then finished by touch alone, on the 
   play_to(tab, :ghost_past_bao, by_touch: true)
   tab.tap("Gossip")
   wait(200ms)
-  lines = tab.texts(css(".lines button"))
+  lines = chain_on_sheet(tab)
   expect lines.size == 10 and lines[9] == "Midnight Mo: toast → ghost"
-  expect tab.count(css(".lines .seal")) == 0 and is_in_view(tab, css(".me"))
+  expect tab.count(css(".lines .seal")) == 0 and is_mark_in_view(tab)
   expect tab.count(css(".strip li:not(.seal) strong")) == 10 and tab.count(css(".strip p")) == 12
   expect_chain_to_fit(tab, width, height)
 
@@ -158,7 +141,7 @@ test "The Mayor's Mile is gone back in and then finished by touch alone, on the 
   wait_for(tab, "Truth restored")
   tab.cancel_touch()
   tab.tap("Gossip")
-  expect tab.texts(css(".lines button")) == lines + ["Last Word Lao: ghost → goat"]
+  expect chain_on_sheet(tab) == lines + ["Last Word Lao: ghost → goat"]
 }
 
 test "Whistlers' Yard is lost and then won back by touch alone, on the smallest phone" {
@@ -169,7 +152,7 @@ test "Whistlers' Yard is lost and then won back by touch alone, on the smallest 
   wait_for(tab, notice)
   tab.tap("Gossip")
   wait(200ms)
-  expect tab.texts(css(".lines button"))[3..] == ["Grandfather Ko: boat → note Goat lost here"]
+  expect chain_on_sheet(tab)[3..] == ["Grandfather Ko: boat → note Goat lost here"]
   expect tab.count(css(".lines .seal")) == 1
   expect_chain_to_fit(tab, width, height)
 
@@ -195,18 +178,18 @@ test "a leap in Two Basin Row is in the same place after a wait on the gossip, a
   tab = start_street(two_basin_row, 1280, 800)
   wait(200ms)
   _ = open_map(tab)
-  on_the_ground = tab.attribute(css(".me"), "style")
+  on_the_ground = mark_on_map(tab)
   tab.press("g")
   tab.key_down("up")
   wait(200ms)
   _ = open_map(tab)
-  in_the_air = tab.attribute(css(".me"), "style")
+  in_the_air = mark_on_map(tab)
   wait(2s)
   tab.press("g")
   _ = open_map(tab)
-  expect tab.attribute(css(".me"), "style") == in_the_air and in_the_air != on_the_ground
+  expect mark_on_map(tab) == in_the_air and in_the_air != on_the_ground
   tab.press("g")
   wait(1s)
   _ = open_map(tab)
-  expect tab.attribute(css(".me"), "style") == on_the_ground
+  expect mark_on_map(tab) == on_the_ground
 }
