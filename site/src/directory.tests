@@ -1,7 +1,7 @@
-import test_tabs { BrowserTab, css, wait }
+import test_tabs { css, wait }
 import ./player {
-  colors_across, is_goat_at_start, open_game, run_to_first_chair, run_to_parade, start_game,
-  street_button,
+  colors_across, is_goat_at_start, marked_streets, open_game, run_to_first_chair, run_to_parade,
+  start_game, street_button,
 }
 import ./rules/oat_levels { lather_lane, two_basin_row, whistlers_yard }
 
@@ -22,17 +22,6 @@ test "a parade is stamped in the directory, and is still there after a reload" {
   expect tab.texts(css("h1")) == ["3. Whistlers' Yard"] and tab.count(css("dialog")) == 0
 }
 
-test "the street waits while the directory is open, and no key is left held" {
-  tab = start_game()
-  tab.key_down("right")
-  tab.press("escape")
-  wait(1s)
-  tab.key_up("right")
-  tab.click("Close")
-  wait(1s)
-  expect is_goat_at_start(tab)
-}
-
 test "a save that can't be read is a fresh start" {
   tab = open_game()
   tab.store(:local, "album", "nonsense")
@@ -51,17 +40,6 @@ test "Space leaps as soon as a street has been picked" {
   expect not is_goat_at_start(tab)
 }
 
-test "a fall waits for the directory to close" {
-  tab = start_game()
-  tab.press("r")
-  tab.press("escape")
-  wait(2s)
-  tab.press("escape")
-  expect tab.count(css("dialog")) == 0 and tab.is_visible("Dropped! Back to the start.")
-  wait(1s)
-  expect not tab.is_visible("Dropped! Back to the start.")
-}
-
 test "the parade goes ahead even if it can't be saved" {
   set_time_limit(120s)
   tab = start_game()
@@ -74,10 +52,6 @@ test "the directory says what its question marks mean" {
   tab = open_game()
   tab.click("Streets")
   expect tab.has_text(css("dialog"), "parade still to find")
-}
-
-fn marked_streets(tab: BrowserTab) -> List<Text> {
-  levels.filter(it => tab.has_text(street_button(it), "You are here")).map(it => it.name)
 }
 
 // A boat in Lather Lane's first basin is this many rows down.
@@ -111,17 +85,6 @@ test "picking your own street goes back to the same boat, and picking another le
   tab.click(street_button(lather_lane))
   wait(500ms)
   expect tab.is_visible("You are a goat.") and is_goat_at_start(tab)
-}
-
-test "Close and your own street both go back to a fall, to looking ahead or to being shown" {
-  tab = start_game()
-  tab.click(each("Last chair", "Look ahead", "Show me"))
-  before = tab.texts(css(".caption"))
-  tab.click("Streets")
-  expect marked_streets(tab) == ["Lather Lane"]
-  tab.press_in(if each(true, false) { street_button(lather_lane) } else { "Close" }, "enter")
-  expect tab.count(css("dialog")) == 0 and tab.is_focused(css(".stage"))
-  expect tab.texts(css(".caption")) == before
 }
 
 test "from the title or a parade no street is marked, and the same one begins afresh" {

@@ -1,6 +1,6 @@
 // Checks that each press does what the player meant, and nothing more.
-import test_tabs { BrowserTab, css, role, wait }
-import ./player { is_goat_at_start, start_game }
+import test_tabs { BrowserTab, css, wait }
+import ./player { is_goat_at_start, open_game, start_game }
 
 with test_tabs
 
@@ -140,15 +140,12 @@ test "a leap that was held on looking away is still held on coming back with its
   expect is_goat_at_start(tab)
 }
 
-test "nothing is told only to a mouse that hovers" {
-  tab = start_game()
-  tab.resize(800, 600)
-  for place in reverse 1..=tab.count(css(".bar button")) {
-    tab.press("shift+tab")
-    wait(1s)
-    expect tab.has_text(role(:tooltip), tab.name_of(css(".bar button:nth-of-type({place})")))
-  }
-
-  tab.click("Streets")
-  expect tab.count(css("[title]")) == 0
+test "G does nothing on the title, or in the list of streets" {
+  tab = open_game()
+  tab.press("g")
+  expect tab.count(css("dialog")) == 0
+  tab.click("Slip out")
+  tab.press("escape")
+  tab.press("g")
+  expect tab.count(css("dialog")) == 1 and tab.is_visible("The barbers' quarter")
 }

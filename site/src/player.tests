@@ -221,3 +221,7 @@ pub const usual_windows: List<(Int, Int)> = [
   (320, 568), (360, 640), (390, 800), (768, 1024), (568, 320), (667, 375), (844, 390), (1024, 768),
   (1280, 800),
 ]
+
+pub fn marked_streets(tab: BrowserTab) -> List<Text> {
+  levels.filter(it => tab.has_text(street_button(it), "You are here")).map(it => it.name)
+}

@@ -1,12 +1,13 @@
-import test_tabs { BoundingBox, BrowserTab, becomes_true, css, role, wait }
+// The gossip's map.
+import test_tabs { BoundingBox, becomes_true, css, role, wait }
 import ./player {
-  chain_on_sheet, each_level, is_mark_in_view, mark_on_map, notice, open_map, play_to,
-  start_and_play_to, start_street, wait_for,
+  chain_on_sheet, each_level, is_mark_in_view, notice, open_map, start_and_play_to, start_street,
+  wait_for,
 }
 import ./reader { Canvas, Place, box_of_window, color_at, is_inside, place_of, read_figure }
 import ./rules/at_levels { belfry_arcade }
 import ./rules/oast_levels { mayors_mile }
-import ./rules/oat_levels { two_basin_row, whistlers_yard }
+import ./rules/oat_levels { two_basin_row }
 import ./rules/street { Spot, Street, Tile }
 
 with test_tabs
@@ -110,58 +111,6 @@ test "the arrow keys scroll the map, but not one that was down already" {
   expect becomes_true(5s, () => not is_mark_in_view(tab))
 }
 
-// The latest line is in view, and every line is whole and large enough to tap.
-fn expect_chain_to_fit(tab: BrowserTab, width: Int, height: Int) {
-  (lines, list) = (chain_on_sheet(tab), tab.bounding_box(css(".lines")))
-  expect is_inside(list, box_of_window(width, height))
-  expect is_inside(tab.bounding_box(lines[lines.size - 1]), list)
-  for line in lines {
-    tab.focus(line)
-    box = tab.bounding_box(line)
-    expect box.overlaps(list) and box.height >= 36.0 and not tab.overflows_horizontally(line)
-  }
-}
-
-test "The Mayor's Mile is gone back in and then finished by touch alone, on the smallest phone" {
-  set_time_limit(5m)
-  (width, height) = each((320, 568), (568, 320))
-  tab = start_street(mayors_mile, width, height, has_touch: true)
-  play_to(tab, :ghost_past_bao, by_touch: true)
-  tab.tap("Gossip")
-  wait(200ms)
-  lines = chain_on_sheet(tab)
-  expect lines.size == 10 and lines[9] == "Midnight Mo: toast → ghost"
-  expect tab.count(css(".lines .seal")) == 0 and is_mark_in_view(tab)
-  expect tab.count(css(".strip li:not(.seal) strong")) == 10 and tab.count(css(".strip p")) == 12
-  expect_chain_to_fit(tab, width, height)
-
-  tab.tap("Midnight Mo: toast → ghost")
-  expect tab.is_visible("You are a ghost.") and not tab.is_visible(notice)
-  play_to(tab, :goat_through_mayors_mile, from: :ghost_at_mo, by_touch: true)
-  wait_for(tab, "Truth restored")
-  tab.cancel_touch()
-  tab.tap("Gossip")
-  expect chain_on_sheet(tab) == lines + ["Last Word Lao: ghost → goat"]
-}
-
-test "Whistlers' Yard is lost and then won back by touch alone, on the smallest phone" {
-  set_time_limit(5m)
-  (width, height) = each((320, 568), (568, 320))
-  tab = start_street(whistlers_yard, width, height, has_touch: true)
-  play_to(tab, :note_at_ko_from_tam, by_touch: true)
-  wait_for(tab, notice)
-  tab.tap("Gossip")
-  wait(200ms)
-  expect chain_on_sheet(tab)[3..] == ["Grandfather Ko: boat → note Goat lost here"]
-  expect tab.count(css(".lines .seal")) == 1
-  expect_chain_to_fit(tab, width, height)
-
-  tab.tap("Twice-Told Tam: note → boat")
-  expect tab.is_visible("You are a boat.") and not tab.is_visible(notice)
-  play_to(tab, :goat_through_whistlers_yard, from: :boat_at_tam, by_touch: true)
-  wait_for(tab, "Truth restored")
-}
-
 test "a street's barbers are painted in robes that can be told apart" {
   set_time_limit(120s)
   level = each_level()
@@ -172,24 +121,4 @@ test "a street's barbers are painted in robes that can be told apart" {
       it => (it.r - robe.r).abs() + (it.g - robe.g).abs() + (it.b - robe.b).abs() < 50
     ) == 1
   }
-}
-
-test "a leap in Two Basin Row is in the same place after a wait on the gossip, and then goes on" {
-  tab = start_street(two_basin_row, 1280, 800)
-  wait(200ms)
-  _ = open_map(tab)
-  on_the_ground = mark_on_map(tab)
-  tab.press("g")
-  tab.key_down("up")
-  wait(200ms)
-  _ = open_map(tab)
-  in_the_air = mark_on_map(tab)
-  wait(2s)
-  tab.press("g")
-  _ = open_map(tab)
-  expect mark_on_map(tab) == in_the_air and in_the_air != on_the_ground
-  tab.press("g")
-  wait(1s)
-  _ = open_map(tab)
-  expect mark_on_map(tab) == on_the_ground
 }

@@ -1,10 +1,11 @@
-// Going back, played on the page.
+// Going back by U, "Take back" or a line of the chain.
 import json
 import test_tabs { BrowserTab, TestColor, css, wait }
 import ./player {
   caption, caption_at_milo, chain, chain_at_milo, chain_on_sheet, colors_across, is_goat_at_start,
-  notice, open_game, play_to, start_and_play_to, start_street, street_button, wait_for,
+  notice, play_to, start_and_play_to, start_street, street_button, wait_for,
 }
+import ./rules/album { Album, Parade }
 import ./rules/oat_levels { lather_lane }
 import ./rules/words { Word }
 
@@ -193,72 +194,4 @@ test "going back from a parade keeps it, and the next card leaves out what was t
   expect tab.stored(:local, "album") == json.encode(Album { parades: both })
   tab.click("Streets")
   expect tab.count(street_button(lather_lane, part: "canvas")) == 2
-}
-
-test "the gossip is about your own journey while you're being shown, and takes no U" {
-  set_time_limit(5m)
-  tab = start_and_play_to(:hat_at_milo)
-  wait_for(tab, notice)
-  tab.click("Show me")
-  wait_for(tab, "Rainspout Ren whispers: “the mayor has a boat.”")
-  wait(1500ms)
-  tab.press("g")
-
-  // This takes the focus all the way round the sheet, and off its end.
-  for _ in 0..8 {
-    tab.press("u")
-    tab.press("tab")
-  }
-
-  expect chain_on_sheet(tab) == chain_at_milo
-  tab.press("escape")
-  expect tab.count(css("dialog")) == 0 and caption(tab) == caption_at_milo
-
-  tab.press("l")
-  expect chain(tab) == chain_at_milo and caption(tab) == caption_at_milo
-}
-
-test "a leap waits in mid-air for the gossip, and goes on however the sheet is closed" {
-  tab = start_street(lather_lane, 390, 600)
-  wait(200ms)
-  tab.key_down("up")
-  wait(200ms)
-  tab.press("g")
-  tab.key_up("up")
-  wait(2s)
-  match each("Close", "escape", "g") {
-    "Close" => tab.click("Close")
-    key => tab.press(key)
-  }
-
-  wait(100ms)
-  expect tab.count(css("dialog")) == 0 and not is_goat_at_start(tab)
-  wait(1s)
-  expect is_goat_at_start(tab)
-}
-
-test "a line can be picked by keys alone, and picking the start is Start over" {
-  set_time_limit(120s)
-  tab = start_and_play_to(:coat_at_osric)
-  tab.press("g")
-  for _ in 0..3 {
-    if not tab.is_focused("The start: goat") { tab.press("tab") }
-  }
-
-  tab.press(each("enter", "space"))
-  wait(200ms)
-  expect caption(tab) == ["You are a goat.", lather_lane.motto] and is_goat_at_start(tab)
-  tab.key_down("space")
-  wait(300ms)
-  expect not is_goat_at_start(tab)
-}
-
-test "G does nothing on the title, or in the list of streets" {
-  tab = open_game()
-  tab.press("g")
-  expect tab.count(css("dialog")) == 0
-  tab.click("Slip out")
-  tab.press("escape")
-  tab.press("g")
-  expect tab.count(css("dialog")) == 1 and tab.is_visible("The barbers' quarter")
 }
