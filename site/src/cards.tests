@@ -1,7 +1,11 @@
-import test_tabs { BrowserTab, css }
+// The cards of the title and of a parade: that they fit, and what they say and offer.
+import json
+import test_tabs { BrowserTab, becomes_true, css, wait }
 import ./player {
-  open_game, play_true_route, run_to_parade, start_on_phone, start_street, wait_for,
+  has_ink_at, open_game, play_true_route, run_to_first_chair, run_to_parade, start_game,
+  start_on_phone, start_street, wait_for,
 }
+import ./rules/album { Album, Parade }
 import ./rules/oast_levels { mayors_mile }
 
 with test_tabs
@@ -43,4 +47,41 @@ test "so do the parade and the card of the street with the most words" {
   play_true_route(tab, mayors_mile)
   wait_for(tab, "Truth restored")
   expect_card_to_fit_every_window(tab)
+}
+
+// Looks for the goat's tail, which confetti may hide for a moment.
+fn is_goat_on_parade(tab: BrowserTab) -> Bool {
+  becomes_true(500ms, () => has_ink_at(tab, 490.0, 402.0))
+}
+
+test "the mayor leads whatever reaches him, and the next street starts with a goat" {
+  set_time_limit(120s)
+  tab = start_game()
+  run_to_parade(tab)
+  expect tab.name_of(css(".stage")) == "The mayor leads a note through the parade"
+  expect not is_goat_on_parade(tab)
+  expect tab.texts(css("h1")) == ["Not quite the truth"]
+  expect tab.texts(css(".chain")) == ["goat → boat → coat → note"]
+  tab.click("Next street")
+  expect tab.is_visible("2. Two Basin Row") and tab.is_visible("You are a goat.")
+}
+
+test "the goat earns the seal, and the last one to be found says so" {
+  set_time_limit(120s)
+  (others_done, heading) = each((7, "Truth restored"), (8, "Truth restored in every street"))
+  tab = start_game()
+  parades = levels[1..1 + others_done].map(it => Parade { street: it.name, word: :goat })
+  tab.store(:local, "album", json.encode(Album { parades }))
+  run_to_first_chair(tab)
+  wait_for(tab, "You are a note.")
+
+  // Easing off over the last shelf drops the note into Honest Pim's chair.
+  wait(3800ms)
+  tab.key_up("right")
+  wait_for(tab, "You are a goat.")
+  tab.key_down("right")
+  wait_for(tab, heading)
+  expect tab.texts(css(".chain")) == ["goat → boat → coat → note → goat"]
+  expect tab.name_of(css(".stage")) == "The mayor leads a goat through the parade"
+  expect is_goat_on_parade(tab)
 }

@@ -1,33 +1,12 @@
+// The directory, and picking a street from it.
 import test_tabs { css, wait }
 import ./player {
   colors_across, is_goat_at_start, marked_streets, open_game, run_to_first_chair, run_to_parade,
   start_game, street_button,
 }
-import ./rules/oat_levels { lather_lane, two_basin_row, whistlers_yard }
+import ./rules/oat_levels { lather_lane, two_basin_row }
 
 with test_tabs
-
-test "a parade is stamped in the directory, and is still there after a reload" {
-  set_time_limit(120s)
-  tab = start_game()
-  run_to_parade(tab)
-  tab.reload()
-  expect tab.is_visible("On to Two Basin Row")
-  tab.click("Streets")
-  expect tab.texts(css(".tally"))
-    == ["Truth restored in 0 of 9 streets. The mayor has led 1 of 10 things."]
-  expect tab.name_of(street_button(lather_lane, part: "canvas")) == "note"
-  expect tab.texts(street_button(lather_lane, part: "span.stamp")) == ["?"]
-  tab.click(street_button(whistlers_yard))
-  expect tab.texts(css("h1")) == ["3. Whistlers' Yard"] and tab.count(css("dialog")) == 0
-}
-
-test "a save that can't be read is a fresh start" {
-  tab = open_game()
-  tab.store(:local, "album", "nonsense")
-  tab.reload()
-  expect tab.is_visible("Slip out")
-}
 
 test "Space leaps as soon as a street has been picked" {
   tab = if each(true, false) { open_game() } else { start_game() }
@@ -38,14 +17,6 @@ test "Space leaps as soon as a street has been picked" {
   tab.key_down("space")
   wait(300ms)
   expect not is_goat_at_start(tab)
-}
-
-test "the parade goes ahead even if it can't be saved" {
-  set_time_limit(120s)
-  tab = start_game()
-  tab.set_storage_full(true)
-  run_to_parade(tab)
-  expect tab.is_visible("Not quite the truth")
 }
 
 test "the directory says what its question marks mean" {

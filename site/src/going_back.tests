@@ -1,9 +1,10 @@
-// Going back by U, "Take back" or a line of the chain.
+// Going back by U, "Take back", a line of the chain, R or "Start over".
 import json
 import test_tabs { BrowserTab, TestColor, css, wait }
 import ./player {
   caption, caption_at_milo, chain, chain_at_milo, chain_on_sheet, colors_across, is_goat_at_start,
-  notice, play_to, start_and_play_to, start_street, street_button, wait_for,
+  notice, play_to, run_to_first_chair, start_and_play_to, start_game, start_street, street_button,
+  wait_for,
 }
 import ./rules/album { Album, Parade }
 import ./rules/oat_levels { lather_lane }
@@ -194,4 +195,18 @@ test "going back from a parade keeps it, and the next card leaves out what was t
   expect tab.stored(:local, "album") == json.encode(Album { parades: both })
   tab.click("Streets")
   expect tab.count(street_button(lather_lane, part: "canvas")) == 2
+}
+
+test "R returns to the last chair as the same word, and Start over brings back the goat" {
+  tab = start_game()
+  run_to_first_chair(tab)
+  expect tab.texts(css(".gossip")) == ["Old Wen whispers: “the mayor has a boat.”"]
+  wait(2s)
+  tab.key_up("right")
+  tab.press("r")
+  expect tab.texts(css(".gossip")) == ["Dropped! Back to Old Wen's chair."]
+  wait_for(tab, "Old Wen whispers: “the mayor has a boat.”")
+  tab.click("Start over")
+  wait(500ms)
+  expect tab.is_visible("You are a goat.") and is_goat_at_start(tab)
 }

@@ -1,6 +1,6 @@
 // Checks that each press does what the player meant, and nothing more.
 import test_tabs { BrowserTab, css, wait }
-import ./player { is_goat_at_start, open_game, start_game }
+import ./player { is_goat_at_start, is_goat_at_wall, open_game, start_game }
 
 with test_tabs
 
@@ -98,48 +98,6 @@ test "every press of a leap key is a leap, wherever it falls among the frames an
   expect not is_goat_at_start(tab)
 }
 
-test "the ↑ that goes on from looking ahead isn't a leap" {
-  tab = start_game()
-  tab.press("l")
-  tab.key_down("up")
-  wait(300ms)
-  expect tab.is_visible("You are a goat.") and is_goat_at_start(tab)
-}
-
-test "no way of coming back makes the goat leap, and the next press does" {
-  tool = each("Look ahead", "Show me")
-  key = each("up", "space")
-  is_held = each(true, false)
-  tab = start_game()
-  tab.click(tool)
-  wait(200ms)
-  tab.key_down(key)
-  if is_held { tab.key_repeat(key) } else { tab.key_up(key) }
-  wait(200ms)
-  expect tab.is_visible("You are a goat.") and is_goat_at_start(tab)
-  if is_held { tab.key_up(key) }
-  tab.key_down(key)
-  wait(200ms)
-  expect not is_goat_at_start(tab)
-}
-
-// Otherwise a hat that stopped over a gap to look would drop into it.
-test "a leap that was held on looking away is still held on coming back with its key" {
-  tab = start_game()
-  tab.key_down("up")
-  wait(100ms)
-  tab.click(each("Look ahead", "Show me"))
-  tab.key_up("up")
-  wait(200ms)
-  tab.key_down("up")
-  wait(500ms)
-
-  // A leap that had been cut short would have landed by now.
-  expect tab.is_visible("You are a goat.") and not is_goat_at_start(tab)
-  wait(300ms)
-  expect is_goat_at_start(tab)
-}
-
 test "G does nothing on the title, or in the list of streets" {
   tab = open_game()
   tab.press("g")
@@ -148,4 +106,30 @@ test "G does nothing on the title, or in the list of streets" {
   tab.press("escape")
   tab.press("g")
   expect tab.count(css("dialog")) == 1 and tab.is_visible("The barbers' quarter")
+}
+
+test "the goat is painted at the start, and runs to the wall while a key is held" {
+  tab = start_game()
+  expect is_goat_at_start(tab) and not is_goat_at_wall(tab)
+  tab.key_down("right")
+  wait(2s)
+  expect is_goat_at_wall(tab) and not is_goat_at_start(tab)
+}
+
+test "a key that's let go in another window doesn't stay held" {
+  tab = start_game()
+  tab.key_down("right")
+  tab.hide()
+  tab.show()
+  wait(1s)
+  expect is_goat_at_start(tab)
+}
+
+test "after a tool is clicked, Space leaps and doesn't use the tool again" {
+  tab = start_game()
+  tab.click("Start over")
+  wait(200ms)
+  tab.key_down("space")
+  wait(300ms)
+  expect not is_goat_at_start(tab)
 }

@@ -1,10 +1,14 @@
 // Reads the barbers' signs off the canvas, as a player would.
 import test_tabs { BrowserTab, css, wait }
 import ./paint/lettering { first_touches, width_of }
-import ./player { caption, chain, each_level, play_to, start_and_play_to, start_street, wait_for }
-import ./reader { Canvas, Place, color_at, place_of, read_figure, read_name, within }
+import ./player {
+  caption, chain, each_level, has_ink_at, play_to, start_and_play_to, start_game, start_street,
+  wait_for,
+}
+import ./reader { Canvas, Place, color_at, name_width, place_of, read_figure, read_name, within }
 import ./rules/at_levels { hatters_cross }
 import ./rules/oast_levels { dead_letter_close }
+import ./rules/oat_levels { lather_lane }
 import ./rules/street { Chair, Street }
 import ./rules/words { Word }
 
@@ -109,6 +113,17 @@ test "a line is lit for the word that you are now, over any barber who would lis
   expect [0, 1].map(index => read_sign(stage, lane, index, 0.0)[0].is_lit) == [true, true]
   wait(2s)
   expect [0, 1].map(index => read_sign(stage, lane, index, 0.0)[0].is_lit) == [false, true]
+}
+
+// The tests above tell only lit from unlit and dark from pale, with the signs hanging still.
+test "while a sign sways, its lit line is yellow and what's heard is in black ink" {
+  tab = start_game()
+  sign = Place { ..place_of_sign(lather_lane.street, 0, 0.0), turn: 0.0 }
+  line = within(sign, 0, -16)
+  highlight = color_at(Canvas.of_stage(tab), line, -33, -21)
+  expect highlight.r > 230 and highlight.b < 190
+  stem_of_b = within(within(line, 21, 0, size: 0.44), 6.0 - name_width(:boat) / 2.0, -57)
+  expect has_ink_at(tab, stem_of_b.x, stem_of_b.y)
 }
 
 test "a highlight stays off its sign's rod and off what's beyond it" {

@@ -1,3 +1,4 @@
+// Sound, and muting it.
 import test_tabs { wait }
 import ./player { run_to_parade, start_game }
 
@@ -50,4 +51,13 @@ test "the game goes quiet wherever it's muted" {
 
   expect tab.stored(:local, "sound") == "false"
   expect not Loudspeaker.is_sounding
+}
+
+test "muting lasts until the next visit" {
+  tab = start_game()
+  expect tab.is_visible("Mute")
+  tab.press("m")
+  tab.reload()
+  tab.click("Slip out")
+  expect tab.is_visible("Unmute")
 }

@@ -110,15 +110,3 @@ test "the arrow keys scroll the map, but not one that was down already" {
   for _ in 0..10 { tab.press("right") }
   expect becomes_true(5s, () => not is_mark_in_view(tab))
 }
-
-test "a street's barbers are painted in robes that can be told apart" {
-  set_time_limit(120s)
-  level = each_level()
-  map = open_map(start_street(level, 1280, 800))
-  robes = level.street.chairs.map(it => color_at(map, place_of(it.spot), 62, -24))
-  for robe in robes {
-    expect robes.count(
-      it => (it.r - robe.r).abs() + (it.g - robe.g).abs() + (it.b - robe.b).abs() < 50
-    ) == 1
-  }
-}

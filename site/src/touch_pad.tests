@@ -1,3 +1,4 @@
+// The arrows of a touch screen. Taps on other buttons are in button.tests.
 import test_tabs { css, wait }
 import ./player { is_goat_at_start, run_to_first_chair, start_on_phone, wait_for }
 

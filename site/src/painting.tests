@@ -1,10 +1,13 @@
-// Reads the scenery off the canvas.
+// Reads the scenery, the barbers and the secret off the canvas. The signs are in signs.tests.
 import test_tabs { TestColor, wait }
-import ./player { start_street }
-import ./reader { Canvas, Place, color_at }
+import ./player {
+  each_level, has_ink_at, open_map, start_game, start_street, street_button, wait_for,
+}
+import ./reader { Canvas, Place, color_at, place_of }
 import ./rules/at_levels { hatters_cross }
 import ./rules/level { Level }
-import ./rules/oast_levels { dead_letter_close }
+import ./rules/oast_levels { dead_letter_close, paper_screen_court }
+import ./rules/town { levels }
 
 with test_tabs
 
@@ -41,4 +44,29 @@ test "no window is where the thin walls of Dead Letter Close meet, and a thick w
   // A window has a dark bar down its middle.
   has_bar = [26.0, 30.0, 34.0].all(y => color_in(stage, column, row, 25, y).g < 80)
   expect has_bar == is_thick
+}
+
+test "a street's barbers are painted in robes that can be told apart" {
+  set_time_limit(120s)
+  level = each_level()
+  map = open_map(start_street(level, 1280, 800))
+  robes = level.street.chairs.map(it => color_at(map, place_of(it.spot), 62, -24))
+  for robe in robes {
+    expect robes.count(
+      it => (it.r - robe.r).abs() + (it.g - robe.g).abs() + (it.b - robe.b).abs() < 50
+    ) == 1
+  }
+}
+
+test "the secret is painted as what the barber heard" {
+  tab = start_game()
+  tab.click("Streets")
+  tab.click(street_button(paper_screen_court))
+  tab.key_down("right")
+  wait_for(tab, "You are a ghost.")
+  tab.key_up("right")
+  wait(3s)
+
+  // There's the ghost's eye, and no ink where a goat's body would be.
+  expect has_ink_at(tab, 326.9, 657.8) and not has_ink_at(tab, 320.0, 673.0)
 }
