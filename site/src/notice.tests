@@ -1,6 +1,6 @@
 // The notice that the goat is out of reach.
 import test_tabs { BrowserTab, css, role, wait }
-import ./player { notice, play_to, start_street, street_button, usual_windows, wait_for }
+import ./player { caption, notice, play_to, start_street, street_button, usual_windows, wait_for }
 import ./routes { Leg }
 import ./rules/at_levels { belfry_arcade, hatters_cross }
 import ./rules/oat_levels { two_basin_row, whistlers_yard }
@@ -90,8 +90,11 @@ test "Start over clears the boat's notice at Cellar Sid, whose coat then gets no
   set_time_limit(5m)
   tab = start_street(whistlers_yard, 390, 600)
   expect_no_notice_on_way_to(tab, :boat_at_sid)
-  wait_for(tab, notice)
-  expect tab.is_visible("Cellar Sid whispers: “the mayor has a boat.”")
+  boat_from_sid: List<Text> = ["You are a boat.", "Cellar Sid whispers: “the mayor has a boat.”"]
+  wait(1200ms)
+  expect caption(tab) == boat_from_sid
+  wait(200ms)
+  expect caption(tab) == boat_from_sid + [notice]
   tab.click("Start over")
   expect_no_notice_on_way_to(tab, :coat_at_sid)
   wait(2s)

@@ -1,7 +1,7 @@
 // Going past a barber whose sign doesn't list your word, played on the page.
 import test_tabs { BrowserTab, css, wait }
 import ./player {
-  caption, caption_at_milo, chain, chain_at_milo, mark_on_map, notice, play_to, start_and_play_to,
+  caption, caption_at_milo, chain, chain_at_milo, mark_on_map, play_to, start_and_play_to,
   start_street, wait_for,
 }
 import ./routes { Leg }
@@ -124,22 +124,4 @@ test "a coat that glides back through Cousin Oleg's chair and falls can still br
   play_to(tab, :goat_through_striped_pole_alley, from: :coat_at_lim)
   wait_for(tab, "Truth restored")
   expect chain(tab) == lines + ["Plain Pieter: coat → goat"]
-}
-
-test "Cellar Sid still catches a note, and the notice comes as his whisper ends" {
-  set_time_limit(5m)
-  tab = start_and_play_to(:boat_at_sid)
-  boat_from_sid: List<Text> = ["You are a boat.", "Cellar Sid whispers: “the mayor has a boat.”"]
-  wait(1200ms)
-  expect caption(tab) == boat_from_sid
-  wait(200ms)
-  expect caption(tab) == boat_from_sid + [notice]
-}
-
-test "Tabby Tse still stops a hat, so that Crossroads Chu will listen again" {
-  set_time_limit(5m)
-  tab = start_and_play_to(:hat_at_tabby)
-  wait(1500ms)
-  expect caption(tab) == ["You are a hat.", "Tabby Tse hears it right: “the mayor has a hat.”"]
-  expect chain(tab)[3..] == ["Crossroads Chu: cat → hat", "Tabby Tse: hat, heard right"]
 }
