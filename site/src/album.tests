@@ -1,5 +1,5 @@
 // Saving parades, and showing them again.
-import test_tabs { css }
+import test_tabs { css, open_blank_tab, wait }
 import ./player { open_game, run_to_parade, start_game, street_button }
 import ./rules/oat_levels { lather_lane, whistlers_yard }
 
@@ -33,4 +33,17 @@ test "the parade goes ahead even if it can't be saved" {
   tab.set_storage_full(true)
   run_to_parade(tab)
   expect tab.is_visible("Not quite the truth")
+}
+
+test "an album that can't be read is set aside when the next parade is saved" {
+  set_time_limit(120s)
+  tab = open_blank_tab()
+  tab.store(:local, "album", "nonsense")
+  tab.visit("/")
+  tab.set_frame_rate(10)
+  tab.click("Slip out")
+  wait(500ms)
+  run_to_parade(tab)
+  expect tab.stored(:local, "album") == `{"parades":[{"street":"Lather Lane","word":"note"}]}`
+  expect tab.stored(:local, "album.unread") == "nonsense"
 }

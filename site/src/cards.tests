@@ -2,11 +2,14 @@
 import json
 import test_tabs { BrowserTab, becomes_true, css, wait }
 import ./player {
-  has_ink_at, open_game, play_true_route, run_to_first_chair, run_to_parade, start_game,
-  start_on_phone, start_street, wait_for,
+  caption, chain, has_ink_at, open_game, play_to, play_true_route, run_to_first_chair,
+  run_to_parade, start_and_play_to, start_game, start_on_phone, start_street, wait_for,
 }
+import ./routes { Leg }
 import ./rules/album { Album, Parade }
+import ./rules/level { Level }
 import ./rules/oast_levels { mayors_mile }
+import ./rules/oat_levels { lather_lane }
 
 with test_tabs
 
@@ -66,12 +69,16 @@ test "the mayor leads whatever reaches him, and the next street starts with a go
   expect tab.is_visible("2. Two Basin Row") and tab.is_visible("You are a goat.")
 }
 
+fn store_goats(tab: BrowserTab, done: [Level]) {
+  parades = done.map(it => Parade { street: it.name, word: :goat })
+  tab.store(:local, "album", json.encode(Album { parades }))
+}
+
 test "the goat earns the seal, and the last one to be found says so" {
   set_time_limit(120s)
   (others_done, heading) = each((7, "Truth restored"), (8, "Truth restored in every street"))
   tab = start_game()
-  parades = levels[1..1 + others_done].map(it => Parade { street: it.name, word: :goat })
-  tab.store(:local, "album", json.encode(Album { parades }))
+  store_goats(tab, levels[1..1 + others_done])
   run_to_first_chair(tab)
   wait_for(tab, "You are a note.")
 
@@ -84,4 +91,48 @@ test "the goat earns the seal, and the last one to be found says so" {
   expect tab.texts(css(".chain")) == ["goat → boat → coat → note → goat"]
   expect tab.name_of(css(".stage")) == "The mayor leads a goat through the parade"
   expect is_goat_on_parade(tab)
+}
+
+fn buttons_on_card(tab: BrowserTab) -> List<Text> { tab.texts(css(".notice button")) }
+
+test "a word that's heard right has a line in the chain, but isn't on the card twice" {
+  set_time_limit(5m)
+  tab = start_and_play_to(:goat_through_hatters_cross)
+  wait_for(tab, "Truth restored")
+  expect tab.texts(css(".chain")) == ["goat → coat → cat → hat → bat → boat → goat"]
+  expect buttons_on_card(tab) == ["Play again", "Gossip", "Streets", "Next street"]
+  lines = chain(tab)
+  expect lines.size == 8 and lines[4] == "Tabby Tse: hat, heard right"
+}
+
+test "the last street's card leads back to the first that has had no parade" {
+  set_time_limit(5m)
+  tab = start_and_play_to(:goat_through_mayors_mile)
+  wait_for(tab, "Truth restored")
+  expect buttons_on_card(tab) == ["Play again", "Gossip", "Streets", "Back to Lather Lane"]
+  expect tab.is_focused("Back to Lather Lane")
+  tab.press("enter")
+  expect tab.texts(css("h1")) == ["1. Lather Lane"]
+  expect caption(tab) == ["You are a goat.", lather_lane.motto]
+}
+
+test "once every other street has had the goat, the last one's card leads nowhere else" {
+  set_time_limit(5m)
+  (leg, heading, replay, offer_on_title) = each(
+    (
+      Leg.toast_through_mayors_mile,
+      "Not quite the truth",
+      "Try for the goat",
+      "On to The Mayor's Mile",
+    ),
+    (Leg.goat_through_mayors_mile, "Truth restored in every street", "Play again", "Slip out"),
+  )
+
+  tab = start_street(mayors_mile, 390, 600)
+  store_goats(tab, levels[..levels.size - 1])
+  play_to(tab, leg)
+  wait_for(tab, heading)
+  expect buttons_on_card(tab) == [replay, "Gossip", "Streets"]
+  tab.reload()
+  expect buttons_on_card(tab) == [offer_on_title, "Streets"]
 }

@@ -1,6 +1,7 @@
 // Checks that each press does what the player meant, and nothing more.
 import test_tabs { BrowserTab, css, wait }
-import ./player { is_goat_at_start, is_goat_at_wall, open_game, start_game }
+import ./player { caption, is_goat_at_start, is_goat_at_wall, open_game, run_to_parade, start_game }
+import ./rules/oat_levels { lather_lane }
 
 with test_tabs
 
@@ -132,4 +133,63 @@ test "after a tool is clicked, Space leaps and doesn't use the tool again" {
   tab.key_down("space")
   wait(300ms)
   expect not is_goat_at_start(tab)
+}
+
+fn expect_keys_to_do_nothing(tab: BrowserTab, keys: [Str]) {
+  before = tab.screen()
+  for key in keys {
+    tab.press(key)
+    expect tab.screen() == before
+  }
+}
+
+test "a letter does nothing with Ctrl, Alt or Meta, but works with Shift" {
+  set_time_limit(120s)
+  tab = start_game()
+  for modifier in ["ctrl", "alt", "meta"] {
+    expect_keys_to_do_nothing(tab, ["{modifier}+g", "{modifier}+l", "{modifier}+m"])
+  }
+
+  tab.press("shift+g")
+  expect_keys_to_do_nothing(tab, ["ctrl+g", "ctrl+m", "l", "r"])
+  expect tab.stored(:local, "sound") is none
+  tab.press("shift+m")
+  expect tab.stored(:local, "sound") == "false" and tab.is_visible("The gossip")
+  tab.press("shift+g")
+  expect tab.count(css("dialog")) == 0 and tab.is_visible("Unmute")
+  expect caption(tab) == ["You are a goat.", lather_lane.motto]
+}
+
+test "M mutes on the title, and the street's keys do nothing there or at a parade" {
+  set_time_limit(120s)
+  tab = open_game()
+  tab.press("m")
+  expect_keys_to_do_nothing(tab, ["escape", "l", "r", "u"])
+  tab.click("Slip out")
+  wait(500ms)
+  expect tab.is_visible("Unmute")
+  run_to_parade(tab)
+  expect_keys_to_do_nothing(tab, ["escape", "l", "r"])
+  expect tab.count(css("dialog")) == 0 and tab.is_visible("Not quite the truth")
+}
+
+test "D runs, W leaps, and A and D together leave the goat where it is" {
+  tab = start_game()
+  tab.key_down("d")
+  wait(2s)
+  tab.key_up("d")
+  expect is_goat_at_wall(tab)
+
+  tab.click("Start over")
+  wait(500ms)
+  expect is_goat_at_start(tab)
+  tab.key_down("w")
+  wait(300ms)
+  expect not is_goat_at_start(tab)
+  tab.key_up("w")
+  wait(1s)
+  tab.key_down("a")
+  tab.key_down("d")
+  wait(1s)
+  expect is_goat_at_start(tab)
 }

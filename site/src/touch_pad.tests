@@ -61,3 +61,14 @@ test "the buttons that are held are just those with a finger on them" {
   tab.finger_up(finger: 2)
   expect tab.count(css(".held")) == 0
 }
+
+test "a mouse that slides off an arrow holds it until its button is let go" {
+  tab = start_on_phone(844, 390)
+  tab.hover("Right")
+  tab.pointer_down()
+  tab.point_at(css(".stage"), 400.0, 100.0)
+  wait(200ms)
+  expect tab.name_of(css(".held")) == "Right"
+  tab.pointer_up()
+  expect tab.count(css(".held")) == 0
+}
