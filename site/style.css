@@ -73,14 +73,14 @@ h1, h2, p { margin: 0 }
 
 .advice { font-size: 1.2rem }
 .advice strong { color: var(--vermilion) }
-.gossip, .chain, .street small { color: var(--faded); font-style: italic }
+.news, .chain, .street small { color: var(--faded); font-style: italic }
 
 /* The notice that the goat is lost goes above the advice. What doesn't fit in the caption lies over
    the earth at the foot of the street, where there's never a sign. */
-.caption:has(.lost) { justify-content: flex-end; padding-bottom: 0.2rem }
-.caption:has(.lost) .advice { background: var(--paper) }
+.caption:has(.notice) { justify-content: flex-end; padding-bottom: 0.2rem }
+.caption:has(.notice) .advice { background: var(--paper) }
 
-.lost {
+.notice {
   order: -1;
   align-self: center;
   padding: 0.05rem 0.6rem;
@@ -101,7 +101,7 @@ main:is(.on-title, .on-parade) {
 
 :is(.on-title, .on-parade) .stage { height: calc(100% * 800 / 530) }
 
-.notice {
+.parade-card {
   position: relative;
   align-self: end;
   display: grid;
@@ -117,7 +117,7 @@ main:is(.on-title, .on-parade) {
   text-align: center;
 }
 
-.notice h1 {
+.parade-card h1 {
   padding: 0.15rem 0.7rem;
   border: 2px solid;
   font-size: 1.05rem;
@@ -125,15 +125,15 @@ main:is(.on-title, .on-parade) {
   rotate: -2deg;
 }
 
-.notice footer { display: flex; flex-wrap: wrap; gap: 0.5rem; justify-content: center }
-:is(.notice footer, dialog header) button:not(.primary, :hover) { background: #ecdcb8 }
-.notice strong { white-space: nowrap }
+.parade-card footer { display: flex; flex-wrap: wrap; gap: 0.5rem; justify-content: center }
+:is(.parade-card footer, dialog header) button:not(.primary, :hover) { background: #ecdcb8 }
+.parade-card strong { white-space: nowrap }
 .seal { background: var(--vermilion); color: var(--paper) }
 .verse { font-size: 1.35rem; font-style: italic }
 
 /* The directory of streets. */
 
-.directory, .gossip-sheet {
+.directory, .gossip {
   max-width: none;
   border-inline: 7px solid var(--timber);
   background: var(--paper);
@@ -180,7 +180,7 @@ canvas.stamp.truth { background: #f8dc9a }
 
 /* The gossip. The sheet never scrolls as a whole, so that Close and the map stay in view. */
 
-.gossip-sheet {
+.gossip {
   display: grid;
   grid-template: "header" auto "map" auto "lines" minmax(0, 1fr) / minmax(0, 1fr);
   gap: 0.6rem;
@@ -189,8 +189,8 @@ canvas.stamp.truth { background: #f8dc9a }
   padding: 0.8rem;
 }
 
-.gossip-sheet > * { margin: 0 }
-.gossip-sheet header { grid-area: header; gap: 0.3rem }
+.gossip > * { margin: 0 }
+.gossip header { grid-area: header; gap: 0.3rem }
 
 .map {
   grid-area: map;
@@ -324,7 +324,7 @@ canvas.stamp.truth { background: #f8dc9a }
 
 @media (max-width: max(1050px, 65.625rem)) {
   .advice { font-size: 1rem }
-  .gossip, .lost { font-size: 0.9rem }
+  .news, .notice { font-size: 0.9rem }
 }
 
 /* A street is always shown at its full height, so a tall stage would show too little of its length. */
@@ -334,7 +334,7 @@ canvas.stamp.truth { background: #f8dc9a }
   .bar button { min-width: 0; padding-inline: 0.5rem }
   .caption { height: 5.8rem }
   .pad { position: static; margin-block: auto }
-  .notice { padding-inline: 0.5rem; font-size: 0.88rem }
+  .parade-card { padding-inline: 0.5rem; font-size: 0.88rem }
   .verse { font-size: 1.05rem }
 }
 
@@ -348,17 +348,17 @@ canvas.stamp.truth { background: #f8dc9a }
 @media (max-height: 560px) {
   .bar { padding-block: 0 }
   .caption { height: 2.7rem }
-  .caption:has(.lost) p { font-size: 0.85rem; line-height: 1.15 }
-  .gossip { display: none }
-  .notice { gap: 0.2rem; width: 94%; margin-bottom: 0; padding: 0.3rem; font-size: 0.8rem }
-  .notice h1, .verse { font-size: 0.9rem }
+  .caption:has(.notice) p { font-size: 0.85rem; line-height: 1.15 }
+  .news { display: none }
+  .parade-card { gap: 0.2rem; width: 94%; margin-bottom: 0; padding: 0.3rem; font-size: 0.8rem }
+  .parade-card h1, .verse { font-size: 0.9rem }
   .verse br { display: none }
 }
 
 @media (max-width: max(700px, 43.75rem)), (max-height: max(560px, 35rem)) {
   .bar h1 { font-size: 1rem }
 
-  .gossip-sheet {
+  .gossip {
     gap: 0.3rem;
     width: 100vw;
     height: 100dvh;
@@ -370,12 +370,12 @@ canvas.stamp.truth { background: #f8dc9a }
     font-size: 0.85rem;
   }
 
-  .gossip-sheet h2 { font-size: 1rem }
-  .gossip-sheet header p { margin: 0; font-size: 0.8rem; line-height: 1.1 }
+  .gossip h2 { font-size: 1rem }
+  .gossip header p { margin: 0; font-size: 0.8rem; line-height: 1.1 }
 }
 
 /* A phone on its side, or large text in a low window, has room for the chain only beside the map. */
 @media (max-height: max(560px, 35rem)) and (orientation: landscape) {
-  .gossip-sheet { grid-template: "map header" auto "map lines" minmax(0, 1fr) / minmax(0, 1fr) 14.5rem }
+  .gossip { grid-template: "map header" auto "map lines" minmax(0, 1fr) / minmax(0, 1fr) 14.5rem }
   .map { display: grid; align-items: safe center }
 }

@@ -65,7 +65,7 @@ await withGame([], async player => {
     assert.equal((await player.texts(".lines button")).at(-1), "Twice-Told Tam: note → boat")
     assert.deepEqual([...faults, ...await player.ask(faultsOfGossip)], [])
     await player.press("Humming Hal: goat → note")
-    assert.deepEqual(await player.texts(".advice strong, .gossip"), [
+    assert.deepEqual(await player.texts(".advice strong, .news"), [
       "You are a note.", "Humming Hal whispers: “the mayor has a note.”",
     ])
 
@@ -126,7 +126,7 @@ await withGame([], async player => {
   await tryWindows()
   await player.begin("3. Whistlers' Yard")
   await player.playLegs("note_at_hal", "boat_at_tam", "note_at_ko_from_tam")
-  assert.equal((await player.texts(".lost")).length, 1)
+  assert.equal((await player.texts(".notice")).length, 1)
   await player.send("Emulation.setTouchEmulationEnabled", { enabled: true })
   await tryWindows()
   assert.deepEqual(faults, [])

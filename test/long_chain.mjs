@@ -11,7 +11,7 @@ const shortened =
 // This runs in the page. The road is 530 of the painting's 800 units from its top.
 function faultsOfCard() {
   const stage = document.querySelector(".stage").getBoundingClientRect()
-  const card = document.querySelector(".notice"), buttons = [...card.querySelectorAll("button")]
+  const card = document.querySelector(".parade-card"), buttons = [...card.querySelectorAll("button")]
   const road = Math.floor(stage.top + stage.height * 530 / 800)
   return [
     (stage.top < 0 || stage.height < 150) && "the parade has no room",

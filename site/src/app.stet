@@ -18,11 +18,11 @@ with Loudspeaker = WebAudio {}
 
 // The album gains only a parade that an outing has just earned, and nothing else writes to it.
 claim before game.add_to_album(parade) {
-  any Outing.pass_time returned news { news.parade == parade }
+  any Outing.pass_time returned report { report.parade == parade }
 }
 
 claim before Album.record(_, parade) {
-  any Outing.pass_time returned news { news.parade == parade }
+  any Outing.pass_time returned report { report.parade == parade }
 }
 
 claim never uses Storage.set except [game.add_to_album, speaker.toggle]

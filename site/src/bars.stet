@@ -1,7 +1,7 @@
 // The bars above and below the street.
 import icons { Icon }
 import ./button { Button }
-import ./captions { advice, gossip }
+import ./captions { advice, latest_news }
 import ./game
 import ./speaker
 
@@ -67,7 +67,8 @@ view Tool(label: Str, shortcut: Str? = none, on.use, children: view(), ...button
 }
 
 pub view Caption() {
-  live news = gossip(game.current.trip, game.current.level().street) else game.current.level().motto
+  live news =
+    latest_news(game.current.trip, game.current.level().street) else game.current.level().motto
 
   <footer class="caption" role="status">
     <p class="advice">
@@ -83,9 +84,9 @@ pub view Caption() {
         }
       }
     </p>
-    <p class="gossip">{@news}</p>
+    <p class="news">{@news}</p>
     if game.visit.says_goat_is_lost() {
-      <p class="lost">
+      <p class="notice">
         "The goat is out of reach from here. Go on for another parade, or take back a whisper."
       </p>
     }

@@ -50,8 +50,8 @@ pub fn chain_on_card(chain: [Word]) -> List<Word?> {
   words[..words_at_each_end] + [none] + words[words.size - words_at_each_end..]
 }
 
-// The latest news of a journey, once there is any.
-pub fn gossip(trip: Journey, lane: Street) -> Text? {
+// What the caption says has just happened on a journey, once anything has.
+pub fn latest_news(trip: Journey, lane: Street) -> Text? {
   if trip.phase is :fallen(_) {
     index = trip.last_chair() else return "Dropped! Back to the start."
     return "Dropped! Back to {lane.chairs[index].barber.name}'s chair."

@@ -8,7 +8,7 @@ import ./rules/words { truth }
 pub view Welcome() {
   live next = game.parades.next_level(levels)
 
-  <section class="notice">
+  <section class="parade-card">
     <h1 class="sr-only">"The Mayor Has a Goat"</h1>
     <p class="verse">"You are a secret, loose in a street of barbers on festival eve."</p>
     <p>
@@ -31,7 +31,7 @@ pub view Verdict() {
   live is_town_true = game.parades.truth_count(levels) == levels.size
   live is_true = game.word == truth
 
-  <section class="notice">
+  <section class="parade-card">
     <h1 class.seal={@is_true}>
       if not @is_true {
         "Not quite the truth"

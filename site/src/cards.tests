@@ -17,7 +17,7 @@ with test_tabs
 fn is_parade_in_view(tab: BrowserTab) -> Bool {
   stage = tab.bounding_box(css(".stage"))
   road = stage.y + stage.height * 530.0 / 800.0
-  stage.y >= 0.0 and road.floor() <= tab.bounding_box(css(".notice")).y
+  stage.y >= 0.0 and road.floor() <= tab.bounding_box(css(".parade-card")).y
 }
 
 test "the card doesn't hide the parade on a small phone" {
@@ -31,7 +31,7 @@ fn expect_card_to_fit_every_window(tab: BrowserTab) {
   for width in [320, 360, 390, 568, 844, 1280] {
     for height in [320, 390, 560, 570, 664, 800] {
       tab.resize(width, height)
-      card = tab.bounding_box(css(".notice"))
+      card = tab.bounding_box(css(".parade-card"))
       expect is_parade_in_view(tab) and tab.bounding_box(css(".stage")).height >= 150.0
       expect card.x >= 0.0 and card.x + card.width <= F64(width)
       expect card.y + card.height <= F64(height)
@@ -93,7 +93,7 @@ test "the goat earns the seal, and the last one to be found says so" {
   expect is_goat_on_parade(tab)
 }
 
-fn buttons_on_card(tab: BrowserTab) -> List<Text> { tab.texts(css(".notice button")) }
+fn buttons_on_card(tab: BrowserTab) -> List<Text> { tab.texts(css(".parade-card button")) }
 
 test "a word that's heard right has a line in the chain, but isn't on the card twice" {
   set_time_limit(5m)

@@ -82,9 +82,9 @@ pub fn toggle_demonstration() { @visit.toggle_demonstration() }
 
 pub fn pass_time(seconds: F64, view_width: F64) {
   if @screen != :street or @pause is not none { return }
-  news = @visit.pass_time(seconds, edit @holds, view_width)
-  if news.parade is some(parade) { add_to_album(parade) }
-  for happening in news.happenings { speaker.play(sounds_for(happening, @word)) }
+  report = @visit.pass_time(seconds, edit @holds, view_width)
+  if report.parade is some(parade) { add_to_album(parade) }
+  for happening in report.happenings { speaker.play(sounds_for(happening, @word)) }
   if @visit.own.is_over() { start_parade() }
 }
 

@@ -200,11 +200,11 @@ test "going back from a parade keeps it, and the next card leaves out what was t
 test "R returns to the last chair as the same word, and Start over brings back the goat" {
   tab = start_game()
   run_to_first_chair(tab)
-  expect tab.texts(css(".gossip")) == ["Old Wen whispers: “the mayor has a boat.”"]
+  expect tab.texts(css(".news")) == ["Old Wen whispers: “the mayor has a boat.”"]
   wait(2s)
   tab.key_up("right")
   tab.press("r")
-  expect tab.texts(css(".gossip")) == ["Dropped! Back to Old Wen's chair."]
+  expect tab.texts(css(".news")) == ["Dropped! Back to Old Wen's chair."]
   wait_for(tab, "Old Wen whispers: “the mayor has a boat.”")
   tab.click("Start over")
   wait(500ms)

@@ -22,7 +22,7 @@ pub view Gossip() {
   }
 
   <dialog.Dialog
-    class="gossip-sheet"
+    class="gossip"
     aria-label="Gossip"
     on.keydown={on_key_down(event)}
     on.close={game.unpause()}

@@ -111,7 +111,7 @@ test "a coat that can glide back to Gatekeeper Fu gets no notice, nor does one t
   expect not tab.is_visible(notice)
 }
 
-// The note has the longest gossip, and the cat the longest advice.
+// The note has the longest news, and the cat the longest advice.
 test "in any window the notice and the advice are whole, cover only earth, and move no street" {
   set_time_limit(5m)
   (leg, has_touch) =
@@ -133,10 +133,10 @@ test "in any window the notice and the advice are whole, cover only earth, and m
 
     // Signs hang over their chairs, and no chair is below the fourteenth of the sixteen rows.
     ground = stage.y + stage.height * 14.0 / 16.0
-    (lost, help) = (tab.bounding_box(css(".lost")), tab.bounding_box(css(".advice")))
-    expect not lost.overlaps(help) and not tab.overflows_horizontally(css(".lost"))
-    expect lost.y >= ground and help.y >= stage.y + stage.height
-    for box in [lost, help] {
+    (notice_box, advice_box) = (tab.bounding_box(css(".notice")), tab.bounding_box(css(".advice")))
+    expect not notice_box.overlaps(advice_box) and not tab.overflows_horizontally(css(".notice"))
+    expect notice_box.y >= ground and advice_box.y >= stage.y + stage.height
+    for box in [notice_box, advice_box] {
       expect box.x >= 0.0 and box.x + box.width <= F64(width) and box.y + box.height <= F64(height)
       expect not tab.bounding_boxes(css("button")).any(button => button.overlaps(box))
     }

@@ -10,7 +10,7 @@ const looking_speed = 1100.0
 pub type Mode = playing | looking | watching(demonstration: Play)
 
 // What happened on the stage in a frame, and the parade that the player earned in it.
-pub data News { happenings: List<Happening> = [], parade: Parade? = none }
+pub data Report { happenings: List<Happening> = [], parade: Parade? = none }
 
 pub type Outing { pub readonly own: Play, pub readonly mode: Mode = :playing }
   // A recording never becomes the player's own journey, and is always of their street.
@@ -94,7 +94,7 @@ pub fn Outing.take_back(edit self) {
   @go_back(@own.trip.sittings.size - 1)
 }
 
-pub fn Outing.pass_time(edit self, seconds: F64, edit holds: Holds, view_width: F64) -> News {
+pub fn Outing.pass_time(edit self, seconds: F64, edit holds: Holds, view_width: F64) -> Report {
   claim never panics
 
   // The player's journey waits while they look ahead or watch, whatever keys are held.
@@ -111,16 +111,16 @@ pub fn Outing.pass_time(edit self, seconds: F64, edit holds: Holds, view_width: 
     happenings = demonstration.pass_time(seconds, edit holds)
     demonstration.follow(seconds, view_width)
     if demonstration.is_over() { @resume() }
-    return News { happenings }
+    return Report { happenings }
   }
 
   if @mode is :looking {
     @own.pan(F64(holds.lean().sign) * looking_speed * seconds, view_width)
-    return News {}
+    return Report {}
   }
 
   happenings = @own.pass_time(seconds, edit holds)
   @own.follow(seconds, view_width)
-  if not happenings.has(:arrived) { return News { happenings } }
-  News { happenings, parade: Parade { street: @own.level().name, word: @own.trip.word } }
+  if not happenings.has(:arrived) { return Report { happenings } }
+  Report { happenings, parade: Parade { street: @own.level().name, word: @own.trip.word } }
 }

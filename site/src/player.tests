@@ -176,7 +176,7 @@ fn change_keys(tab: BrowserTab, from: Keys, to: Keys, by_touch: Bool) {
   }
 }
 
-pub fn caption(tab: BrowserTab) -> List<Text> { tab.texts(css(".advice strong, .gossip, .lost")) }
+pub fn caption(tab: BrowserTab) -> List<Text> { tab.texts(css(".advice strong, .news, .notice")) }
 
 pub fn chain_on_sheet(tab: BrowserTab) -> List<Text> { tab.texts(css(".lines button")) }
 
