@@ -73,7 +73,7 @@ h1, h2, p { margin: 0 }
 
 .advice { font-size: 1.2rem }
 .advice strong { color: var(--vermilion) }
-.news, .chain, .street small { color: var(--faded); font-style: italic }
+.news, .words, .street small { color: var(--faded); font-style: italic }
 
 /* The notice that the goat is lost goes above the advice. What doesn't fit in the caption lies over
    the earth at the foot of the street, where there's never a sign. */
@@ -182,7 +182,7 @@ canvas.stamp.truth { background: #f8dc9a }
 
 .gossip {
   display: grid;
-  grid-template: "header" auto "map" auto "lines" minmax(0, 1fr) / minmax(0, 1fr);
+  grid-template: "header" auto "map" auto "chain" minmax(0, 1fr) / minmax(0, 1fr);
   gap: 0.6rem;
   width: 96vw;
   max-height: 96dvh;
@@ -241,9 +241,9 @@ canvas.stamp.truth { background: #f8dc9a }
 
 .me.hanging { translate: -50% var(--tile) }
 
-.lines {
+.chain {
   display: grid;
-  grid-area: lines;
+  grid-area: chain;
   grid-template-columns: repeat(auto-fill, minmax(min(17rem, 100%), 1fr));
   gap: 0.3rem 0.7rem;
   counter-reset: line;
@@ -252,10 +252,10 @@ canvas.stamp.truth { background: #f8dc9a }
   overflow-y: auto;
 }
 
-.lines li { display: flex; gap: 0.3rem; align-items: center; margin: 0; counter-increment: line }
-.lines li::before { content: counter(line) / ""; min-width: 1.2em; color: var(--faded); text-align: right }
+.chain li { display: flex; gap: 0.3rem; align-items: center; margin: 0; counter-increment: line }
+.chain li::before { content: counter(line) / ""; min-width: 1.2em; color: var(--faded); text-align: right }
 
-.lines button {
+.chain button {
   display: block;
   flex: 1;
   min-height: 2.4rem;
@@ -268,8 +268,8 @@ canvas.stamp.truth { background: #f8dc9a }
   white-space: normal;
 }
 
-.lines button:hover { border-color: var(--vermilion) }
-.lines .seal { padding: 0 0.3rem; font-size: 0.85em; white-space: nowrap }
+.chain button:hover { border-color: var(--vermilion) }
+.chain .seal { padding: 0 0.3rem; font-size: 0.85em; white-space: nowrap }
 
 /* Phones and touch screens. */
 
@@ -376,6 +376,6 @@ canvas.stamp.truth { background: #f8dc9a }
 
 /* A phone on its side, or large text in a low window, has room for the chain only beside the map. */
 @media (max-height: max(560px, 35rem)) and (orientation: landscape) {
-  .gossip { grid-template: "map header" auto "map lines" minmax(0, 1fr) / minmax(0, 1fr) 14.5rem }
+  .gossip { grid-template: "map header" auto "map chain" minmax(0, 1fr) / minmax(0, 1fr) 14.5rem }
   .map { display: grid; align-items: safe center }
 }

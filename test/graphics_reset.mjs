@@ -60,7 +60,7 @@ await withGame(flags, async (player, browser) => {
   // Picking a line cuts the view to that chair, so it always gives the same picture.
   async function returnToOldWen() {
     await player.press("Gossip")
-    const lines = await player.texts(".lines button")
+    const lines = await player.texts(".chain button")
     assert.deepEqual(lines, ["The start: goat", "Old Wen: goat → boat"])
     await player.press("Old Wen")
   }
@@ -85,7 +85,7 @@ await withGame(flags, async (player, browser) => {
 
   await player.pass(0.5)
   await player.playLegs("coat_at_osric", "note_at_bo", "note_through_lather_lane")
-  assert.deepEqual(await player.texts(".chain"), ["goat → boat → coat → note"])
+  assert.deepEqual(await player.texts(".words"), ["goat → boat → coat → note"])
   await expectToComeBack("the parade")
   await player.press("Streets")
   const album = await player.ask(() => localStorage.album)

@@ -20,7 +20,7 @@ function faultsOfBar() {
 }
 
 function faultsOfGossip() {
-  const lines = [...document.querySelectorAll(".lines button")]
+  const lines = [...document.querySelectorAll(".chain button")]
   const canScrollTo = part => {
     part.scrollIntoView({ block: "nearest", inline: "nearest" })
     return isInView(part)
@@ -62,7 +62,7 @@ await withGame([], async player => {
     assert.deepEqual(await player.texts(".bar h1"), ["3. Whistlers' Yard"])
     const faults = await player.ask(faultsOfBar)
     await player.press("Gossip")
-    assert.equal((await player.texts(".lines button")).at(-1), "Twice-Told Tam: note → boat")
+    assert.equal((await player.texts(".chain button")).at(-1), "Twice-Told Tam: note → boat")
     assert.deepEqual([...faults, ...await player.ask(faultsOfGossip)], [])
     await player.press("Humming Hal: goat → note")
     assert.deepEqual(await player.texts(".advice strong, .news"), [

@@ -21,16 +21,16 @@ function faultsOfCard() {
 }
 
 await withGame([], async player => {
-  async function expectCard(moreRounds, wayOut, chain, lineCount) {
+  async function expectCard(moreRounds, wayOut, words, lineCount) {
     await goRound(player, moreRounds)
     await player.playLegs(...wayOut)
     for (const [width, height] of [[320, 568], [568, 320]]) {
       await player.resize(width, height)
       assert.deepEqual(await player.ask(faultsOfCard), [])
-      assert.deepEqual(await player.texts(".chain"), [chain])
+      assert.deepEqual(await player.texts(".words"), [words])
       await player.press("Gossip")
-      assert.equal((await player.texts(".lines button")).length, lineCount)
-      assert.ok(await player.ask(() => isInView(document.querySelector(".lines li:last-child"))))
+      assert.equal((await player.texts(".chain button")).length, lineCount)
+      assert.ok(await player.ask(() => isInView(document.querySelector(".chain li:last-child"))))
       await player.press("Close")
     }
   }

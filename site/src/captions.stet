@@ -29,25 +29,25 @@ pub table couplet(word: Word) -> (Str, Str) {
   :post  => ("Ten years' complaints, a mighty host,", "at last catch up with him by post.")
 }
 
-const longest_whole_chain = 14
+const most_words_on_card = 14
 const words_at_each_end = 6
 
 // The words that a parade's card lists. A none stands for those that are left out.
-pub fn chain_on_card(chain: [Word]) -> List<Word?> {
-  // However long the chain, the card doesn't grow over the parade.
+pub fn words_on_card(words: [Word]) -> List<Word?> {
+  // However many there are, the card doesn't grow over the parade.
   claim result.size <= 14
 
-  claim if chain.size <= 14 {
-    result.size == chain.size and every at, word in chain { result[at] == word }
+  claim if words.size <= 14 {
+    result.size == words.size and every at, word in words { result[at] == word }
   } else {
     result.size == 13 and result[6] is none and every at in 0..6 {
-      result[at] == chain[at] and result[12 - at] == chain[chain.size - 1 - at]
+      result[at] == words[at] and result[12 - at] == words[words.size - 1 - at]
     }
   }
 
-  words = chain.map(word => some(word))
-  if words.size <= longest_whole_chain { return words }
-  words[..words_at_each_end] + [none] + words[words.size - words_at_each_end..]
+  listed = words.map(word => some(word))
+  if listed.size <= most_words_on_card { return listed }
+  listed[..words_at_each_end] + [none] + listed[listed.size - words_at_each_end..]
 }
 
 // What the caption says has just happened on a journey, once anything has.

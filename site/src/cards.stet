@@ -1,6 +1,6 @@
 // The cards that lie over a parade: one to welcome the player, and one after each street.
 import ./button { Button }
-import ./captions { chain_on_card, couplet }
+import ./captions { couplet, words_on_card }
 import ./game
 import ./rules/town { levels }
 import ./rules/words { truth }
@@ -42,8 +42,8 @@ pub view Verdict() {
       }
     </h1>
     <p class="verse">{couplet(game.word).0} <br/> " {couplet(game.word).1}"</p>
-    <p class="chain">
-      {chain_on_card(game.current.trip.chain()).map(word => word?.name else "…").join(" → ")}
+    <p class="words">
+      {words_on_card(game.current.trip.words_so_far()).map(word => word?.name else "…").join(" → ")}
     </p>
     <footer>
       <Button on.press={game.begin(@index)}>

@@ -64,7 +64,7 @@ test "the mayor leads whatever reaches him, and the next street starts with a go
   expect tab.name_of(css(".stage")) == "The mayor leads a note through the parade"
   expect not is_goat_on_parade(tab)
   expect tab.texts(css("h1")) == ["Not quite the truth"]
-  expect tab.texts(css(".chain")) == ["goat → boat → coat → note"]
+  expect tab.texts(css(".words")) == ["goat → boat → coat → note"]
   tab.click("Next street")
   expect tab.is_visible("2. Two Basin Row") and tab.is_visible("You are a goat.")
 }
@@ -88,7 +88,7 @@ test "the goat earns the seal, and the last one to be found says so" {
   wait_for(tab, "You are a goat.")
   tab.key_down("right")
   wait_for(tab, heading)
-  expect tab.texts(css(".chain")) == ["goat → boat → coat → note → goat"]
+  expect tab.texts(css(".words")) == ["goat → boat → coat → note → goat"]
   expect tab.name_of(css(".stage")) == "The mayor leads a goat through the parade"
   expect is_goat_on_parade(tab)
 }
@@ -99,7 +99,7 @@ test "a word that's heard right has a line in the chain, but isn't on the card t
   set_time_limit(5m)
   tab = start_and_play_to(:goat_through_hatters_cross)
   wait_for(tab, "Truth restored")
-  expect tab.texts(css(".chain")) == ["goat → coat → cat → hat → bat → boat → goat"]
+  expect tab.texts(css(".words")) == ["goat → coat → cat → hat → bat → boat → goat"]
   expect buttons_on_card(tab) == ["Play again", "Gossip", "Streets", "Next street"]
   lines = chain(tab)
   expect lines.size == 8 and lines[4] == "Tabby Tse: hat, heard right"

@@ -189,7 +189,7 @@ test "going back from a parade keeps it, and the next card leaves out what was t
 
   play_to(tab, :goat_through_lather_lane, from: :note_at_bo)
   wait_for(tab, "Truth restored")
-  expect tab.texts(css(".chain")) == ["goat → boat → coat → note → goat"]
+  expect tab.texts(css(".words")) == ["goat → boat → coat → note → goat"]
   tab.reload()
   both = [Word.note, :goat].map(it => Parade { street: "Lather Lane", word: it })
   expect tab.stored(:local, "album") == json.encode(Album { parades: both })

@@ -43,7 +43,7 @@ view Chain() {
   live lines = chain_lines(game.visit.own.trip, game.visit.own.level().street)
   live marked = game.visit.own.line_that_lost_goat()
 
-  <ol class="lines" aria-label="The chain" on.mount={await show_latest(element)}>
+  <ol class="chain" aria-label="The chain" on.mount={await show_latest(element)}>
     for line, text in @lines key line {
       <li>
         <Button class="plain" on.press={game.pick_line(line)}>

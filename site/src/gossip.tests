@@ -51,7 +51,7 @@ test "a line can be picked by keys alone, and picking the start is Start over" {
 
 // The latest line is in view, and every line is whole and large enough to tap.
 fn expect_chain_to_fit(tab: BrowserTab, width: Int, height: Int) {
-  (lines, list) = (chain_on_sheet(tab), tab.bounding_box(css(".lines")))
+  (lines, list) = (chain_on_sheet(tab), tab.bounding_box(css(".chain")))
   expect is_inside(list, box_of_window(width, height))
   expect is_inside(tab.bounding_box(lines[lines.size - 1]), list)
   for line in lines {
@@ -70,7 +70,7 @@ test "The Mayor's Mile is gone back in and then finished by touch alone, on the 
   wait(200ms)
   lines = chain_on_sheet(tab)
   expect lines.size == 10 and lines[9] == "Midnight Mo: toast → ghost"
-  expect tab.count(css(".lines .seal")) == 0 and is_mark_in_view(tab)
+  expect tab.count(css(".chain .seal")) == 0 and is_mark_in_view(tab)
   expect tab.count(css(".strip li:not(.seal) strong")) == 10 and tab.count(css(".strip p")) == 12
   expect_chain_to_fit(tab, width, height)
 
@@ -92,7 +92,7 @@ test "Whistlers' Yard is lost and then won back by touch alone, on the smallest 
   tab.tap("Gossip")
   wait(200ms)
   expect chain_on_sheet(tab)[3..] == ["Grandfather Ko: boat → note Goat lost here"]
-  expect tab.count(css(".lines .seal")) == 1
+  expect tab.count(css(".chain .seal")) == 1
   expect_chain_to_fit(tab, width, height)
 
   tab.tap("Twice-Told Tam: note → boat")

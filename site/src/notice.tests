@@ -42,7 +42,7 @@ test "the notice comes as Mad Milo's whisper ends, and stays until the hat reach
   tab.key_down("right")
   tab.key_down("up")
   wait_for(tab, "Not quite the truth")
-  expect tab.texts(css(".chain")) == ["goat → boat → bat → hat"] and not tab.is_visible(notice)
+  expect tab.texts(css(".words")) == ["goat → boat → bat → hat"] and not tab.is_visible(notice)
   tab.click("Streets")
   expect tab.name_of(street_button(belfry_arcade, part: "canvas")) == "hat"
 }

@@ -63,7 +63,7 @@ test "a note goes through Dry Dock Dan's chair to the mayor, and its gossip leav
   tab.key_down("right")
   wait_for(tab, "Not quite the truth")
   tab.key_up("right")
-  expect tab.texts(css(".chain")) == ["goat → boat → note"]
+  expect tab.texts(css(".words")) == ["goat → boat → note"]
   expect chain(tab) == ["The start: goat", "Soapy Lun: goat → boat", "Gatekeeper Fu: boat → note"]
 }
 

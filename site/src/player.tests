@@ -178,7 +178,7 @@ fn change_keys(tab: BrowserTab, from: Keys, to: Keys, by_touch: Bool) {
 
 pub fn caption(tab: BrowserTab) -> List<Text> { tab.texts(css(".advice strong, .news, .notice")) }
 
-pub fn chain_on_sheet(tab: BrowserTab) -> List<Text> { tab.texts(css(".lines button")) }
+pub fn chain_on_sheet(tab: BrowserTab) -> List<Text> { tab.texts(css(".chain button")) }
 
 // Opens the gossip, reads its chain and closes it again.
 pub fn chain(tab: BrowserTab) -> List<Text> {

@@ -161,7 +161,7 @@ fn signs_of_tabby_and_chu(tab: BrowserTab) -> List<Text> {
   tab.resize(390, 600)
   tab.press("g")
   mapped = ["Tabby Tse", "Crossroads Chu"].flat_map(it => tab.texts(css(".strip li", showing: it)))
-  tab.click(css(".lines li:last-child button"))
+  tab.click(css(".chain li:last-child button"))
   painted + mapped
 }
 

@@ -18,7 +18,7 @@ pub data Stop { word: Word, chair: Int?, has_arrived: Bool }
 // that the explorer went from it.
 pub data Visit {
   route: Text?,
-  chain: List<Word>,
+  words: List<Word>,
   is_safe: Bool,
   leads_to: List<Stop>,
   roamed: List<Body>,
@@ -51,7 +51,7 @@ pub fn explore(lane: Street) -> Map<Stop, Visit> {
     onward = if stop.has_arrived { Onward {} } else { search(lane, lead) }
     visits[stop] = Visit {
       route: lead.route,
-      chain: lead.trip.chain(),
+      words: lead.trip.words_so_far(),
       is_safe: is_safe_to_rest(lane, lead.trip),
       leads_to: onward.reached.keys(),
       roamed: onward.roamed,

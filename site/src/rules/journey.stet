@@ -80,8 +80,8 @@ pub fn Journey.whispers_ended(self) -> Size {
   if @phase is :seated(_) { @sittings.size - 1 } else { @sittings.size }
 }
 
-// Everything that the secret has been, in order.
-pub fn Journey.chain(self) -> List<Word> {
+// Everything that the secret has been, in order. Unlike the chain, it skips what's heard right.
+pub fn Journey.words_so_far(self) -> List<Word> {
   [truth] + @sittings.filter(it => it.heard != it.told).map(it => it.heard)
 }
 

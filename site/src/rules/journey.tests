@@ -27,7 +27,7 @@ test "a chair changes the secret once, and again only after another chair" {
   hold_until(edit trip, lane, right, :sat)
   expect trip.word == :post and trip.last_chair() == 1
   hold_until(edit trip, lane, left, :sat)
-  expect trip.chain() == [:goat, :boat, :post, :toast]
+  expect trip.words_so_far() == [:goat, :boat, :post, :toast]
 }
 
 test "the chairs of barbers who don't list the word are just like open air, for any keys" (
@@ -74,7 +74,8 @@ test "going past one barber doesn't make the last one listen again, but sitting 
   while trip.body.x < 5500 { _ = trip.step(lane, right) }
   while trip.body.x > 1000 { _ = trip.step(lane, left) }
   expect trip.sittings.size == (if does_bo_stop_it { 3 } else { 1 })
-  expect trip.chain() == (if does_bo_stop_it { [:goat, :boat, :coat] } else { [:goat, :boat] })
+  expect trip.words_so_far()
+    == (if does_bo_stop_it { [:goat, :boat, :coat] } else { [:goat, :boat] })
 }
 
 test "a chair catches the secret even within reach of the one that it has just left" {

@@ -5,7 +5,7 @@ import ./journey { Journey }
 import ./route { Press, Route }
 import ./surveyor { Survey, survey_street }
 
-// The stops from which no chain of chairs leads to the mayor.
+// The stops from which no run of chairs leads to the mayor.
 fn dead_ends(visits: Map<Stop, Visit>) -> List<Stop> {
   var stuck = visits.keys().filter(stop => not stop.has_arrived)
   for _ in 0..visits.size {
@@ -81,7 +81,7 @@ test "a street has just its listed endings and lost causes, no dead end, and no 
   }
 
   // The goat can't get there without being misheard on the way.
-  expect visits.all((stop, visit) => not stop.has_arrived or visit.chain.size > 1)
+  expect visits.all((stop, visit) => not stop.has_arrived or visit.words.size > 1)
   expect visits.values()[0].leads_to.all(first => first.word != :goat)
 
   // The surveyor allows for all that the explorer really did.
