@@ -90,6 +90,6 @@ await withGame(flags, async (player, browser) => {
   await player.press("Streets")
   const album = await player.ask(() => localStorage.album)
   assert.equal((await player.texts("canvas.stamp")).length, 1)
-  await expectToComeBack("the list of streets")
+  await expectToComeBack("the directory")
   assert.equal(await player.ask(() => localStorage.album), album)
 })

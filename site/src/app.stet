@@ -32,7 +32,7 @@ fn on_key_down(event: KeyEvent) {
   if is_mute_key(event) { return speaker.toggle() }
 
   // A sheet's keys come here if the focus has strayed out of it.
-  if game.pause is some(sheet) {
+  if game.sheet is some(sheet) {
     if sheet == :gossip and is_gossip_key(event) { game.unpause() }
     return
   }
@@ -84,7 +84,7 @@ view Page() {
       }
       :parade => <Verdict/>
     }
-    match game.pause {
+    match game.sheet {
       some(:directory) => <Directory/>
       some(:gossip) => <Gossip/>
       none => {}

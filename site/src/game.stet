@@ -9,13 +9,15 @@ import ./tunes { sounds_for }
 
 pub type Screen = title | street | parade
 
-// The sheets that the game can be paused on.
-pub type Pause = directory | gossip
+// The dialogs that the game can be paused on.
+pub type Sheet = directory | gossip
 
 pub var screen = Screen.title
 pub var visit = Outing(0)
 pub var holds = Holds()
-pub var pause: Pause? = none
+
+// The game is paused while this is open.
+pub var sheet: Sheet? = none
 
 live saved_album = storage.slot("album", Album {})
 
@@ -51,7 +53,7 @@ task release_keys {
 pub fn begin(level_index: Int) {
   @visit = Outing(level_index)
   @screen = :street
-  @pause = none
+  @sheet = none
   Loudspeaker.wake()
   Window.focus("stage")
 }
@@ -81,7 +83,7 @@ pub fn toggle_looking() { @visit.toggle_looking() }
 pub fn toggle_demonstration() { @visit.toggle_demonstration() }
 
 pub fn pass_time(seconds: F64, view_width: F64) {
-  if @screen != :street or @pause is not none { return }
+  if @screen != :street or @sheet is not none { return }
   report = @visit.pass_time(seconds, edit @holds, view_width)
   if report.parade is some(parade) { add_to_album(parade) }
   for happening in report.happenings { speaker.play(sounds_for(happening, @word)) }
@@ -104,13 +106,13 @@ pub fn open_gossip() {
   pause_on(:gossip)
 }
 
-fn pause_on(sheet: Pause) {
-  @pause = sheet
+fn pause_on(opened: Sheet) {
+  @sheet = opened
   @holds = Holds()
 }
 
 pub fn unpause() {
-  @pause = none
+  @sheet = none
 
   // The dialog would give the focus back to the tool that opened it.
   if @screen == :street { Window.focus("stage") }

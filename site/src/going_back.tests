@@ -112,7 +112,7 @@ test "a U that's held takes back one sitting, and one in mid-fall can be run fro
   expect not is_goat_at_start(tab)
 }
 
-test "Take back only ends Show me or looking ahead, and U does nothing in the list of streets" {
+test "Take back only ends Show me or looking ahead, and U does nothing in the directory" {
   set_time_limit(5m)
   tab = start_and_play_to(:hat_at_milo)
   wait_for(tab, notice)

@@ -40,7 +40,7 @@ test "a key that was already down doesn't undo a tool" {
   expect_repeats_to_do_nothing(tab, key)
 }
 
-test "Space leaps after the list of streets has been opened with the mouse, and closed" {
+test "Space leaps after the directory has been opened with the mouse, and closed" {
   tab = start_game()
   tab.click("Streets")
   tab.click("Close")
@@ -99,7 +99,7 @@ test "every press of a leap key is a leap, wherever it falls among the frames an
   expect not is_goat_at_start(tab)
 }
 
-test "G does nothing on the title, or in the list of streets" {
+test "G does nothing on the title, or in the directory" {
   tab = open_game()
   tab.press("g")
   expect tab.count(css("dialog")) == 0

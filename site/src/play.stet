@@ -1,7 +1,7 @@
 // A journey as it's watched. This turns real time into ticks, and points the camera.
 import ./controls { Holds }
 import ./paint/brush { Point }
-import ./paint/sheet { cell_size, on_page }
+import ./paint/layer { cell_size, on_page }
 import ./paint/splashes { Splash, splash_seconds }
 import ./rules/body { Body }
 import ./rules/journey { Happening, Journey }

@@ -37,14 +37,14 @@ pub fn within(outer: Place, x: F64, y: F64, size: F64 = 1.0) -> Place {
   }
 }
 
-pub fn color_at(sheet: Canvas, place: Place, x: F64, y: F64) -> TestColor {
+pub fn color_at(canvas: Canvas, place: Place, x: F64, y: F64) -> TestColor {
   point = within(place, x, y)
-  (left, top) = (point.x * sheet.pixels_per_unit, point.y * sheet.pixels_per_unit)
-  sheet.tab.color_at(sheet.target, sheet.border + left, sheet.border + top)
+  (left, top) = (point.x * canvas.pixels_per_unit, point.y * canvas.pixels_per_unit)
+  canvas.tab.color_at(canvas.target, canvas.border + left, canvas.border + top)
 }
 
-fn is_dark(sheet: Canvas, place: Place, x: F64, y: F64) -> Bool {
-  color = color_at(sheet, place, x, y)
+fn is_dark(canvas: Canvas, place: Place, x: F64, y: F64) -> Bool {
+  color = color_at(canvas, place, x, y)
   color.a > 128 and color.r < 150
 }
 
@@ -62,9 +62,9 @@ fn silhouette_of(word: Word) -> Text {
 const most_stray_marks = 12
 
 // The figure that's most like what's painted there, if any is close.
-pub fn read_figure(sheet: Canvas, place: Place) -> Word? {
+pub fn read_figure(canvas: Canvas, place: Place) -> Word? {
   marks = List.filled_by(130, at => {
-    is_dark(sheet, place, F64(at % 13 * 8 - 48), F64(at / 13 * 10 - 95))
+    is_dark(canvas, place, F64(at % 13 * 8 - 48), F64(at / 13 * 10 - 95))
   })
 
   likest = try Word.all.min_by(word => stray_marks(marks, word))
@@ -105,18 +105,18 @@ fn letter_for(symbol: u8) -> Letter {
 }
 
 // The words that fit what's written there, which should be just one. The place is its middle.
-pub fn read_name(sheet: Canvas, place: Place) -> List<Word> {
-  Word.all.filter(word => is_written(sheet, place, word))
+pub fn read_name(canvas: Canvas, place: Place) -> List<Word> {
+  Word.all.filter(word => is_written(canvas, place, word))
 }
 
 pub fn name_width(word: Word) -> F64 { word.name.bytes.sum(symbol => letter_for(symbol).width) }
 
-fn is_written(sheet: Canvas, place: Place, word: Word) -> Bool {
+fn is_written(canvas: Canvas, place: Place, word: Word) -> Bool {
   var left = -name_width(word) / 2.0
   for symbol in word.name.bytes {
     shape = letter_for(symbol)
-    if not shape.inked.all(((x, y)) => is_dark(sheet, place, left + x, y)) { return false }
-    if shape.clear.any(((x, y)) => is_dark(sheet, place, left + x, y)) { return false }
+    if not shape.inked.all(((x, y)) => is_dark(canvas, place, left + x, y)) { return false }
+    if shape.clear.any(((x, y)) => is_dark(canvas, place, left + x, y)) { return false }
     left += shape.width
   }
 

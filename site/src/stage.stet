@@ -6,30 +6,30 @@ import ./paint/brush { Brush }
 import ./paint/parade { paint_parade }
 import ./paint/scene { paint_scene }
 import ./paint/scenery { paint_scenery }
-import ./paint/sheet { Sheet, cell_size, page_height }
+import ./paint/layer { Layer, cell_size, page_height }
 import ./paint/shopfronts { paint_names }
 import ./rules/town { levels }
 
-// Any taller, and the longest street's sheet would be more than a phone lets a canvas hold.
+// Any taller, and the longest street's layer would be more than a phone lets a canvas hold.
 const most_pixels_high = 1200.0
 
 // A hidden tab gets no frames, so a long gap counts as a short one.
 const longest_frame_ms = 100.0
 
-data Sheets { level_index: Int, pixels_per_unit: F64, sky: Backdrop, street: Sheet }
+data Layers { level_index: Int, pixels_per_unit: F64, sky: Backdrop, street: Layer }
 
-fn Sheets.new(level_index: Int, pixels_per_unit: F64) -> Sheets {
+fn Layers.new(level_index: Int, pixels_per_unit: F64) -> Layers {
   (lane, family) = (levels[level_index].street, levels[level_index].family)
-  street = Sheet(F64(lane.column_count) * cell_size, pixels_per_unit, tip => {
+  street = Layer(F64(lane.column_count) * cell_size, pixels_per_unit, tip => {
     paint_scenery(tip, lane, family)
     paint_names(tip, lane)
   })
 
   hour = Hour.all[level_index * Hour.all.size / levels.size]
-  Sheets { level_index, pixels_per_unit, sky: Backdrop(hour, pixels_per_unit), street }
+  Layers { level_index, pixels_per_unit, sky: Backdrop(hour, pixels_per_unit), street }
 }
 
-fn Sheets.are_ready_for(self, level_index: Int, pixels_per_unit: F64) -> Bool {
+fn Layers.are_ready_for(self, level_index: Int, pixels_per_unit: F64) -> Bool {
   (@level_index, @pixels_per_unit) == (level_index, pixels_per_unit)
     and not (@sky.needs_painting() or @street.needs_painting())
 }
@@ -48,7 +48,7 @@ fn fit(canvas: HTMLCanvasElement) -> F64 {
 fn animate(canvas: HTMLCanvasElement) {
   tip = Brush { pen: canvas.get_context("2d") else return }
   var last_frame = await Window.next_frame()
-  var sheets = Sheets(game.current.level_index, fit(canvas))
+  var layers = Layers(game.current.level_index, fit(canvas))
   loop {
     now = await Window.next_frame()
     pixels_per_unit = fit(canvas)
@@ -56,12 +56,12 @@ fn animate(canvas: HTMLCanvasElement) {
     game.pass_time(min(now - last_frame, longest_frame_ms) / 1000.0, view_width)
     last_frame = now
 
-    if not sheets.are_ready_for(game.current.level_index, pixels_per_unit) {
-      sheets = Sheets(game.current.level_index, pixels_per_unit)
+    if not layers.are_ready_for(game.current.level_index, pixels_per_unit) {
+      layers = Layers(game.current.level_index, pixels_per_unit)
     }
 
     tip.pen.set_transform(pixels_per_unit, 0, 0, pixels_per_unit, 0, 0)
-    paint_frame(tip, sheets, view_width, decoration_seconds(now))
+    paint_frame(tip, layers, view_width, decoration_seconds(now))
   }
 }
 
@@ -70,11 +70,11 @@ fn decoration_seconds(frame_ms: F64) -> F64 {
   if Window.matches_media("(prefers-reduced-motion: reduce)") { 1.0 } else { frame_ms / 1000.0 }
 }
 
-fn paint_frame(tip: Brush, sheets: Sheets, view_width: F64, seconds: F64) {
+fn paint_frame(tip: Brush, layers: Layers, view_width: F64, seconds: F64) {
   if game.screen == :street {
-    paint_scene(tip, game.current, sheets.sky, sheets.street, view_width, seconds)
+    paint_scene(tip, game.current, layers.sky, layers.street, view_width, seconds)
   } else {
-    paint_parade(tip, game.word, sheets.sky, view_width, seconds)
+    paint_parade(tip, game.word, layers.sky, view_width, seconds)
   }
 }
 

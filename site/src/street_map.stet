@@ -3,7 +3,7 @@ import browser
 import ./labels { labels_for }
 import ./paint/figures { paint_stamp }
 import ./paint/miniature { middle_of_secret, paint_miniature }
-import ./paint/sheet { cell_size, keep_painted, on_page, page_height }
+import ./paint/layer { cell_size, keep_painted, on_page, page_height }
 import ./paint/shops { lit_word }
 import ./play { Play }
 import ./rules/street { row_count }

@@ -3,9 +3,9 @@ import browser
 import math { tau }
 import ./brush { Brush, Placing, scatter, wave }
 import ./colors { gold, soot, vermilion }
-import ./sheet { Sheet, page_height }
+import ./layer { Layer, page_height }
 
-const sheet_width = 2400.0
+const layer_width = 2400.0
 const shop_width = 240.0
 
 // The evening wears on as the player goes from street to street.
@@ -15,12 +15,12 @@ pub table Hour | zenith: Str | middle: Str | horizon: Str {
   moonlight    | "#5b7fa3"   | "#8fb0b8"   | "#d3dcc0"
 }
 
-pub type Backdrop { sky: Sheet, shops: Sheet }
+pub type Backdrop { sky: Layer, shops: Layer }
 
 pub fn Backdrop.new(hour: Hour, pixels_per_unit: F64) -> Backdrop {
   Backdrop {
-    sky: Sheet(sheet_width, pixels_per_unit, tip => paint_sky(tip, hour)),
-    shops: Sheet(sheet_width, pixels_per_unit, tip => paint_shops(tip)),
+    sky: Layer(layer_width, pixels_per_unit, tip => paint_sky(tip, hour)),
+    shops: Layer(layer_width, pixels_per_unit, tip => paint_shops(tip)),
   }
 }
 
@@ -46,11 +46,11 @@ fn paint_sky(tip: Brush, hour: Hour) {
   for (at, color) in stops { dusk.add_color_stop(at, color) }
 
   tip.pen.fill_style = dusk
-  tip.pen.fill_rect(0, 0, sheet_width, page_height)
+  tip.pen.fill_rect(0, 0, layer_width, page_height)
   tip.glow("#fff3d0", 1180, 130, 170)
   tip.dab("#fdf3d6", 1180, 130, 52)
 
-  // The first hills are painted again past the end, so that the sheet joins up with itself.
+  // The first hills are painted again past the end, so that the layer joins up with itself.
   for index in -2..14 {
     seed = F64(index.floor_mod(12))
     hill(tip, F64(index) * 200.0 + scatter(seed) * 90.0, 150.0 + scatter(seed + 0.5) * 220.0)
@@ -80,7 +80,7 @@ fn paint_fibers(tip: Brush) {
   for index in 0..2600 {
     seed = F64(index)
     spot = Placing {
-      x: scatter(seed) * sheet_width,
+      x: scatter(seed) * layer_width,
       y: scatter(seed + 0.3) * page_height,
       turn: seed,
     }
@@ -100,7 +100,7 @@ fn paint_shops(tip: Brush) {
   mist.add_color_stop(0, "#f5e8cd00")
   mist.add_color_stop(1, "#f5e8cdf0")
   tip.pen.fill_style = mist
-  tip.pen.fill_rect(0, 480, sheet_width, page_height)
+  tip.pen.fill_rect(0, 480, layer_width, page_height)
 }
 
 // These are kept pale, so that nobody mistakes one for a roof to land on. They have no striped

@@ -4,7 +4,7 @@ import browser
 import ../rules/words { Word }
 import ./brush { Brush, Placing, wave }
 import ./colors { gold, ink, paper, vermilion }
-import ./sheet { keep_painted }
+import ./layer { keep_painted }
 
 // `stride` swings between -1 and 1 as the figure walks.
 pub data Pose { seconds: F64 = 0.0, stride: F64 = 0.0, is_flying: Bool = false }

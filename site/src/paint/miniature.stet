@@ -8,7 +8,7 @@ import ./colors { ink, paper, vermilion }
 import ./figures { Pose, paint_figure }
 import ./props { paint_props }
 import ./scenery { paint_scenery }
-import ./sheet { cell_size, on_page, page_height, point_of }
+import ./layer { cell_size, on_page, page_height, point_of }
 import ./shops { paint_shops }
 
 const sky = "#e4e6e0"

@@ -7,7 +7,7 @@ import ./figures { Pose, paint_figure }
 import ./lettering { width_of, write }
 import ./looks { Look, Robe }
 import ./people { Person, paint_barber, paint_mayor }
-import ./sheet { page_height }
+import ./layer { page_height }
 import ./signs { scroll }
 
 const road_y = 530.0

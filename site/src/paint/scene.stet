@@ -4,7 +4,7 @@ import ./backdrop { Backdrop, paint_lanterns }
 import ./brush { Brush }
 import ./props { paint_props }
 import ./secret { paint_secret }
-import ./sheet { Sheet }
+import ./layer { Layer }
 import ./shops { paint_shops, paint_signs }
 import ./splashes { paint_splash }
 
@@ -12,7 +12,7 @@ pub fn paint_scene(
   tip: Brush,
   game: Play,
   sky: Backdrop,
-  scenery: Sheet,
+  scenery: Layer,
   view_width: F64,
   seconds: F64,
 ) {

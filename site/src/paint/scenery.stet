@@ -4,7 +4,7 @@ import ../rules/words { Family }
 import ./brush { Brush, scatter }
 import ./colors { gold, indigo, jade, paper, plum, slate, soot, timber, vermilion }
 import ./masonry { paint_masonry }
-import ./sheet { cell_size, point_of }
+import ./layer { cell_size, point_of }
 import ./shopfronts { paint_shopfronts }
 import ./signs { cells_behind, lift_of }
 

@@ -1,4 +1,4 @@
-// Whatever doesn't move is painted once, on a sheet, which is then copied to each frame.
+// Whatever doesn't move is painted once, on a layer, which is then copied to each frame.
 import browser
 import ../rules/street { Spot, row_count, tile_size }
 import ./brush { Brush, Placing, Point }
@@ -21,12 +21,12 @@ pub fn keep_painted(canvas: HTMLCanvasElement, paint: fn(Brush)) {
   }
 }
 
-// A sheet has no task to hear of a reset, so its pen is left with a setting that a new one lacks.
+// A layer has no task to hear of a reset, so its pen is left with a setting that a new one lacks.
 const painted_mark = 1.0
 
-pub type Sheet { pen: CanvasRenderingContext2D, width: F64, pixels_per_unit: F64 }
+pub type Layer { pen: CanvasRenderingContext2D, width: F64, pixels_per_unit: F64 }
 
-pub fn Sheet.new(width: F64, pixels_per_unit: F64, paint: fn(Brush)) -> Sheet {
+pub fn Layer.new(width: F64, pixels_per_unit: F64, paint: fn(Brush)) -> Layer {
   pixels_wide = (width * pixels_per_unit).to_int_clamped(low: 1)
   canvas = document.create_element("canvas")
   canvas.width = pixels_wide
@@ -35,21 +35,21 @@ pub fn Sheet.new(width: F64, pixels_per_unit: F64, paint: fn(Brush)) -> Sheet {
   pen.scale(pixels_per_unit, pixels_per_unit)
   paint(Brush { pen })
   pen.line_dash_offset = painted_mark
-  Sheet { pen, width: F64(pixels_wide) / pixels_per_unit, pixels_per_unit }
+  Layer { pen, width: F64(pixels_wide) / pixels_per_unit, pixels_per_unit }
 }
 
 // Whether a reset has wiped it, and the browser is ready to paint again.
-pub fn Sheet.needs_painting(self) -> Bool {
+pub fn Layer.needs_painting(self) -> Bool {
   @pen.line_dash_offset != painted_mark and not (@pen.is_context_lost() catch _ { false })
 }
 
-// Sheets are laid on whole pixels, where they stay sharp and meet without a seam.
-pub fn Sheet.lay(self, tip: Brush, x: F64) {
+// Layers are laid on whole pixels, where they stay sharp and meet without a seam.
+pub fn Layer.lay(self, tip: Brush, x: F64) {
   left = (x * @pixels_per_unit).round() / @pixels_per_unit
   tip.pen.draw_image(@pen.canvas, left, 0, @width, page_height)
 }
 
-pub fn Sheet.repeat(self, tip: Brush, scrolled: F64, view_width: F64) {
+pub fn Layer.repeat(self, tip: Brush, scrolled: F64, view_width: F64) {
   var x = -(scrolled.floor_mod(@width) * @pixels_per_unit).round() / @pixels_per_unit
   while x < view_width {
     @lay(tip, x)
