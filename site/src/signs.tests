@@ -55,7 +55,7 @@ fn read_sign(stage: Canvas, lane: Street, index: Int, scrolled: F64) -> List<Lin
 // The names of the street's barbers that fit what's written over this one's sign.
 fn read_name_board(stage: Canvas, lane: Street, index: Int, scrolled: F64) -> List<Text> {
   sign = place_of_sign(lane, index, scrolled)
-  y = sign.y - 44.0 * F64(lane.chairs[index].barber.mishearings.size) - 15.0
+  y = sign.y - 44.0 * F64(lane.chairs[index].barber.sign_lines.size) - 15.0
   lane.chairs.map(it => it.barber.name).filter(name => {
     board = Place { x: sign.x + 1.0, y, size: min(0.36, 196.0 / width_of(name)) }
     first_touches(name).all(((across, down)) => color_at(stage, board, across, down).g > 190)
@@ -89,7 +89,7 @@ test "each barber has a mirror, his name, and a sign that shows what he does wit
       scrolled = min(scrolled + 550.0, last_view)
     }
 
-    expected = chair.barber.mishearings.map(it => {
+    expected = chair.barber.sign_lines.map(it => {
       heard = chair.barber.hear(it.told)
       Line { told: [it.told], heard: [heard], figure: heard, is_lit: it.told == :goat }
     })

@@ -65,7 +65,7 @@ pub view StreetMap(own: Play) {
 
 view Sign(barber: Barber, lit: Word?) {
   <strong>{barber.name}</strong>
-  for line in barber.mishearings key line.told {
+  for line in barber.sign_lines key line.told {
     <p class.lit={line.told == lit}>
       "{line.told.name} → {line.heard.name}"
       if line.told == lit { <span class="sr-only">"(lit)"</span> }

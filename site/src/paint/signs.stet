@@ -1,6 +1,6 @@
-// The sign over each barber, which says what he mishears.
+// The sign over each barber, which says what he makes of each word that he catches.
 import ../rules/street { Chair, Street, Tile, tile_size }
-import ../rules/words { Barber, Mishearing, Word }
+import ../rules/words { Barber, SignLine, Word }
 import ./brush { Brush, Placing, scatter, wave }
 import ./colors { gold, ink, paper, timber, vermilion }
 import ./figures { Pose, paint_figure }
@@ -21,7 +21,7 @@ const room_above = 3.0
 // The barber's name goes on top.
 pub const name_height = 33.0
 
-pub fn height_of(barber: Barber) -> F64 { line_height * F64(barber.mishearings.size) + 8.0 }
+pub fn height_of(barber: Barber) -> F64 { line_height * F64(barber.sign_lines.size) + 8.0 }
 
 // How far above its chair a sign hangs. Under a low ceiling, it goes up on the face of that wall.
 pub fn lift_of(chair: Chair, lane: Street) -> F64 {
@@ -59,17 +59,17 @@ fn cell_at(distance: F64) -> Int {
 pub fn paint_sign(tip: Brush, barber: Barber, word: Word?, seconds: F64) {
   top = -height_of(barber)
   scroll(tip, "#fdf8ea", half_width, top)
-  for index, mishearing in barber.mishearings {
+  for index, line in barber.sign_lines {
     y = top + line_height * F64(index + 1) - 8.0
-    applies = mishearing.told == word
+    applies = line.told == word
     tip.place(Placing { y, opacity: if applies { 1.0 } else { 0.72 } }, () => {
       if applies {
         tip.stroke("#f3c35a88", 36, [(-90, -11), (0, -13), (107, -11)])
       }
 
-      paint_line(tip, mishearing, if applies { seconds } else { 0.0 })
+      paint_line(tip, line, if applies { seconds } else { 0.0 })
       if applies {
-        drips(tip, if index == barber.mishearings.size - 1 { 40.0 } else { 16.0 }, seconds)
+        drips(tip, if index == barber.sign_lines.size - 1 { 40.0 } else { 16.0 }, seconds)
       }
     })
   }
@@ -84,12 +84,12 @@ pub fn scroll(tip: Brush, color: Str, reach: F64, top: F64) {
   }
 }
 
-fn paint_line(tip: Brush, mishearing: Mishearing, seconds: F64) {
-  write(tip, ink, mishearing.told.name, Placing { x: -74, y: -3, size: 0.3 })
+fn paint_line(tip: Brush, line: SignLine, seconds: F64) {
+  write(tip, ink, line.told.name, Placing { x: -74, y: -3, size: 0.3 })
   tip.stroke(vermilion, 3.5, [(-42, -9), (-27, -9)])
   tip.stroke(vermilion, 3.5, [(-33, -15), (-27, -9), (-34, -3)])
-  write(tip, ink, mishearing.heard.name, Placing { x: 21, size: 0.44 })
-  tip.place(Placing { x: 84, y: 7, size: 0.35 }, () => paint_figure(tip, mishearing.heard, Pose {
+  write(tip, ink, line.heard.name, Placing { x: 21, size: 0.44 })
+  tip.place(Placing { x: 84, y: 7, size: 0.35 }, () => paint_figure(tip, line.heard, Pose {
     seconds,
   }))
 }

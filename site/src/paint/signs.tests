@@ -38,7 +38,7 @@ test "no sign or name hides an edge, or goes off the page" {
   var signs = lane.chairs.map(chair => {
     (x, y) = point_of(chair.spot)
     bottom = y - lift_of(chair, lane)
-    top = bottom - 44.0 * F64(chair.barber.mishearings.size) - 41.0
+    top = bottom - 44.0 * F64(chair.barber.sign_lines.size) - 41.0
     Area { left: x - 117.5, top, right: x + 117.5, bottom: bottom + 9.0 }
   })
 

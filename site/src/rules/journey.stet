@@ -96,7 +96,7 @@ pub spec fn has_landed_in(figure: Body, chair: Spot) -> Bool {
 
 // They read a sign for themselves too, without `Barber.catches`.
 spec fn is_wanted_in(word: Word, chair: Chair) -> Bool {
-  any line in chair.barber.mishearings { line.told == word }
+  any line in chair.barber.sign_lines { line.told == word }
 }
 
 spec fn moved_as(word: Word, figure: Body, keys: Keys, lane: Street) -> Body {

@@ -32,7 +32,7 @@ pub proof fn a_barber_always_mishears_a_word_the_same_way() {
 }
 
 const words_heard_right: List<(Text, Word)> = barbers.flat_map(barber => {
-  barber.mishearings.filter(it => it.heard == it.told).map(it => (barber.name, it.told))
+  barber.sign_lines.filter(it => it.heard == it.told).map(it => (barber.name, it.told))
 })
 
 const is_one_word_heard_right: Bool = words_heard_right == [("Tabby Tse", :hat)]

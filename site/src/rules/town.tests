@@ -154,11 +154,11 @@ test "no keys take the secret beyond the surveyor's marks, whichever ticks they 
 
 test "every mishearing sounds like the word, and no sign lists a word twice" {
   for chair in levels[each(0..levels.size)].street.chairs {
-    mishearings = chair.barber.mishearings
+    lines = chair.barber.sign_lines
     unlike =
-      mishearings.filter(it => not it.heard.sounds_like(it.told)).map(it => (it.told, it.heard))
+      lines.filter(it => not it.heard.sounds_like(it.told)).map(it => (it.told, it.heard))
     expect unlike == if chair.barber.name == "Tabby Tse" { [(:hat, :hat)] } else { [] }
-    expect Set.of(mishearings.map(it => it.told)).size == mishearings.size
+    expect Set.of(lines.map(it => it.told)).size == lines.size
   }
 }
 

@@ -32,32 +32,32 @@ pub fn Word.sounds_like(self, other: Word) -> Bool {
   is_rhyme or near_misses.has((self, other)) or near_misses.has((other, self))
 }
 
-pub data Mishearing { told: Word, heard: Word }
+// Most lines are mishearings. To stop a word and hear it right, a barber lists it as itself.
+pub data SignLine { told: Word, heard: Word }
 
-// `mishearings` are the lines of his sign. To stop a word and hear it right, he lists it as itself.
-pub data Barber { name: Text, mishearings: List<Mishearing> }
+pub data Barber { name: Text, sign_lines: List<SignLine> }
 
 // Any other word goes straight past him.
-pub fn Barber.catches(self, told: Word) -> Bool { @mishearings.any(it => it.told == told) }
+pub fn Barber.catches(self, told: Word) -> Bool { @sign_lines.any(it => it.told == told) }
 
 // A word that isn't on a barber's sign is one that he hears correctly.
 pub fn Barber.hear(self, told: Word) -> Word {
-  claim if @mishearings.any(it => it.told == told) {
-    @mishearings.has(Mishearing { told, heard: result })
+  claim if @sign_lines.any(it => it.told == told) {
+    @sign_lines.has(SignLine { told, heard: result })
   } else {
     result == told
   }
 
-  for mishearing in @mishearings {
-    if mishearing.told == told { return mishearing.heard }
+  for line in @sign_lines {
+    if line.told == told { return line.heard }
   }
 
   told
 }
 
-// A sign that gave one word two mishearings would be lying about the second.
+// A sign that gave one word two lines would be lying about the second.
 pub fn are_signs_true(barbers: [Barber]) -> Bool {
-  barbers.all(barber => barber.mishearings.all(line => barber.hear(line.told) == line.heard))
+  barbers.all(barber => barber.sign_lines.all(line => barber.hear(line.told) == line.heard))
 }
 
 // A player knows a barber by his name, so he has to hear alike wherever that name appears.
@@ -74,5 +74,5 @@ pub fn do_namesakes_agree(barbers: [Barber]) -> Bool {
 }
 
 pub fn Barber.new(name: Str, pairs: [(Word, Word)]) -> Barber {
-  Barber { name, mishearings: pairs.map(((told, heard)) => Mishearing { told, heard }) }
+  Barber { name, sign_lines: pairs.map(((told, heard)) => SignLine { told, heard }) }
 }

@@ -20,7 +20,7 @@ test "a barber may have two chairs, but only if he hears alike in both" {
   expect not do_namesakes_agree([wen, bo, Barber("Old Wen", [(:goat, :boat)])])
 }
 
-test "a sign can't give one word two mishearings" {
+test "a sign can't give one word two lines" {
   wen = Barber("Old Wen", [(:goat, :boat), (:boat, :coat)])
   expect are_signs_true([wen])
   expect not are_signs_true([wen, Barber("Uncle Bo", [(:goat, :boat), (:goat, :coat)])])
