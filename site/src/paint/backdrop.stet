@@ -15,16 +15,18 @@ pub table Hour | zenith: Str | middle: Str | horizon: Str {
   moonlight    | "#5b7fa3"   | "#8fb0b8"   | "#d3dcc0"
 }
 
-pub type Backdrop { sky: Layer, shops: Layer }
+pub type Backdrop { sky: Layer, far_shops: Layer }
 
 pub fn Backdrop.new(hour: Hour, pixels_per_unit: F64) -> Backdrop {
   Backdrop {
     sky: Layer(layer_width, pixels_per_unit, tip => paint_sky(tip, hour)),
-    shops: Layer(layer_width, pixels_per_unit, tip => paint_shops(tip)),
+    far_shops: Layer(layer_width, pixels_per_unit, tip => paint_far_shops(tip)),
   }
 }
 
-pub fn Backdrop.needs_painting(self) -> Bool { @sky.needs_painting() or @shops.needs_painting() }
+pub fn Backdrop.needs_painting(self) -> Bool {
+  @sky.needs_painting() or @far_shops.needs_painting()
+}
 
 pub fn Backdrop.paint(
   self,
@@ -37,7 +39,7 @@ pub fn Backdrop.paint(
 ) {
   @sky.repeat(tip, scrolled * 0.1, view_width)
   for index in 0..fireworks { firework(tip, seconds / 2.6 + F64(index) * 7.37, view_width) }
-  tip.at(0, shops_y, () => @shops.repeat(tip, scrolled * 0.4, view_width))
+  tip.at(0, shops_y, () => @far_shops.repeat(tip, scrolled * 0.4, view_width))
 }
 
 fn paint_sky(tip: Brush, hour: Hour) {
@@ -90,10 +92,10 @@ fn paint_fibers(tip: Brush) {
   }
 }
 
-fn paint_shops(tip: Brush) {
+fn paint_far_shops(tip: Brush) {
   for index in -1..11 {
     seed = F64(index.floor_mod(10))
-    tip.at(F64(index) * shop_width, 400.0 + scatter(seed + 0.2) * 150.0, () => shop(tip, seed))
+    tip.at(F64(index) * shop_width, 400.0 + scatter(seed + 0.2) * 150.0, () => far_shop(tip, seed))
   }
 
   mist = tip.pen.create_linear_gradient(0, 480, 0, page_height)
@@ -105,7 +107,7 @@ fn paint_shops(tip: Brush) {
 
 // These are kept pale, so that nobody mistakes one for a roof to land on. They have no striped
 // poles, which a cat would expect to climb.
-fn shop(tip: Brush, seed: F64) {
+fn far_shop(tip: Brush, seed: F64) {
   tip.block("#e3d0b9", 22, 0, 196, 420)
   tip.wash("#c5b7b1", [(44, -44), (196, -44), (250, 8), (-10, 8)])
   tip.stroke("#b9aba9", 13, [(120, 5), (24, 3), (-18, -20)])

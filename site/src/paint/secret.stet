@@ -10,13 +10,13 @@ import ./layer { on_page }
 const secret_size = 0.62
 const seat_height = 22.0
 
-pub fn paint_secret(tip: Brush, game: Play, seconds: F64) {
-  if game.trip.phase is :seated(ticks_left) and game.trip.sittings.last() is some(sitting) {
-    (x, y) = game.position()
+pub fn paint_secret(tip: Brush, play: Play, seconds: F64) {
+  if play.trip.phase is :seated(ticks_left) and play.trip.sittings.last() is some(sitting) {
+    (x, y) = play.position()
     progress = 1.0 - F64(ticks_left) / F64(whisper_ticks)
     tip.at(x, y, () => paint_seated(tip, sitting, progress, seconds))
   } else {
-    paint_loose(tip, game, seconds)
+    paint_loose(tip, play, seconds)
   }
 }
 
@@ -37,9 +37,9 @@ fn paint_seated(tip: Brush, sitting: Sitting, progress: F64, seconds: F64) {
   })
 }
 
-fn paint_loose(tip: Brush, game: Play, seconds: F64) {
-  (word, figure) = (game.trip.word, game.trip.body)
-  (x, y) = game.position()
+fn paint_loose(tip: Brush, play: Play, seconds: F64) {
+  (word, figure) = (play.trip.word, play.trip.body)
+  (x, y) = play.position()
   stretch = min(F64(figure.speed_y.abs()) / 2200.0, 0.15)
   var placing = Placing {
     x,
@@ -47,7 +47,7 @@ fn paint_loose(tip: Brush, game: Play, seconds: F64) {
     size: secret_size,
     widen: F64(figure.facing) * (1.0 - stretch),
     heighten: 1.0 + stretch,
-    turn: tilt(game, seconds),
+    turn: tilt(play, seconds),
   }
 
   // A bat hangs by its feet, so it's painted downward from the top of its body.
@@ -56,20 +56,20 @@ fn paint_loose(tip: Brush, game: Play, seconds: F64) {
     placing.heighten = -placing.heighten
   }
 
-  if game.trip.phase == :arrived { placing.y -= seat_height }
-  if game.trip.phase is :fallen(ticks_left) {
+  if play.trip.phase == :arrived { placing.y -= seat_height }
+  if play.trip.phase is :fallen(ticks_left) {
     placing.opacity = F64(ticks_left * 2 - falling_ticks) / F64(falling_ticks)
   }
 
   stride = wave(x / 11.0) * min(F64(figure.speed_x.abs()) / 80.0, 1.0)
-  pose = Pose { seconds, stride, is_flying: game.trip.phase == :loose and not figure.is_standing }
+  pose = Pose { seconds, stride, is_flying: play.trip.phase == :loose and not figure.is_standing }
   tip.glow("#fff8e4", x, y - 26.0, 56)
   tip.place(placing, () => paint_figure(tip, word, pose))
 }
 
-fn tilt(game: Play, seconds: F64) -> F64 {
-  figure = game.trip.body
-  match game.trip.word {
+fn tilt(play: Play, seconds: F64) -> F64 {
+  figure = play.trip.body
+  match play.trip.word {
     :cat if figure.is_climbing => -0.9
     :goat | :cat => F64(figure.speed_y) / 900.0
     :boat => wave(seconds * 3.0) * 0.05 + F64(figure.speed_y) / 900.0

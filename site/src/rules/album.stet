@@ -18,10 +18,10 @@ pub fn Album.record(edit self, parade: Parade) {
   if not @parades.has(parade) { @parades.push(parade) }
 }
 
-pub fn Album.has(self, place: Level, word: Word) -> Bool {
-  claim result == @parades.has(Parade { street: place.name, word })
+pub fn Album.has(self, level: Level, word: Word) -> Bool {
+  claim result == @parades.has(Parade { street: level.name, word })
 
-  @parades.any(it => it.street == place.name and it.word == word)
+  @parades.any(it => it.street == level.name and it.word == word)
 }
 
 pub fn Album.truth_count(self, levels: [Level]) -> Int { levels.count(it => @has(it, truth)) }
@@ -30,6 +30,6 @@ pub fn Album.word_count(self) -> Int { Word.all.count(word => @parades.any(it =>
 
 // The first street that has had no parade, or else the first that hasn't had the goat.
 pub fn Album.next_level(self, levels: [Level]) -> Int {
-  unplayed = levels.find_where(place => not @parades.any(it => it.street == place.name))
-  unplayed else levels.find_where(place => not @has(place, truth)) else 0
+  unplayed = levels.find_where(level => not @parades.any(it => it.street == level.name))
+  unplayed else levels.find_where(level => not @has(level, truth)) else 0
 }

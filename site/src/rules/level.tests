@@ -4,27 +4,27 @@ import ./town { levels }
 
 // Sits with each barber in turn, and says whether the goat is lost as each whisper ends.
 fn losses(street_name: Str, barbers: [Str]) -> List<Bool> {
-  stage = levels.first_where(it => it.name == street_name) else panic("there's such a street")
-  var trip = Journey(stage.street), found = List<Bool>()
+  level = levels.first_where(it => it.name == street_name) else panic("there's such a street")
+  var trip = Journey(level.street), found = List<Bool>()
   for name in barbers {
-    was_lost = stage.is_goat_lost(trip)
-    chair = stage.street.chairs.find_where(it => it.barber.name == name) else panic("he's there")
-    trip = put_in_chair(trip, stage.street, chair)
-    expect_until_loose(was_lost, edit trip, stage)
-    is_lost = stage.is_goat_lost(trip)
+    was_lost = level.is_goat_lost(trip)
+    chair = level.street.chairs.find_where(it => it.barber.name == name) else panic("he's there")
+    trip = put_in_chair(trip, level.street, chair)
+    expect_until_loose(was_lost, edit trip, level)
+    is_lost = level.is_goat_lost(trip)
     trip.drop()
-    expect_until_loose(is_lost, edit trip, stage)
-    expect stage.is_goat_lost(trip) == is_lost
+    expect_until_loose(is_lost, edit trip, level)
+    expect level.is_goat_lost(trip) == is_lost
     found.push(is_lost)
   }
 
   found
 }
 
-fn expect_until_loose(is_lost: Bool, edit trip: Journey, stage: Level) {
+fn expect_until_loose(is_lost: Bool, edit trip: Journey, level: Level) {
   while trip.phase != :loose {
-    expect stage.is_goat_lost(trip) == is_lost
-    _ = trip.step(stage.street, Keys {})
+    expect level.is_goat_lost(trip) == is_lost
+    _ = trip.step(level.street, Keys {})
   }
 }
 
@@ -47,13 +47,13 @@ test "a way back through an earlier chair keeps the goat in reach" {
 expect levels[0].name == "Lather Lane" and levels[0].lost_causes == []
 
 test "only the first line that lost the goat is marked, once its whisper has ended" {
-  stage = levels[2]
-  var trip = Journey(stage.street), marks = List<Int?>()
+  level = levels[2]
+  var trip = Journey(level.street), marks = List<Int?>()
   for chair in [0, 2, 3] {
-    trip = put_in_chair(trip, stage.street, chair)
-    marks.push(stage.line_that_lost_goat(trip))
-    while trip.phase != :loose { _ = trip.step(stage.street, Keys {}) }
-    marks.push(stage.line_that_lost_goat(trip))
+    trip = put_in_chair(trip, level.street, chair)
+    marks.push(level.line_that_lost_goat(trip))
+    while trip.phase != :loose { _ = trip.step(level.street, Keys {}) }
+    marks.push(level.line_that_lost_goat(trip))
   }
 
   expect marks == [none, none, none, some(2), some(2), some(2)]

@@ -60,14 +60,14 @@ fn words_reaching(visits: Map<Stop, Visit>, chair: Int?) -> List<Word> {
 
 test "a street has just its listed endings and lost causes, no dead end, and no unsafe chair" {
   set_time_limit(5m)
-  stage = levels[each(0..levels.size)]
-  visits = explore(stage.street)
-  expect words_reaching(visits, none) == stage.endings
-  found = List.filled_by(stage.street.chairs.size, chair => {
+  level = levels[each(0..levels.size)]
+  visits = explore(level.street)
+  expect words_reaching(visits, none) == level.endings
+  found = List.filled_by(level.street.chairs.size, chair => {
     words_reaching(visits, chair).map(word => word.name).join(" ")
   })
 
-  expect words_by_chair(stage.name) == found.join(", ")
+  expect words_by_chair(level.name) == found.join(", ")
 
   // These cover the chairs that were only nearly reached, too.
   expect dead_ends(visits) == []
@@ -76,7 +76,7 @@ test "a street has just its listed endings and lost causes, no dead end, and no 
   // The explorer's routes are ones that can be recorded.
   for stop, visit in visits {
     if stop.has_arrived and visit.route is some(route) {
-      expect Route.parse(route).ending(stage.street) == stop.word
+      expect Route.parse(route).ending(level.street) == stop.word
     }
   }
 
@@ -85,7 +85,7 @@ test "a street has just its listed endings and lost causes, no dead end, and no 
   expect visits.values()[0].leads_to.all(first => first.word != :goat)
 
   // The surveyor allows for all that the explorer really did.
-  surveys = survey_street(stage.street)
+  surveys = survey_street(level.street)
   for stop, visit in visits {
     if stop.has_arrived or visit.route is none { continue }
     survey = surveys.get(stop) else panic("the surveyor missed a stop")
@@ -95,22 +95,22 @@ test "a street has just its listed endings and lost causes, no dead end, and no 
 
   // Wherever the game doesn't say that the goat is lost, the explorer has played a way to it.
   played = visits.map((stop, visit) => (stop, visit.leads_to))
-  expect lost_causes_by(played, surveys) == stage.lost_causes
+  expect lost_causes_by(played, surveys) == level.lost_causes
 }
 
 test "the goat is called lost just where even the surveyor finds no way to it" {
-  stage = levels[each(0..levels.size)]
-  surveys = survey_street(stage.street)
+  level = levels[each(0..levels.size)]
+  surveys = survey_street(level.street)
   possible = surveys.map((stop, survey) => (stop, survey.leads_to.keys()))
-  expect lost_causes_by(possible, surveys) == stage.lost_causes
+  expect lost_causes_by(possible, surveys) == level.lost_causes
 }
 
 test "no lost cause leads on to a chair from which the goat is back in reach" {
-  stage = levels[each(0..levels.size)]
-  for (chair, word) in stage.lost_causes {
-    for next in Survey(stage.street, Stop { word, chair, has_arrived: false }).leads_to {
+  level = levels[each(0..levels.size)]
+  for (chair, word) in level.lost_causes {
+    for next in Survey(level.street, Stop { word, chair, has_arrived: false }).leads_to {
       expect if next.chair is some(index) {
-        stage.lost_causes.has((index, next.word))
+        level.lost_causes.has((index, next.word))
       } else {
         next.word != :goat
       }
@@ -119,19 +119,19 @@ test "no lost cause leads on to a chair from which the goat is back in reach" {
 }
 
 test "the goat isn't lost at the start of a street, or anywhere along its true route" {
-  stage = levels[each(0..levels.size)]
-  var trip = Journey(stage.street), recording = stage.true_route
+  level = levels[each(0..levels.size)]
+  var trip = Journey(level.street), recording = level.true_route
   while not recording.is_over() {
-    expect not stage.is_goat_lost(trip)
-    _ = recording.play(edit trip, stage.street)
+    expect not level.is_goat_lost(trip)
+    _ = recording.play(edit trip, level.street)
   }
 }
 
 test "no keys take the secret beyond the surveyor's marks, whichever ticks they change on" {
   set_time_limit(120s)
-  stage = levels[each(0..levels.size)]
-  surveys = survey_street(stage.street)
-  var dice = random.new(1), recording = stage.true_route, guide = Journey(stage.street)
+  level = levels[each(0..levels.size)]
+  surveys = survey_street(level.street)
+  var dice = random.new(1), recording = level.true_route, guide = Journey(level.street)
 
   // These stray from each tick of the true route.
   while not recording.is_over() {
@@ -142,21 +142,20 @@ test "no keys take the secret beyond the surveyor's marks, whichever ticks they 
           press = Press.all[dice.below(Press.all.size)]
         }
 
-        _ = trip.step(stage.street, press.keys)
+        _ = trip.step(level.street, press.keys)
         if trip.phase == :arrived { break }
         expect surveys.get(stop_of(trip)) is some(survey) and survey.allows(trip.body, trip.word)
       }
     }
 
-    _ = recording.play(edit guide, stage.street)
+    _ = recording.play(edit guide, level.street)
   }
 }
 
 test "every mishearing sounds like the word, and no sign lists a word twice" {
   for chair in levels[each(0..levels.size)].street.chairs {
     lines = chair.barber.sign_lines
-    unlike =
-      lines.filter(it => not it.heard.sounds_like(it.told)).map(it => (it.told, it.heard))
+    unlike = lines.filter(it => not it.heard.sounds_like(it.told)).map(it => (it.told, it.heard))
     expect unlike == if chair.barber.name == "Tabby Tse" { [(:hat, :hat)] } else { [] }
     expect Set.of(lines.map(it => it.told)).size == lines.size
   }
@@ -166,22 +165,22 @@ test "every word has a parade in some street" (word: Word) {
   expect levels.any(it => it.endings.has(word))
 }
 
-fn is_inside_something(trip: Journey, stage: Level) -> Bool {
+fn is_inside_something(trip: Journey, level: Level) -> Bool {
   (x, y) = (trip.body.x, trip.body.y)
   [x - half_width, x + half_width - 1].any(side => [y - body_height, y - 1].any(end => {
-    tile = stage.street.tile_at(side, end)
+    tile = level.street.tile_at(side, end)
     tile is :wall | :dryer or (tile == :screen and trip.word != :ghost)
   }))
 }
 
 test "no keys put the secret inside a wall" (head_start: u8, presses: List<(Press, u8)>) {
-  for stage in levels {
-    var trip = Journey(stage.street), recording = stage.true_route
-    for _ in 0..Int(head_start) * 8 { _ = recording.play(edit trip, stage.street) }
+  for level in levels {
+    var trip = Journey(level.street), recording = level.true_route
+    for _ in 0..Int(head_start) * 8 { _ = recording.play(edit trip, level.street) }
     for (press, ticks) in presses {
       for _ in 0..ticks % 64 {
-        _ = trip.step(stage.street, press.keys)
-        expect not is_inside_something(trip, stage)
+        _ = trip.step(level.street, press.keys)
+        expect not is_inside_something(trip, level)
       }
     }
   }
