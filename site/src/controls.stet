@@ -3,22 +3,6 @@ import ./rules/motion { Keys, Lean }
 
 pub type Control = left | right | leap
 
-// Keys go by their place on the keyboard, so that WASD works in any layout.
-pub table control_for(code: Str) -> Control? {
-  "ArrowLeft" or "KeyA"          => :left
-  "ArrowRight" or "KeyD"         => :right
-  "ArrowUp" or "KeyW" or "Space" => :leap
-  else                           => none
-}
-
-pub fn is_mute_key(event: KeyEvent) -> Bool { is_press_of("m", event) }
-
-pub fn is_gossip_key(event: KeyEvent) -> Bool { is_press_of("g", event) }
-
-fn is_press_of(letter: Str, event: KeyEvent) -> Bool {
-  event.key.lower_ascii() == letter and not (event.repeat or event.ctrl or event.alt or event.meta)
-}
-
 // Each hold is kept by its source, so letting go of one leap key doesn't let go of another. A tap
 // can be over between two ticks, so a press stays in `waiting` until one has had it.
 pub type Holds {

@@ -1,3 +1,5 @@
+import ./keyboard { control_for }
+
 pub fn holding(keys: Keys) -> Holds {
   var holds = Holds()
   if keys.lean == :left { holds.press("left", :left) }

@@ -2,26 +2,17 @@
 import browser
 import widgets/dialog
 import ./button { Button }
-import ./controls { is_mute_key }
 import ./game
+import ./keyboard
 import ./paint/figures { paint_stamp }
 import ./rules/town { levels }
 import ./rules/words { Word, truth }
-import ./speaker
-
-// The page's own handler doesn't hear the keys in a dialog.
-fn on_key_down(event: KeyEvent) {
-  if is_mute_key(event) { speaker.toggle() }
-
-  // A key that's still down when the list opens mustn't close it again.
-  if event.repeat and event.key is "Escape" | "Enter" | " " { event.prevent_default() }
-}
 
 pub view Directory() {
   <dialog.Dialog
     class="directory"
     aria-label="Directory"
-    on.keydown={on_key_down(event)}
+    on.keydown={keyboard.on_key_down_in_directory(event)}
     on.close={game.unpause()}
   >
     <header>

@@ -3,28 +3,20 @@ import browser
 import widgets/dialog
 import ./button { Button }
 import ./captions { chain_lines }
-import ./controls { is_gossip_key, is_mute_key }
 import ./game
-import ./speaker
+import ./keyboard
 import ./street_map { StreetMap }
 
 pub view Gossip() {
   var has_had_a_press = false
 
-  // The page's own handler doesn't hear the keys in a dialog.
-  fn on_key_down(event: KeyEvent) {
-    if is_mute_key(event) { speaker.toggle() }
-    if is_gossip_key(event) { game.unpause() }
-
-    // A key that's still down when the sheet opens mustn't close it or scroll it.
-    if not event.repeat { @has_had_a_press = true }
-    if not @has_had_a_press { event.prevent_default() }
-  }
-
   <dialog.Dialog
     class="gossip"
     aria-label="Gossip"
-    on.keydown={on_key_down(event)}
+    on.keydown={
+      if not event.repeat { @has_had_a_press = true }
+      keyboard.on_key_down_in_gossip(event, @has_had_a_press)
+    }
     on.close={game.unpause()}
   >
     <header>

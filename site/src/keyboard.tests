@@ -1,4 +1,4 @@
-// Checks that each press does what the player meant, and nothing more.
+// Checks that each press of a key does what the player meant, and nothing more.
 import test_tabs { BrowserTab, css, wait }
 import ./player { caption, is_goat_at_start, is_goat_at_wall, open_game, run_to_parade, start_game }
 import ./rules/oat_levels { lather_lane }
