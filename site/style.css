@@ -4,6 +4,10 @@
 
 :root {
   --paper: #f8efdb;
+  --bright-paper: #fdf8ea;
+  --sheer-paper: #fdf8eabb;
+  --aged-paper: #ecdcb8;
+  --paper-edge: #d8c7a4;
   --ink: #14110f;
   --soot: #3b3742;
   --faded: #6b5c4c;
@@ -14,6 +18,14 @@
   --font-sans: "Iowan Old Style", "Palatino Linotype", Palatino, Georgia, serif;
   --font-heading: var(--font-sans);
 }
+
+/* Each part's rules are together: the usual ones first, and then those for other windows.
+
+   A size such as max(560px, 35rem) grows with the browser's font, since large text needs more room.
+   It doesn't shrink for small text, since some of the room is in px. A size that's in px alone is
+   for phones, and leaves large text on a laptop as it is. */
+
+/* The page, and what several parts share. */
 
 body { background: var(--soot) }
 
@@ -30,6 +42,11 @@ main {
 }
 
 h1, h2, p { margin: 0 }
+.seal { background: var(--vermilion); color: var(--paper) }
+.news, .words, .street small { color: var(--faded); font-style: italic }
+:is(.parade-card footer, dialog header) button:not(.primary, :hover) { background: var(--aged-paper) }
+
+/* The stage. */
 
 .stage {
   flex: 1 1 0;
@@ -38,7 +55,12 @@ h1, h2, p { margin: 0 }
   outline: none;
 }
 
-/* The bars above and below a street. */
+/* A street is always shown at its full height, so a tall stage would show too little of its length. */
+@media (orientation: portrait) {
+  .on-street .stage { max-height: 125vw }
+}
+
+/* The bar above a street. */
 
 .bar {
   container-type: inline-size;
@@ -58,6 +80,43 @@ h1, h2, p { margin: 0 }
   text-overflow: ellipsis;
 }
 
+/* These go by the bar, since in a low window it's narrower than the window. As it narrows, the
+   tools get tighter, then lose their keys, and then their labels. */
+@container (width > max(1026px, 64.125rem)) and (max-width: max(1380px, 86.25rem)) {
+  .bar button { padding-inline: 0.45rem; font-size: 0.88rem }
+}
+
+@container (max-width: max(1180px, 73.75rem)) {
+  .bar kbd { display: none }
+}
+
+@container (max-width: max(1026px, 64.125rem)) {
+  .bar button { padding-inline: 0.7rem }
+  .bar button > span { display: none }
+}
+
+@media (orientation: portrait) {
+  .bar h1 { font-size: 1rem }
+  .bar button { min-width: 0; padding-inline: 0.5rem }
+}
+
+/* Here the street's name and the tools need a row each. */
+@media (max-width: 520px) and (orientation: portrait) {
+  .bar { flex-wrap: wrap; padding: 0.2rem 0.2rem 0 }
+  .bar h1 { flex-basis: 100%; line-height: 1.2; text-align: center }
+  .bar button { flex: auto; padding-inline: 0 }
+}
+
+@media (max-height: 560px) {
+  .bar { padding-block: 0 }
+}
+
+@media (max-width: max(700px, 43.75rem)), (max-height: max(560px, 35rem)) {
+  .bar h1 { font-size: 1rem }
+}
+
+/* The caption below a street, with its advice, its news and the notice. */
+
 /* Its height is fixed, so that the street doesn't change size when the words do. */
 .caption {
   display: flex;
@@ -73,7 +132,6 @@ h1, h2, p { margin: 0 }
 
 .advice { font-size: 1.2rem }
 .advice strong { color: var(--vermilion) }
-.news, .words, .street small { color: var(--faded); font-style: italic }
 
 /* The notice that the goat is lost goes above the advice. What doesn't fit in the caption lies over
    the earth at the foot of the street, where there's never a sign. */
@@ -88,6 +146,64 @@ h1, h2, p { margin: 0 }
   background: var(--vermilion);
   color: var(--paper);
   line-height: 1.2;
+}
+
+/* The touch pad lies over each end. */
+@media (pointer: coarse) and (orientation: landscape) {
+  .caption { padding-inline: 10rem 5.5rem }
+}
+
+@media (max-width: max(1050px, 65.625rem)) {
+  .advice { font-size: 1rem }
+  .news, .notice { font-size: 0.9rem }
+}
+
+@media (orientation: portrait) {
+  .caption { height: 5.8rem }
+}
+
+/* This is in px alone, or large text would lose the news on a laptop. There the street gives up the
+   room that the caption needs. */
+@media (max-height: 560px) {
+  .caption { height: 2.7rem }
+  .caption:has(.notice) p { font-size: 0.85rem; line-height: 1.15 }
+  .news { display: none }
+}
+
+/* The touch pad. */
+
+.pad {
+  position: absolute;
+  inset: auto 0 0;
+  display: none;
+  gap: 0.6rem;
+  align-items: center;
+  padding: 0.6rem;
+  pointer-events: none;
+}
+
+.pad button {
+  width: 4.2rem;
+  height: 4.2rem;
+  border: 2px solid var(--soot);
+  border-radius: 50%;
+  background: var(--sheer-paper);
+  font-size: 1.7rem;
+  pointer-events: auto;
+  touch-action: none;
+  -webkit-user-select: none;
+  user-select: none;
+}
+
+.pad button:last-child { margin-left: auto }
+.pad button.held { background: var(--vermilion); color: var(--paper) }
+
+@media (pointer: coarse) {
+  .pad { display: flex }
+}
+
+@media (orientation: portrait) {
+  .pad { position: static; margin-block: auto }
 }
 
 /* The card over a parade. It may cover the road and the crowd, which are the lowest 270 of the
@@ -126,12 +242,22 @@ main:is(.on-title, .on-parade) {
 }
 
 .parade-card footer { display: flex; flex-wrap: wrap; gap: 0.5rem; justify-content: center }
-:is(.parade-card footer, dialog header) button:not(.primary, :hover) { background: #ecdcb8 }
 .parade-card strong { white-space: nowrap }
-.seal { background: var(--vermilion); color: var(--paper) }
 .verse { font-size: 1.35rem; font-style: italic }
 
-/* The directory of streets. */
+@media (orientation: portrait) {
+  .parade-card { padding-inline: 0.5rem; font-size: 0.88rem }
+  .verse { font-size: 1.05rem }
+}
+
+/* This is in px alone, since on a laptop the painting shrinks to make room for large text. */
+@media (max-height: 560px) {
+  .parade-card { gap: 0.2rem; width: 94%; margin-bottom: 0; padding: 0.3rem; font-size: 0.8rem }
+  .parade-card h1, .verse { font-size: 0.9rem }
+  .verse br { display: none }
+}
+
+/* The frame of both sheets. */
 
 .directory, .gossip {
   max-width: none;
@@ -140,8 +266,11 @@ main:is(.on-title, .on-parade) {
   color: var(--ink);
 }
 
-.directory { width: min(58rem, 94vw) }
 dialog header { display: flex; flex-wrap: nowrap; align-items: start; justify-content: space-between }
+
+/* The directory of streets. */
+
+.directory { width: min(58rem, 94vw) }
 
 .streets {
   display: grid;
@@ -155,8 +284,8 @@ dialog header { display: flex; flex-wrap: nowrap; align-items: start; justify-co
   align-content: start;
   justify-content: start;
   padding: 0.7rem 0.8rem;
-  border: 1px solid #d8c7a4;
-  background: #fdf8ea;
+  border: 1px solid var(--paper-edge);
+  background: var(--bright-paper);
   text-align: left;
 }
 
@@ -192,11 +321,42 @@ canvas.stamp.truth { background: #f8dc9a }
 .gossip > * { margin: 0 }
 .gossip header { grid-area: header; gap: 0.3rem }
 
+/* In a small window it fills the screen. What counts as low grows with the font here, unlike for
+   the caption and the card, since the map can't shrink to make room for large text. */
+@media (max-width: max(700px, 43.75rem)), (max-height: max(560px, 35rem)) {
+  .gossip {
+    gap: 0.3rem;
+    width: 100vw;
+    height: 100dvh;
+    max-height: none;
+    margin: 0;
+    padding: 0.3rem;
+    border: none;
+    border-radius: 0;
+    font-size: 0.85rem;
+  }
+
+  .gossip h2 { font-size: 1rem }
+  .gossip header p { margin: 0; font-size: 0.8rem; line-height: 1.1 }
+}
+
+/* A phone on its side, or large text in a low window, has room for the chain only beside the map. */
+@media (max-height: max(560px, 35rem)) and (orientation: landscape) {
+  .gossip { grid-template: "map header" auto "map chain" minmax(0, 1fr) / minmax(0, 1fr) 14.5rem }
+}
+
+/* The gossip's map. */
+
 .map {
   grid-area: map;
   overflow: auto;
-  background: #ecdcb8;
+  background: var(--aged-paper);
   outline-offset: -2px;
+}
+
+/* Beside the chain, it's as high as the sheet. */
+@media (max-height: max(560px, 35rem)) and (orientation: landscape) {
+  .map { display: grid; align-items: safe center }
 }
 
 /* The street is as large as will fit, but a tile is never so small that a label needs more than
@@ -225,7 +385,7 @@ canvas.stamp.truth { background: #f8dc9a }
   translate: -50%;
 }
 
-.strip li:not(.seal) { background: #fdf8ea }
+.strip li:not(.seal) { background: var(--bright-paper) }
 .strip li.above { top: auto; bottom: 100% }
 .strip p { display: flex; gap: 0.2em; justify-content: center; margin: 0; padding-inline: 0.15em }
 .strip p canvas { width: 1.25em; height: 1.25em }
@@ -240,6 +400,8 @@ canvas.stamp.truth { background: #f8dc9a }
 }
 
 .me.hanging { translate: -50% var(--tile) }
+
+/* The gossip's chain. */
 
 .chain {
   display: grid;
@@ -260,8 +422,8 @@ canvas.stamp.truth { background: #f8dc9a }
   flex: 1;
   min-height: 2.4rem;
   padding: 0.2rem 0.5rem;
-  border: 1px solid #d8c7a4;
-  background: #fdf8ea;
+  border: 1px solid var(--paper-edge);
+  background: var(--bright-paper);
   outline-offset: -2px;
   line-height: 1.3;
   text-align: left;
@@ -270,112 +432,3 @@ canvas.stamp.truth { background: #f8dc9a }
 
 .chain button:hover { border-color: var(--vermilion) }
 .chain .seal { padding: 0 0.3rem; font-size: 0.85em; white-space: nowrap }
-
-/* Phones and touch screens. */
-
-.pad {
-  position: absolute;
-  inset: auto 0 0;
-  display: none;
-  gap: 0.6rem;
-  align-items: center;
-  padding: 0.6rem;
-  pointer-events: none;
-}
-
-.pad button {
-  width: 4.2rem;
-  height: 4.2rem;
-  border: 2px solid var(--soot);
-  border-radius: 50%;
-  background: #fdf8eabb;
-  font-size: 1.7rem;
-  pointer-events: auto;
-  touch-action: none;
-  -webkit-user-select: none;
-  user-select: none;
-}
-
-.pad button:last-child { margin-left: auto }
-.pad button.held { background: var(--vermilion); color: var(--paper) }
-
-@media (pointer: coarse) {
-  .pad { display: flex }
-}
-
-@media (pointer: coarse) and (orientation: landscape) {
-  .caption { padding-inline: 10rem 5.5rem }
-}
-
-/* These go by the bar, since in a low window it's narrower than the window. Large text needs more
-   room, so a size is given in rem too. Small text doesn't need less, since some of it is in px. */
-@container (width > max(1026px, 64.125rem)) and (max-width: max(1380px, 86.25rem)) {
-  .bar button { padding-inline: 0.45rem; font-size: 0.88rem }
-}
-
-@container (max-width: max(1180px, 73.75rem)) {
-  .bar kbd { display: none }
-}
-
-@container (max-width: max(1026px, 64.125rem)) {
-  .bar button { padding-inline: 0.7rem }
-  .bar button > span { display: none }
-}
-
-@media (max-width: max(1050px, 65.625rem)) {
-  .advice { font-size: 1rem }
-  .news, .notice { font-size: 0.9rem }
-}
-
-/* A street is always shown at its full height, so a tall stage would show too little of its length. */
-@media (orientation: portrait) {
-  .on-street .stage { max-height: 125vw }
-  .bar h1 { font-size: 1rem }
-  .bar button { min-width: 0; padding-inline: 0.5rem }
-  .caption { height: 5.8rem }
-  .pad { position: static; margin-block: auto }
-  .parade-card { padding-inline: 0.5rem; font-size: 0.88rem }
-  .verse { font-size: 1.05rem }
-}
-
-/* Here the street's name and the tools need a row each. */
-@media (max-width: 520px) and (orientation: portrait) {
-  .bar { flex-wrap: wrap; padding: 0.2rem 0.2rem 0 }
-  .bar h1 { flex-basis: 100%; line-height: 1.2; text-align: center }
-  .bar button { flex: auto; padding-inline: 0 }
-}
-
-@media (max-height: 560px) {
-  .bar { padding-block: 0 }
-  .caption { height: 2.7rem }
-  .caption:has(.notice) p { font-size: 0.85rem; line-height: 1.15 }
-  .news { display: none }
-  .parade-card { gap: 0.2rem; width: 94%; margin-bottom: 0; padding: 0.3rem; font-size: 0.8rem }
-  .parade-card h1, .verse { font-size: 0.9rem }
-  .verse br { display: none }
-}
-
-@media (max-width: max(700px, 43.75rem)), (max-height: max(560px, 35rem)) {
-  .bar h1 { font-size: 1rem }
-
-  .gossip {
-    gap: 0.3rem;
-    width: 100vw;
-    height: 100dvh;
-    max-height: none;
-    margin: 0;
-    padding: 0.3rem;
-    border: none;
-    border-radius: 0;
-    font-size: 0.85rem;
-  }
-
-  .gossip h2 { font-size: 1rem }
-  .gossip header p { margin: 0; font-size: 0.8rem; line-height: 1.1 }
-}
-
-/* A phone on its side, or large text in a low window, has room for the chain only beside the map. */
-@media (max-height: max(560px, 35rem)) and (orientation: landscape) {
-  .gossip { grid-template: "map header" auto "map chain" minmax(0, 1fr) / minmax(0, 1fr) 14.5rem }
-  .map { display: grid; align-items: safe center }
-}
