@@ -1,7 +1,7 @@
 // Buttons to hold on a touch screen. The style sheet hides them where there's no touch.
 import browser
-import ./button { fingers_of }
 import ./controls { Control }
+import ./fingers { fingers_of }
 import ./game
 
 // A touch mustn't move the focus, or Space would press a button here in place of leaping.
@@ -22,7 +22,7 @@ fn release_fingers(handle: EventHandle) {
 }
 
 // The empty pointermove makes the button follow a mouse that slides off it, until it's let go. A
-// finger is followed by its touches, as in button.stet, and never becomes a click on what opens
+// finger is followed by its touches, as in fingers.stet, and never becomes a click on what opens
 // under it.
 view PadButton(control: Control, label: Str, arrow: Str) {
   <button
