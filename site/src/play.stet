@@ -1,8 +1,8 @@
 // A journey as it's watched. This turns real time into ticks, and points the camera.
 import ./controls { Holds }
 import ./paint/brush { Point }
-import ./paint/layer { cell_size, on_page }
 import ./paint/splashes { Splash, splash_seconds }
+import ./paint/units { on_page, painted_width }
 import ./rules/body { Body }
 import ./rules/journey { Happening, Journey }
 import ./rules/level { Level }
@@ -141,6 +141,6 @@ pub fn Play.follow(edit self, seconds: F64, view_width: F64) {
 }
 
 pub fn Play.pan(edit self, distance: F64, view_width: F64) {
-  street_width = F64(@level().street.column_count) * cell_size
+  street_width = painted_width(@level().street)
   @camera_x = max(min(@camera_x + distance, street_width - view_width / 2.0), view_width / 2.0)
 }

@@ -3,11 +3,12 @@ import browser
 import ./game
 import ./paint/backdrop { Backdrop, Hour }
 import ./paint/brush { Brush }
+import ./paint/layer { Layer }
 import ./paint/parade { paint_parade }
 import ./paint/scene { paint_scene }
 import ./paint/scenery { paint_scenery }
-import ./paint/layer { Layer, cell_size, page_height }
 import ./paint/shopfronts { paint_names }
+import ./paint/units { page_height, painted_width }
 import ./rules/town { levels }
 
 // Any taller, and the longest street's layer would be more than a phone lets a canvas hold.
@@ -20,7 +21,7 @@ data Layers { level_index: Int, pixels_per_unit: F64, sky: Backdrop, street: Lay
 
 fn Layers.new(level_index: Int, pixels_per_unit: F64) -> Layers {
   (lane, family) = (levels[level_index].street, levels[level_index].family)
-  street = Layer(F64(lane.column_count) * cell_size, pixels_per_unit, tip => {
+  street = Layer(painted_width(lane), pixels_per_unit, tip => {
     paint_scenery(tip, lane, family)
     paint_names(tip, lane)
   })

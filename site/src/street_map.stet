@@ -2,9 +2,10 @@
 import browser
 import ./labels { labels_for }
 import ./paint/figures { paint_stamp }
+import ./paint/layer { keep_painted }
 import ./paint/miniature { middle_of_secret, paint_miniature }
-import ./paint/layer { cell_size, keep_painted, on_page, page_height }
 import ./paint/shops { lit_word }
+import ./paint/units { cell_size, on_page, page_height, painted_width }
 import ./play { Play }
 import ./rules/street { row_count }
 import ./rules/words { Barber, Word }
@@ -12,8 +13,6 @@ import ./rules/words { Barber, Word }
 // This is sharp on a phone, and keeps the longest street to a size that a phone's canvas can have.
 const pixels_per_tile = 36
 const pixels_per_unit: F64 = F64(pixels_per_tile) / cell_size
-
-fn width_of(own: Play) -> F64 { F64(own.level().street.column_count) * cell_size }
 
 pub view StreetMap(own: Play) {
   live lane = own.level().street
@@ -25,7 +24,7 @@ pub view StreetMap(own: Play) {
     aria-label="The map"
     tabindex="0"
     autofocus
-    on.mount={await scroll_to(element, @me.0 / width_of(own))}
+    on.mount={await scroll_to(element, @me.0 / painted_width(@lane))}
   >
     <div class="strip" style.--columns={@lane.column_count}>
       <canvas
@@ -39,7 +38,7 @@ pub view StreetMap(own: Play) {
         class="me seal"
         class.hanging={@me.1 < 3.0 * cell_size}
         aria-hidden="true"
-        style.left="{@me.0 / width_of(own) * 100.0}%"
+        style.left="{@me.0 / painted_width(@lane) * 100.0}%"
         style.top="{@me.1 / page_height * 100.0}%"
       >
         "You"
@@ -49,7 +48,7 @@ pub view StreetMap(own: Play) {
           <li
             class.above={label.is_above}
             class.seal={label.chair is none}
-            style.left="{on_page(label.x) / width_of(own) * 100.0}%"
+            style.left="{on_page(label.x) / painted_width(@lane) * 100.0}%"
           >
             if label.chair is some(index) {
               <Sign barber={@lane.chairs[index].barber} lit={lit_word(own.trip, index)}/>

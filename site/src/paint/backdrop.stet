@@ -3,7 +3,8 @@ import browser
 import math { tau }
 import ./brush { Brush, Placing, scatter, wave }
 import ./colors { gold, soot, vermilion }
-import ./layer { Layer, page_height }
+import ./layer { Layer }
+import ./units { page_height }
 
 const layer_width = 2400.0
 const shop_width = 240.0

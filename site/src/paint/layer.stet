@@ -1,15 +1,7 @@
 // Whatever doesn't move is painted once, on a layer, which is then copied to each frame.
 import browser
-import ../rules/street { Spot, row_count, tile_size }
-import ./brush { Brush, Placing, Point }
-
-// Paintings have their own units, in which a tile is 50 wide on every screen.
-pub const cell_size = 50.0
-pub const page_height: F64 = cell_size * F64(row_count)
-
-pub fn on_page(distance: Int) -> F64 { F64(distance) * cell_size / F64(tile_size) }
-
-pub fn point_of(spot: Spot) -> Point { (on_page(spot.x), on_page(spot.y)) }
+import ./brush { Brush, Placing }
+import ./units { page_height }
 
 // A browser whose graphics are reset gives each canvas back blank, with its pen as new. So a canvas
 // in the page is painted through this, which goes on for as long as it's there.

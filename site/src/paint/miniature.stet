@@ -8,14 +8,14 @@ import ./colors { ink, paper, vermilion }
 import ./figures { Pose, paint_figure }
 import ./props { paint_props }
 import ./scenery { paint_scenery }
-import ./layer { cell_size, on_page, page_height, point_of }
 import ./shops { paint_shops }
+import ./units { on_page, page_height, painted_width, point_of }
 
 const sky = "#e4e6e0"
 const ring_radius = 44.0
 
 pub fn paint_miniature(tip: Brush, lane: Street, family: Family, trip: Journey) {
-  width = F64(lane.column_count) * cell_size
+  width = painted_width(lane)
   tip.block(sky, 0, 0, width, page_height)
   paint_scenery(tip, lane, family)
   paint_props(tip, lane, 0, width, 1)

@@ -7,8 +7,8 @@ import ./figures { Pose, paint_figure }
 import ./lettering { width_of, write }
 import ./looks { Look, Robe }
 import ./people { Person, paint_barber, paint_mayor }
-import ./layer { page_height }
 import ./signs { scroll }
+import ./units { page_height }
 
 const road_y = 530.0
 const marching_speed = 70.0

@@ -4,7 +4,7 @@ import ../rules/street { Street, row_count }
 import ./brush { Brush, Placing, scatter, wave }
 import ./colors { gold, indigo, soot, vermilion }
 import ./people { paint_whistler }
-import ./layer { cell_size }
+import ./units { cell_size }
 
 pub fn paint_props(tip: Brush, lane: Street, left: F64, right: F64, seconds: F64) {
   first = (left / cell_size - 1.0).to_int_clamped(0, lane.column_count)

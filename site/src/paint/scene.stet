@@ -2,9 +2,9 @@
 import ../play { Play }
 import ./backdrop { Backdrop, paint_lanterns }
 import ./brush { Brush }
+import ./layer { Layer }
 import ./props { paint_props }
 import ./secret { paint_secret }
-import ./layer { Layer }
 import ./shops { paint_shops, paint_signs }
 import ./splashes { paint_splash }
 

@@ -4,9 +4,9 @@ import ../rules/words { Family }
 import ./brush { Brush, scatter }
 import ./colors { gold, indigo, jade, paper, plum, slate, soot, timber, vermilion }
 import ./masonry { paint_masonry }
-import ./layer { cell_size, point_of }
 import ./shopfronts { paint_shopfronts }
 import ./signs { cells_behind, lift_of }
+import ./units { cell_size, point_of }
 
 // A tile, with its neighbors, and a seed that makes it a little unlike the others.
 data Cell {

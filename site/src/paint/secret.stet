@@ -5,7 +5,7 @@ import ../rules/journey { Sitting, falling_ticks, whisper_ticks }
 import ./brush { Brush, Placing, wave }
 import ./colors { ink }
 import ./figures { Pose, paint_figure }
-import ./layer { on_page }
+import ./units { on_page }
 
 const secret_size = 0.62
 const seat_height = 22.0

@@ -6,8 +6,8 @@ import ./brush { Brush, Placing }
 import ./colors { gold, paper, timber }
 import ./lettering { width_of, write }
 import ./looks { look_of }
-import ./layer { point_of }
 import ./signs { height_of, lift_of, name_height }
+import ./units { point_of }
 
 const longest_name = 196.0
 

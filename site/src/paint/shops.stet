@@ -7,8 +7,8 @@ import ./colors { gold, paper, vermilion }
 import ./looks { look_of }
 import ./people { Person, paint_barber, paint_chair, paint_mayor, paint_scissors }
 import ./props { sparks }
-import ./layer { point_of }
 import ./signs { lift_of, paint_mayors_sign, paint_sign }
+import ./units { point_of }
 
 const margin = 130.0
 

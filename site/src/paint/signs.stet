@@ -5,7 +5,7 @@ import ./brush { Brush, Placing, scatter, wave }
 import ./colors { gold, ink, paper, timber, vermilion }
 import ./figures { Pose, paint_figure }
 import ./lettering { write }
-import ./layer { cell_size, point_of }
+import ./units { cell_size, point_of }
 
 const half_width = 112.0
 const line_height = 44.0
