@@ -1,7 +1,7 @@
 // Going past a barber whose sign doesn't list your word, played on the page.
 import test_tabs { BrowserTab, css, wait }
 import ./player {
-  caption, caption_at_milo, chain, chain_at_milo, mark_on_map, play_to, start_and_play_to,
+  caption, caption_at_milo, chain, chain_at_milo, chair_of, mark_on_map, play_to, start_and_play_to,
   start_street, wait_for,
 }
 import ./routes { Leg }
@@ -14,7 +14,7 @@ with test_tabs
 // Plays a route that has to go into this barber's chair after its last whisper.
 fn start_past(barber: Str, leg: Leg) -> BrowserTab {
   lane = leg.level().street
-  chair = lane.chairs.first_where(it => it.barber.name == barber) else panic("he's there")
+  chair = lane.chairs[chair_of(barber, lane)]
   var trip = Journey(lane), recording = Route.parse(leg.keys_from(none)), was_in_chair = false
   while not recording.is_over() and trip.phase != :arrived {
     _ = recording.play(edit trip, lane)

@@ -90,6 +90,10 @@ pub fn street_button(level: Level, part: Str = "") -> Text {
   css(".street:nth-child({index + 1}) {part}".trim())
 }
 
+pub fn chair_of(barber: Str, lane: Street) -> Int {
+  lane.chairs.find_where(it => it.barber.name == barber) else panic("he's in this street")
+}
+
 pub fn each_level() -> Level { levels[each(0..levels.size)] }
 
 // Opens a street with its decorations standing still, and stops before its first tick.

@@ -2,8 +2,8 @@
 import test_tabs { BrowserTab, css, wait }
 import ./paint/lettering { first_touches, width_of }
 import ./player {
-  caption, chain, each_level, has_ink_at, play_to, start_and_play_to, start_game, start_street,
-  wait_for,
+  caption, chain, chair_of, each_level, has_ink_at, play_to, start_and_play_to, start_game,
+  start_street, wait_for,
 }
 import ./reader { Canvas, Place, color_at, name_width, place_of, read_figure, read_name, within }
 import ./rules/at_levels { hatters_cross }
@@ -110,15 +110,17 @@ test "a line is lit for the word that you are now, over any barber who would lis
   stage = Canvas.of_stage(tab)
 
   // Candle Kwan's line stays lit while he whispers, and Postmaster Ip's is for a ghost.
-  expect [0, 1].map(index => read_sign(stage, lane, index, 0.0)[0].is_lit) == [true, true]
+  chairs = ["Candle Kwan", "Postmaster Ip"].map(it => chair_of(it, lane))
+  expect chairs.map(index => read_sign(stage, lane, index, 0.0)[0].is_lit) == [true, true]
   wait(2s)
-  expect [0, 1].map(index => read_sign(stage, lane, index, 0.0)[0].is_lit) == [false, true]
+  expect chairs.map(index => read_sign(stage, lane, index, 0.0)[0].is_lit) == [false, true]
 }
 
 // The tests above tell only lit from unlit and dark from pale, with the signs hanging still.
 test "while a sign sways, its lit line is yellow and what's heard is in black ink" {
   tab = start_game()
-  sign = Place { ..place_of_sign(lather_lane.street, 0, 0.0), turn: 0.0 }
+  lane = lather_lane.street
+  sign = Place { ..place_of_sign(lane, chair_of("Old Wen", lane), 0.0), turn: 0.0 }
   line = within(sign, 0, -16)
   highlight = color_at(Canvas.of_stage(tab), line, -33, -21)
   expect highlight.r > 230 and highlight.b < 190
@@ -131,7 +133,8 @@ test "a highlight stays off its sign's rod and off what's beyond it" {
   tab = start_street(dead_letter_close, 1800, 1300)
   wait(200ms)
   stage = Canvas.of_stage(tab)
-  sign = place_of_sign(dead_letter_close.street, 0, 0.0)
+  lane = dead_letter_close.street
+  sign = place_of_sign(lane, chair_of("Candle Kwan", lane), 0.0)
   rod = color_at(stage, sign, -112, -26)
   expect color_at(stage, sign, 60, -38).b < 190
   for y in [-36.0, -33.0, -30.0, -27.0, -24.0, -21.0, -18.0] {
@@ -149,8 +152,9 @@ fn signs_of_tabby_and_chu(tab: BrowserTab) -> List<Text> {
   tab.resize(2400, 1200)
   wait(200ms)
   stage = Canvas.of_stage(tab)
-  painted = [1, 2].map(
-    index => read_sign(stage, hatters_cross.street, index, 0.0)
+  (lane, barbers) = (hatters_cross.street, ["Tabby Tse", "Crossroads Chu"])
+  painted = barbers.map(
+    barber => read_sign(stage, lane, chair_of(barber, lane), 0.0)
       .map(line => {
         expect line.told.size == 1 and line.heard.size == 1 and line.figure == line.heard[0]
         "{line.told[0].name} → {line.heard[0].name}{if line.is_lit { " (lit)" } else { "" }}"
@@ -160,7 +164,7 @@ fn signs_of_tabby_and_chu(tab: BrowserTab) -> List<Text> {
 
   tab.resize(390, 600)
   tab.press("g")
-  mapped = ["Tabby Tse", "Crossroads Chu"].flat_map(it => tab.texts(css(".strip li", showing: it)))
+  mapped = barbers.flat_map(it => tab.texts(css(".strip li", showing: it)))
   tab.click(css(".chain li:last-child button"))
   painted + mapped
 }

@@ -1,8 +1,8 @@
 // The gossip's map.
 import test_tabs { BoundingBox, becomes_true, css, role, wait }
 import ./player {
-  chain_on_sheet, each_level, is_mark_in_view, notice, open_map, start_and_play_to, start_street,
-  wait_for,
+  chain_on_sheet, chair_of, each_level, is_mark_in_view, notice, open_map, start_and_play_to,
+  start_street, wait_for,
 }
 import ./reader { Canvas, Place, box_of_window, color_at, is_inside, place_of, read_figure }
 import ./rules/at_levels { belfry_arcade }
@@ -43,7 +43,8 @@ test "the map shows your own hat in Milo's chair, and not the boat that you were
   wait_for(tab, "Rainspout Ren whispers: “the mayor has a boat.”")
   wait(1500ms)
   map = open_map(tab)
-  expect figure_at(map, belfry_arcade.street.chairs[2].spot) == Word.hat
+  lane = belfry_arcade.street
+  expect figure_at(map, lane.chairs[chair_of("Mad Milo", lane)].spot) == Word.hat
   expect tab.count(css(".lit")) == 0 and is_mark_in_view(tab)
 }
 
